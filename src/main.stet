@@ -1,0 +1,39 @@
+// junk-heap --listen HOST:PORT [--data DIR]
+//
+// The Junk Heap Dancer: players stack rubbish in a shared yard, so that its shadows dance.
+import cli
+import net
+import system
+import tasks
+import server/account
+import server/listener
+import server/saved_state
+import ./state { database }
+import ./talk
+
+data Options is cli.Cli {
+  listen: net.Address,  // where players connect
+  data: cli.File?,      // the folder that holds the game (data by default)
+}
+
+fn serve(address: net.Address) {
+  has_listened = listener.serve(
+    address.host,
+    address.port,
+    talk.options,
+    port => Console.line("listening on {address.line_with_port(port)}"),
+    connection => talk.handle_connection(edit connection),
+    talk.send_goodbye,
+  )
+  if not has_listened { tasks.quit(1) }
+}
+
+fn main() {
+  system.private_file_modes()  // The folder holds password hashes.
+  options = cli.read<Options>("junk-heap")
+  folder: Path = options.data?.path() else "data"
+  with saved_state.Store = database.open_in(folder, saved_state.Options {}),
+      account.LoginCache = account.MemoryLoginCache.new() {
+    database.upkeep().run(() => serve(options.listen))
+  }
+}

@@ -1,0 +1,106 @@
+// These tests run the real main on a simulated network, disk and clock.
+import tasks
+import server/scenarios {
+  checkpoint, count_writes_containing, power_loss, send_sigterm, start, write_bytes,
+  write_bytes_until,
+}
+
+with scenarios
+
+fn with_server(scene: fn()) {
+  scenarios.run(main, settings: ["--listen", "127.0.0.1:8090"], scene)
+}
+
+fn is_last_line(line: Str) -> Bool {
+  line == "ok" or line.starts_with("ok ") or line.starts_with("no ")
+}
+
+// Sends a line on the named connection, and returns all that arrives until its reply has ended.
+fn send(client: Str, line: Str) -> Text {
+  reply = write_bytes_until(client, "{line}\n", 30s, so_far => {
+    so_far.bytes().utf8_lossy().lines().any(each_line => is_last_line(each_line))
+  })
+
+  reply.bytes().utf8_lossy()
+}
+
+// Returns just the reply's last line, which is empty if there was no reply.
+fn ask(client: Str, line: Str) -> Text {
+  send(client, line).lines().last_where(each_line => is_last_line(each_line)) else ""
+}
+
+fn connect(client: Str) { expect ask(client, "") == "ok type help for the commands" }
+
+// Opens a connection with the player's name, and signs them up on it.
+fn join(name: Str) {
+  connect(name)
+  expect ask(name, "signup {name} {name}-password") == "ok welcome, {name}"
+}
+
+fn log_in(client: Str, name: Str) {
+  connect(client)
+  expect ask(client, "login {name} {name}-password") == "ok welcome back, {name}"
+}
+
+// ## Connections and names
+
+test "a name outlasts a power failure, and only its password opens it" {
+  with_server(() => {
+    join("ann")
+    power_loss()
+    start([])
+
+    connect("thief")
+    expect ask("thief", "signup ANN another-password") == "no that name is taken"
+    reply = write_bytes("thief", "login ann another-password\nhelp\n", 5s)
+    expect reply.bytes() == "no that's the wrong name or password\n" and reply.is_closed()
+
+    log_in("ann-again", "ann")
+    expect count_writes_containing("ann-password") == 0
+  })
+}
+
+test "a name has to be plain, and a password long enough" {
+  with_server(() => {
+    connect("new")
+    for name in ["9lives", "a*b", "abcdefghijklmnopq", "zoë"] {
+      expect ask("new", "signup {name} long-enough").starts_with("no a name is")
+    }
+
+    expect ask("new", "signup ann short").starts_with("no a password needs")
+    expect ask("new", "signup ann") == "no write it as: signup NAME PASSWORD"
+  })
+}
+
+test "of two who sign up with one name at once, only one gets it" {
+  with_server(() => {
+    for i in 0..2 { connect("new-{i}") }
+    replies =
+      simulate(only: [], () => tasks.map_index(2, i => ask("new-{i}", "signup ann secret-no-{i}")))
+    expect replies.sorted() == ["no that name is taken", "ok welcome, ann"]
+  })
+}
+
+test "a first line that isn't a command closes the connection, and a later one doesn't" {
+  with_server(() => {
+    connect("stranger")
+    reply = write_bytes("stranger", "EHLO there\nsignup ann ann-password\n", 1s)
+    expect reply.bytes() == "no there's no such command, so connect again and try help\n"
+    expect reply.is_closed()
+
+    join("ann")
+    expect ask("ann", "hlep") == "no there's no such command, so try help"
+    expect ask("ann", "HELP\r") == "ok"
+    expect write_bytes("ann", "quit\n", 1s).is_closed()
+  })
+}
+
+test "a shutdown doesn't wait for an idle player" {
+  with_server(() => {
+    join("ann")
+    since = checkpoint()
+    send_sigterm()
+    expect since.exit_codes() == [0]
+    expect checkpoint().at - since.at < 1000
+  })
+}

@@ -1,0 +1,22 @@
+// Every reason that a command is refused. A refused command changes nothing.
+pub type Refusal =
+  | usage(Text)
+  | bad_name
+  | name_taken
+  | weak_password
+  | too_many_players
+  | too_fast
+  | busy
+
+// Returns the words that the player sees.
+pub fn Refusal.message(self) -> Text {
+  match self {
+    :usage(form) => "write it as: {form}"
+    :bad_name => "a name is 1 to 16 letters or digits, and begins with a letter"
+    :name_taken => "that name is taken"
+    :weak_password => "a password needs 8 characters or more, and mustn't be a common one"
+    :too_many_players => "there's no room for more players"
+    :too_fast => "that's too many in a short time, so wait a little"
+    :busy => "the server is busy, so try again soon"
+  }
+}

@@ -1,0 +1,36 @@
+// Signing up and logging in. A player's name is what makes a piece theirs.
+import net
+import server/account
+import server/credentials
+import server/rate
+import ./players { Account, Name }
+import ./refusal { Refusal }
+import ./state { database }
+
+// This is for each address, and leaves room for a class or a party that shares one.
+const sign_ups = rate.Rate { name: "sign-ups", n: 60, per: 1h }
+
+pub fn sign_up(source: u64, name: Name, password: Str) {
+  // This saves a hash. The change checks again.
+  if database.state().accounts.has(name) { fail Refusal.name_taken }
+  if not rate.spend(sign_ups, "{source}", 1) { fail Refusal.too_fast }
+
+  password_hash = account.check_and_hash(password, account.PasswordRules {}) catch e {
+    fail if e.status == 400 { Refusal.weak_password } else { Refusal.busy }
+  }
+
+  state.change((game, _) => game.add_account(name, Account { password_hash }))
+}
+
+pub fn is_right_password(socket: net.Conn, name: Name, password: Str) -> Bool {
+  outcome = account.authenticate_conn(socket, credentials.wrap_password(name, password), _ => {
+    found = try database.state().accounts.get(name)
+    (name, found.password_hash, 0)
+  })
+
+  match outcome {
+    :known(_) => true
+    :unknown | :bad | :expired | :bad_with_reason(_) => false
+    :down | :failed(_) => fail Refusal.busy
+  }
+}

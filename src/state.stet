@@ -1,0 +1,38 @@
+// The saved data, and the one way to change it.
+import server/rules
+import server/saved_state
+import server/store
+import ./players { Account, Name }
+import ./refusal { Refusal }
+
+const max_players = 100_000
+
+pub type State {
+  pub readonly accounts: store.Table<Name, Account> = store.Table(max_rows: max_players),
+}
+
+pub State is store.Tables
+
+pub State is saved_state.Stored {
+  // This runs after every change, and nothing is saved if a rule is broken.
+  fn rules(before: State, after: State, edit tx: saved_state.Tx) {
+    accounts_are_fixed = after.accounts.all_old_rows(before.accounts, _ => false)
+    tx.guard_rule("a name never passes to someone else", accounts_are_fixed)
+  }
+}
+
+pub const database = saved_state.Database<State>.new()
+
+// Runs `apply` on a draft of the State, and waits until its edits are on disk. If it fails, they're
+// discarded.
+pub fn change<T: Copy + Owned>(
+  apply: pure fn(edit State, Moment) -> T fails Refusal uses nothing,
+) -> T {
+  database.change(rules.no_caller(), (state, tx) => apply(edit state, tx.now))
+}
+
+pub fn State.add_account(edit self, name: Name, account: Account) {
+  if @accounts.has(name) { fail Refusal.name_taken }
+  if @accounts.size() >= max_players { fail Refusal.too_many_players }
+  @accounts.insert(name, account)
+}

@@ -1,0 +1,108 @@
+// Handles one connection. Every reply ends with a line that begins with "ok" or "no".
+import error
+import net
+import tasks
+import server/account
+import server/listener
+import ./players { Name }
+import ./protocol { Request }
+import ./refusal { Refusal }
+import ./sign_in
+
+const max_line_size = 256
+
+pub const options: listener.Options = listener.Options {
+  idle_timeout: 1h,
+  request_read_timeout: 10m,  // Some clients send each key as it's typed.
+  shutdown_timeout: 4s,
+  files_per_connection: 0,
+  memory_per_connection: 256 << 10,
+  limits: tasks.Limits { cpu: :per_slice(10s), memory: (8 << 20) + account.hash_memory_bytes },
+}
+
+const greeting = """
+  THE JUNK HEAP DANCER
+  Stack rubbish in the yard until its shadows dance.
+  ok type help for the commands
+  """
+
+type Session { player: Name? = none, has_sent_command: Bool = false, is_over: Bool = false }
+
+pub fn handle_connection(edit connection: listener.Connection) {
+  connection.send("{greeting}\n")
+  var session = Session {}
+  while not session.is_over {
+    connection.mark_idle()  // A shutdown doesn't wait for a connection that is between requests.
+    line = connection.read_line(max_line_size)
+    if line.trim().is_empty() { continue }
+
+    reply = session.respond(edit connection, line) catch e {
+      match e {
+        Refusal(reason) => "no {reason.message()}"
+        error.Error(failure) => report_unsaved(failure)
+      }
+    }
+
+    connection.send("{reply}\n")
+  }
+}
+
+fn report_unsaved(failure: error.Error) -> Text {
+  Log.line("can't save a change: {failure}")
+  if failure.had_no_effect() { return "no that couldn't be saved, so try again later" }
+  "no that may not have been saved, so check before you try again"
+}
+
+fn Session.respond(edit self, edit connection: listener.Connection, line: [u8]) -> Text {
+  parsed = protocol.parse(line) catch reason {
+    @has_sent_command = true
+    fail reason
+  }
+
+  request = parsed else {
+    // A client that starts this way may be speaking another protocol, so its later lines mustn't
+    // run. After a real command, it's just a typing mistake.
+    @is_over = not @has_sent_command
+    return "no there's no such command, so {if @is_over { "connect again and " } else { "" }}try help"
+  }
+
+  @has_sent_command = true
+  @run(edit connection, request)
+}
+
+fn Session.run(edit self, edit connection: listener.Connection, request: Request) -> Text {
+  match request {
+    :sign_up(name, password) => {
+      sign_in.sign_up(connection.source(), name, password)
+      @player = name
+      "ok welcome, {name}"
+    }
+    :log_in(name, password) => {
+      if not sign_in.is_right_password(connection.socket, name, password) {
+        @is_over = true
+        return "no that's the wrong name or password"
+      }
+
+      @player = name
+      "ok welcome back, {name}"
+    }
+    :help => "{protocol.help().join("\n")}\nok"
+    :quit => {
+      @is_over = true
+      "ok goodbye"
+    }
+  }
+}
+
+// The listener calls this whenever a connection ends, unless handle_connection returned normally.
+pub fn send_goodbye(socket: net.Conn, reason: listener.EndReason) {
+  message = match reason {
+    :full => "no the yard is too crowded, so come back later\n"
+    :too_long => "no that line is too long\n"
+    :idle => "* you've been quiet for a long time, so goodbye\n"
+    :draining => "* the yard is closing\n"
+    :stopped(_) | :closed | :aborted => return
+  }
+
+  _ = Net.write(socket, message)
+}
