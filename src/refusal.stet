@@ -1,3 +1,5 @@
+import ./junk { PieceId }
+
 // Every reason that a command is refused. A refused command changes nothing.
 pub type Refusal =
   | usage(Text)
@@ -7,6 +9,10 @@ pub type Refusal =
   | too_many_players
   | too_fast
   | busy
+  | outside
+  | too_high
+  | in_the_way(PieceId)
+  | in_mid_air
 
 // Returns the words that the player sees.
 pub fn Refusal.message(self) -> Text {
@@ -18,5 +24,9 @@ pub fn Refusal.message(self) -> Text {
     :too_many_players => "there's no room for more players"
     :too_fast => "that's too many in a short time, so wait a little"
     :busy => "the server is busy, so try again soon"
+    :outside => "it would stick out of the yard"
+    :too_high => "it would reach above the top level"
+    :in_the_way(id) => "piece {id} is in the way"
+    :in_mid_air => "nothing is under it to hold it up"
   }
 }

@@ -1,0 +1,33 @@
+import ./helpers { cells_at, stacked }
+
+const middle = Spot { x: 0, y: 0 }
+
+test "a piece needs room, and something directly under one of its cubes" {
+  expect stacked([("ann", "e5 1, e5 2"), ("bo", "e5 3, f5 3, g5 3")]) succeeds
+  expect stacked([("ann", "e5 1, e5 2"), ("bo", "e5 2, e5 3")]) fails :in_the_way(1)
+  expect stacked([("ann", "e5 2, e5 3")]) fails :in_mid_air
+  expect stacked([("ann", "e5 1, e5 2"), ("bo", "f5 2, g5 2")]) fails :in_mid_air
+  expect stacked([("ann", "e5 1, e5 2, e5 3, f5 3"), ("bo", "f5 2, g5 2")]) fails :in_mid_air
+}
+
+test "a lowered piece stops at the first thing that any of its cubes meets" {
+  heap = stacked([("ann", "f5 1, f5 2, f5 3")])
+  chair = heap.position(Junk(2, :chair), "bo", middle, none)
+  expect chair.cells == cells_at("e5 3, e5 4, f5 4, f5 5")
+  expect Yard().position(Junk(2, :tin), "bo", middle, none).cells == cells_at("e5 1, e5 2")
+}
+
+test "a piece with a level can be tucked under an overhang" {
+  var heap = stacked([("ann", "f5 1, f5 2, f5 3, e5 3")])
+  tin = heap.position(Junk(2, :tin), "bo", middle, 0)
+  heap.place(tin)
+  expect heap.pieces[1].cells == cells_at("e5 1, e5 2")
+}
+
+test "a piece can't stick out of the yard" {
+  expect Yard().position(Junk(1, :broom), "ann", middle, 0) succeeds
+  expect Yard().position(Junk(1, :broom), "ann", Spot { x: 1, y: 1 }, 0) fails :outside
+  expect Yard().position(Junk(1, :broom), "ann", Spot { x: 0, y: -1 }, 0) fails :outside
+  expect Yard().position(Junk(1, :tin), "ann", middle, 10) succeeds
+  expect Yard().position(Junk(1, :tin), "ann", middle, 11) fails :too_high
+}
