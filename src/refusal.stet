@@ -13,6 +13,7 @@ pub type Refusal =
   | too_high
   | in_the_way(PieceId)
   | in_mid_air
+  | holds_up(PieceId, builder: Text)
 
 // Returns the words that the player sees.
 pub fn Refusal.message(self) -> Text {
@@ -28,5 +29,6 @@ pub fn Refusal.message(self) -> Text {
     :too_high => "it would reach above the top level"
     :in_the_way(id) => "piece {id} is in the way"
     :in_mid_air => "nothing is under it to hold it up"
+    :holds_up(id, builder) => "that would bring down piece {id}, which is {builder}'s"
   }
 }

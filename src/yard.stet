@@ -93,3 +93,96 @@ fn Yard.landing_level(self, held: Junk, spot: Spot) -> Int {
 
   level
 }
+
+// ## Removing
+
+// Whether these pieces could be stacked in this order, with no others.
+spec fn stands(pieces: [Piece]) -> Bool {
+  every i, piece in pieces {
+    is_on_ground(piece) or any j in 0..i { rests_on(piece, pieces[j]) }
+  }
+}
+
+spec fn are_apart(pieces: [Piece]) -> Bool {
+  every i, piece in pieces {
+    every j in 0..i {
+      every cell in piece.cells { not pieces[j].cells.has(cell) }
+    }
+  }
+}
+
+// Takes out the piece at this index. Returns the remover's own pieces that fell without it.
+pub fn Yard.remove(edit self, at: Size, remover: Name) -> List<Piece> {
+  proved require at < @pieces.size
+  spec rest = (old @pieces)[..at] + (old @pieces)[at + 1..]
+
+  // Nobody else's piece comes down.
+  claim if succeeds {
+    every piece in rest { piece.builder == remover or @pieces.has(piece) }
+  }
+
+  // Each other piece either stays where it was or falls, and one only falls if nothing holds it up.
+  claim if succeeds { is_permutation(@pieces + result, rest) }
+  claim if succeeds {
+    every piece in result { not is_held_up(piece, @pieces) }
+  }
+
+  // It's only refused if there's no way for everyone else's pieces to stand.
+  claim every survivors: [Piece] {
+    if stands(survivors)
+        and every piece in survivors { rest.has(piece) }
+        and every piece in rest { piece.builder == remover or survivors.has(piece) } {
+      succeeds
+    }
+  }
+
+  claim if fails { @pieces == old @pieces }
+
+  var others = copy @pieces
+  others.remove(at)
+  Settled { standing, fallen } = settle(others)
+  if fallen.first_where(piece => piece.builder != remover) is some(victim) {
+    prove every survivors: [Piece] {
+      if stands(survivors) and every piece in survivors { rest.has(piece) } {
+        not survivors.has(victim)
+      }
+    } by { fallen_cannot_stand(survivors, standing, fallen) }
+    fail Refusal.holds_up(victim.id, victim.builder)
+  }
+
+  @pieces = standing
+  fallen
+}
+
+data Settled { standing: List<Piece>, fallen: List<Piece> }
+
+// Stacks the pieces again from the ground up. The old order may no longer do, since a piece can be
+// left resting on one that was tucked under it later.
+fn settle(pieces: [Piece]) -> Settled {
+  proved require are_apart(pieces)
+  claim is_permutation(result.standing + result.fallen, pieces)
+  claim stands(result.standing) and are_apart(result.standing)
+  claim every piece in result.fallen { not is_held_up(piece, result.standing) }
+
+  var standing = List<Piece>(), loose = copy pieces
+  while loose.find_where(piece => is_held_up(piece, standing)) is some(next) {
+    invariant is_permutation(standing + loose, pieces)
+    invariant stands(standing) and are_apart(standing + loose)
+
+    standing.push(loose.remove(next))
+  }
+
+  Settled { standing, fallen: loose }
+}
+
+// However these pieces are stacked, one that fell isn't among those that stand.
+proof fn fallen_cannot_stand(survivors: [Piece], standing: [Piece], fallen: [Piece]) {
+  require every piece in fallen { not is_held_up(piece, standing) }
+  spec is_a_stack = stands(survivors)
+    and every piece in survivors { standing.has(piece) or fallen.has(piece) }
+  claim if is_a_stack { every piece in survivors { not fallen.has(piece) } }
+
+  if is_a_stack and survivors.size > 0 {
+    fallen_cannot_stand(survivors[..survivors.size - 1], standing, fallen)
+  }
+}
