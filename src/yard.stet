@@ -146,7 +146,10 @@ pub fn Yard.remove(edit self, at: Size, remover: Name) -> List<Piece> {
       if stands(survivors) and every piece in survivors { rest.has(piece) } {
         not survivors.has(victim)
       }
-    } by { fallen_cannot_stand(survivors, standing, fallen) }
+    } by {
+      fallen_cannot_stand(survivors, standing, fallen)
+    }
+
     fail Refusal.holds_up(victim.id, victim.builder)
   }
 
@@ -178,9 +181,12 @@ fn settle(pieces: [Piece]) -> Settled {
 // However these pieces are stacked, one that fell isn't among those that stand.
 proof fn fallen_cannot_stand(survivors: [Piece], standing: [Piece], fallen: [Piece]) {
   require every piece in fallen { not is_held_up(piece, standing) }
+
   spec is_a_stack = stands(survivors)
     and every piece in survivors { standing.has(piece) or fallen.has(piece) }
-  claim if is_a_stack { every piece in survivors { not fallen.has(piece) } }
+  claim if is_a_stack {
+    every piece in survivors { not fallen.has(piece) }
+  }
 
   if is_a_stack and survivors.size > 0 {
     fallen_cannot_stand(survivors[..survivors.size - 1], standing, fallen)
