@@ -14,6 +14,9 @@ pub type Refusal =
   | in_the_way(PieceId)
   | in_mid_air
   | holds_up(PieceId, builder: Text)
+  | not_in_yard(PieceId)
+  | not_yours(builder: Text)
+  | empty_yard
 
 // Returns the words that the player sees.
 pub fn Refusal.message(self) -> Text {
@@ -30,5 +33,8 @@ pub fn Refusal.message(self) -> Text {
     :in_the_way(id) => "piece {id} is in the way"
     :in_mid_air => "nothing is under it to hold it up"
     :holds_up(id, builder) => "that would bring down piece {id}, which is {builder}'s"
+    :not_in_yard(id) => "piece {id} isn't in the yard"
+    :not_yours(builder) => "that's {builder}'s piece, and {builder} is still building"
+    :empty_yard => "there's nothing in the yard to bow for"
   }
 }

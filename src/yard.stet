@@ -49,6 +49,9 @@ fn is_held_up(piece: Piece, others: [Piece]) -> Bool {
   is_on_ground(piece) or others.any(other => rests_on(piece, other))
 }
 
+// Returns each builder once.
+pub fn builders(pieces: [Piece]) -> List<Name> { Set.of(pieces.map(piece => piece.builder)).keys() }
+
 // ## Placing
 
 pub fn Yard.place(edit self, piece: Piece) {

@@ -1,0 +1,96 @@
+// The sculpture that's being built, and who may undo whose work on it.
+import server/store
+import ./dances { Dance }
+import ./junk { PieceId }
+import ./players { Name }
+import ./refusal { Refusal }
+import ./yard { Piece, Yard }
+
+const away_after = 30m
+
+pub type SculptureId = Int where it >= 1
+
+pub type Stage {
+  pub readonly id: SculptureId = 1,
+  pub readonly dance: Dance = :disco,
+  pub readonly heap: Yard = Yard(),
+  last_moves: Map<Name, Moment> = Map(),  // When each last put or lifted a piece, until they bow.
+}
+
+pub Stage is store.Row
+
+pub fn Stage.new() -> Stage { Stage {} }
+
+pub fn Stage.score(self) -> Int { @dance.score(@heap.pieces) }
+
+pub fn Stage.is_building(self, player: Name, now: Moment) -> Bool {
+  claim result == (@last_moves.get(player) is some(last) and now - last < 30m)
+
+  last = @last_moves.get(player) else return false
+  now - last < away_after
+}
+
+// Returns the players who have a piece in the yard and are still building.
+pub fn Stage.active_builders(self, now: Moment) -> List<Name> {
+  yard.builders(@heap.pieces).filter(builder => @is_building(builder, now))
+}
+
+// Whether `player`'s move left alone everyone else who was building, and all of their pieces.
+spec fn spares_others(was: Stage, is_now: Stage, player: Name, now: Moment) -> Bool {
+  every piece in was.heap.pieces {
+    if piece.builder != player and was.is_building(piece.builder, now) {
+      is_now.heap.pieces.has(piece)
+        and is_now.last_moves.get(piece.builder) == was.last_moves.get(piece.builder)
+    }
+  }
+}
+
+fn note_move(edit last_moves: Map<Name, Moment>, player: Name, now: Moment) {
+  last_moves.retain((_, last) => now - last < away_after)
+  last_moves[player] = now
+}
+
+pub fn Stage.put(edit self, piece: Piece, now: Moment) {
+  claim spares_others(old self, self, piece.builder, now)
+  claim if succeeds {
+    @heap.pieces.has(piece) and @last_moves.get(piece.builder) == now
+  }
+
+  @heap.place(piece)
+  note_move(edit @last_moves, piece.builder, now)
+}
+
+pub data Lifted { piece: Piece, fallen: List<Piece> }
+
+pub fn Stage.lift(edit self, id: PieceId, player: Name, now: Moment) -> Lifted {
+  claim spares_others(old self, self, player, now)
+
+  // Even a builder who is away loses only the piece that was asked for.
+  claim every piece in old @heap.pieces {
+    piece.id == id or piece.builder == player or @heap.pieces.has(piece)
+  }
+
+  at = @heap.pieces.find_where(piece => piece.id == id) else fail Refusal.not_in_yard(id)
+  piece = @heap.pieces[at]
+  if piece.builder != player and @is_building(piece.builder, now) {
+    fail Refusal.not_yours(piece.builder)
+  }
+
+  fallen = @heap.remove(at, player)
+  note_move(edit @last_moves, player, now)
+  Lifted { piece, fallen }
+}
+
+// The player stops building. If nobody else is, the yard is swept for the next dance, and this
+// returns true.
+pub fn Stage.bow(edit self, player: Name, now: Moment) -> Bool {
+  claim spares_others(old self, self, player, now)
+
+  // So of two players who bow at once, the second can't skip a dance.
+  if @heap.pieces.is_empty() { fail Refusal.empty_yard }
+
+  @last_moves.swap_remove(player)
+  if @heap.pieces.any(piece => @is_building(piece.builder, now)) { return false }
+  self = Stage { id: @id + 1, dance: @dance.next() }
+  true
+}
