@@ -1,8 +1,12 @@
 // Turns a line into a request.
 import ./players { Name }
 import ./refusal { Refusal }
+import ./shadows { Square }
+
+pub type View = look | why(Square)
 
 pub type Request =
+  | view(View)
   | sign_up(name: Name, password: Text)
   | log_in(name: Name, password: Text)
   | help
@@ -11,6 +15,8 @@ pub type Request =
 table Verb | arguments: Str  | purpose: Str {
   signup   | "NAME PASSWORD" | "become a player"
   login    | "NAME PASSWORD" | "come back as one"
+  look     | ""              | "see the three walls and the score"
+  why      | "COLUMN LEVEL"  | "find what casts a wall square, as in: why e 3"
   help     | ""              | "show this list"
   quit     | ""              | "leave"
 }
@@ -33,6 +39,8 @@ fn parse_arguments(verb: Verb, arguments: [Str]) -> Request? {
   match (verb, arguments) {
     (:signup, [name, password]) => :sign_up(parse_name(name), password)
     (:login, [name, password]) => :log_in(parse_name(name), password)
+    (:look, []) => :view(:look)
+    (:why, [column, level]) => :view(:why(try shadows.parse_square(column.lower_ascii(), level)))
     (:help, []) => :help
     (:quit, []) => :quit
     else => none

@@ -4,14 +4,18 @@ import server/saved_state
 import server/store
 import ./players { Account, Name }
 import ./refusal { Refusal }
+import ./stage { Stage }
 
 const max_players = 100_000
 
 pub type State {
   pub readonly accounts: store.Table<Name, Account> = store.Table(max_rows: max_players),
+  pub stage: Stage = Stage(),
 }
 
 pub State is store.Tables
+
+pub fn State.new() -> State { State {} }
 
 pub State is saved_state.Stored {
   // This runs after every change, and nothing is saved if a rule is broken.

@@ -8,6 +8,8 @@ import ./players { Name }
 import ./protocol { Request }
 import ./refusal { Refusal }
 import ./sign_in
+import ./state { database }
+import ./views
 
 const max_line_size = 256
 
@@ -72,6 +74,7 @@ fn Session.respond(edit self, edit connection: listener.Connection, line: [u8]) 
 
 fn Session.run(edit self, edit connection: listener.Connection, request: Request) -> Text {
   match request {
+    :view(view) => views.show(database.state(), view)
     :sign_up(name, password) => {
       sign_in.sign_up(connection.source(), name, password)
       @player = name

@@ -7,6 +7,8 @@ import ./refusal { Refusal }
 
 pub data Piece { id: PieceId, kind: Kind, builder: Name, cells: List<Cell> }
 
+pub fn Piece.label(self) -> Text { "{@builder}'s {@kind.name} {@id}" }
+
 // The pieces are in an order that they could have been stacked in. So following supports from any
 // piece leads to the ground, and pieces that only hold each other up don't count as supported.
 pub type Yard { pub readonly pieces: List<Piece> = [] }

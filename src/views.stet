@@ -1,0 +1,36 @@
+// The replies to commands that only look.
+import ./pictures
+import ./protocol { View }
+import ./shadows { Square }
+import ./stage { Stage }
+import ./state { State }
+
+pub fn show(game: State, view: View) -> Text {
+  match view {
+    :look => look(game.stage)
+    :why(square) => why(game.stage, square)
+  }
+}
+
+// Joins a reply's lines. `summary` goes on its last one.
+pub fn reply(lines: [Text], summary: Str) -> Text { (lines + ["ok {summary}"]).join("\n") }
+
+pub fn points(current: Stage) -> Text {
+  "{current.score()} of {current.dance.perfect_score()} points"
+}
+
+fn look(current: Stage) -> Text {
+  reply(
+    pictures.walls(current.dance, current.heap.pieces),
+    "sculpture {current.id}, {current.dance.title}: {points(current)}",
+  )
+}
+
+fn why(current: Stage, square: Square) -> Text {
+  casters = shadows.casters(current.heap.pieces, square)
+  lines = casters.map(caster => "  {caster.piece.label()}, at {caster.cell.name()}")
+  place = if current.dance.outline().has(square) { "inside" } else { "outside" }
+  subject = "{square.name()} on the {square.wall.name} wall, {place} the outline,"
+  if casters.is_empty() { return reply([], "{subject} is lit") }
+  reply(["From the {square.wall.lamp} lamp, the beam meets:"] + lines, "{subject} is dark")
+}

@@ -1,0 +1,54 @@
+import ./helpers { cells_at }
+import ./refusal
+import ./yard { Piece }
+
+fn sample() -> State {
+  var game = State.new()
+  game.stage.put(
+    Piece { id: 1, kind: :pipe, builder: "ann", cells: cells_at("g5 1, g5 2, g5 3") },
+    Moment.epoch(),
+  )
+  game.stage.put(
+    Piece { id: 2, kind: :boot, builder: "bo", cells: cells_at("g3 1, g4 1, g3 2") },
+    Moment.epoch(),
+  )
+  game
+}
+
+fn shown(line: Str) -> Text {
+  :view(view) = protocol.parse(line.bytes) else panic("that isn't a view")
+  show(sample(), view)
+}
+
+test "look shows each shadow over its outline" {
+  expect shown("look") == """
+         north wall            east wall             corner wall
+    12  |      ::::::  ::  |  |  ::  ::::::      |  |  ::  ::::::  ::  |
+    11  |      ::::::  ::  |  |  ::  ::::::      |  |  ::  ::::::  ::  |
+    10  |        ::    ::  |  |  ::    ::        |  |  ::    ::    ::  |
+     9  |  ::::::::::::::  |  |  ::::::::::::::  |  |  ::::::::::::::  |
+     8  |      ::::::      |  |      ::::::      |  |      ::::::      |
+     7  |      ::::::      |  |      ::::::      |  |      ::::::      |
+     6  |      ::::::      |  |      ::::::      |  |      ::::::      |
+     5  |    ::::::::::    |  |::::::::::::      |  |    ::::::::::    |
+     4  |    ::      ::    |  |        ::        |  |    ::      ::    |
+     3  |    ::      ##    |  |        ##        |  |    ##      ::    |
+     2  |    ::      ##    |  |        ##  XX    |  |XX  ##      ::    |
+     1  |  ::::      ##::  |  |      ::####XX    |  |XX####      ::::  |
+        +------------------+  +------------------+  +------------------+
+         a b c d e f g h i     9 8 7 6 5 4 3 2 1     r s t u v w x y z
+    ## dark    XX dark, but outside the outline    :: still to darken
+    ok sculpture 1, The Dustbin Disco: 7 of 123 points
+    """
+}
+
+test "why names each piece in the beam, nearest the lamp first" {
+  expect shown("why g 1") == """
+    From the south lamp, the beam meets:
+      bo's boot 2, at g3 1
+      ann's pipe 1, at g5 1
+    ok g 1 on the north wall, inside the outline, is dark
+    """
+  expect shown("why 9 12") == "ok 9 12 on the east wall, outside the outline, is lit"
+  expect shown("why k 1") fails refusal.Refusal.usage("why COLUMN LEVEL")
+}
