@@ -29,6 +29,8 @@ pub fn Junk.new(id: PieceId, kind: Kind) -> Junk {
   Junk { id, kind, cubes: from_handle(cubes_of(kind).map(((x, y, z)) => Offset { x, y, z })) }
 }
 
+pub fn Junk.label(self) -> Text { "{@kind.name} {@id}" }
+
 // Moves the cubes so that their handle is at the origin.
 pub fn from_handle(cubes: [Offset]) -> List<Offset> {
   sorted = cubes.sorted_by(cube => (cube.z, cube.y, cube.x))

@@ -1,7 +1,7 @@
 // These tests run the real main on a simulated network, disk and clock.
 import tasks
 import server/scenarios {
-  checkpoint, count_writes_containing, power_loss, send_sigterm, start, write_bytes,
+  checkpoint, count_writes_containing, power_loss, send_sigterm, start, wait, write_bytes,
   write_bytes_until,
 }
 
@@ -102,5 +102,67 @@ test "a shutdown doesn't wait for an idle player" {
     send_sigterm()
     expect since.exit_codes() == [0]
     expect checkpoint().at - since.at < 1000
+  })
+}
+
+// ## The cart
+// Its first load is tin 1, pipe 2, drainpipe 3, broom 4, boot 5, tap 6, umbrella 7, chair 8,
+// spring 9 and kettle 10.
+
+test "a player picks one piece at a time, and turns it" {
+  with_server(() => {
+    connect("visitor")
+    expect ask("visitor", "pick 5") == "no signup or login first"
+
+    join("ann")
+    expect ask("ann", "turn").starts_with("no your hands are empty")
+    expect ask("ann", "pick 5") == "ok you hold boot 5"
+    expect ask("ann", "pick 6").starts_with("no your hands are full")
+    expect ask("ann", "turn 4") == "no write it as: turn [1-3]"
+    expect send("ann", "turn 2") == """
+      bottom     1 up
+      @ #        . #
+      Layers from above, north at the top. @ is the cube that you hold it by.
+      ok you hold boot 5
+
+      """
+    expect ask("ann", "toss") == "ok you toss boot 5 over the fence"
+    expect ask("ann", "pick 5") == "no piece 5 isn't in the cart"
+    expect ask("ann", "pick 6") == "ok you hold tap 6"
+  })
+}
+
+test "the cart keeps delivering new pieces until it's full" {
+  with_server(() => {
+    join("ann")
+    for id in 1..=10 {
+      expect ask("ann", "pick {id}").starts_with("ok") and ask("ann", "toss").starts_with("ok")
+    }
+
+    wait(1m)
+    expect ask("ann", "cart") == "ok the cart has 10 pieces"
+    expect ask("ann", "pick 21") == "no piece 21 isn't in the cart"
+    expect ask("ann", "pick 20").starts_with("ok")
+  })
+}
+
+test "of three who pick one piece at once, only one gets it" {
+  with_server(() => {
+    names = ["ann", "bo", "cy"]
+    for name in names { join(name) }
+    replies = simulate(only: [], () => tasks.map(names, name => ask(name, "pick 10")))
+    refused = "no piece 10 isn't in the cart"
+    expect replies.sorted() == [refused, refused, "ok you hold kettle 10"]
+  })
+}
+
+test "a player who picks too fast has to wait, and others don't" {
+  with_server(() => {
+    for name in ["ann", "bo"] { join(name) }
+    for _ in 0..21 { _ = ask("ann", "pick 99") }
+    expect ask("ann", "pick 1").starts_with("no that's too many")
+    expect ask("bo", "pick 2") == "ok you hold pipe 2"
+    wait(5s)
+    expect ask("ann", "pick 1") == "ok you hold tin 1"
   })
 }

@@ -2,6 +2,7 @@
 // square.
 import ./dances { Dance }
 import ./grid { Level, reach }
+import ./junk { Junk, Offset }
 import ./shadows { Square, Wall }
 import ./yard { Piece }
 
@@ -14,6 +15,11 @@ fn side_by_side(panels: [Picture], gap: Str) -> Picture {
     parts = List.filled_by(panels.size, i => (panels[i].get(row) else "").pad_end(widths[i]))
     parts.join(gap).trim_end()
   })
+}
+
+// Puts the pictures in rows of `count`, with a blank line after each row.
+fn in_rows(panels: [Picture], count: Int) -> Picture {
+  panels.chunks(count).map(row => side_by_side(row, "  ") + [""]).flat_map(lines => lines)
 }
 
 // ## Walls
@@ -50,4 +56,46 @@ pub fn walls(dance: Dance, pieces: [Piece]) -> Picture {
 
   side_by_side([levels] + panels, "  ")
     + ["## dark    XX dark, but outside the outline    :: still to darken"]
+}
+
+// ## Junk
+
+// Returns each value that the cubes reach along one axis, from the least.
+fn span(piece: Junk, axis: fn(Offset) -> Int) -> List<Int> {
+  Set.of(piece.cubes.map(axis)).keys().sorted()
+}
+
+// Each piece, as seen from the south.
+pub fn cart_load(load: [Junk]) -> Picture {
+  panels = load.map(piece => {
+    rows = span(piece, cube => cube.z).reversed().map(z => {
+      span(piece, cube => cube.x)
+        .map(x => {
+          if piece.cubes.any(cube => cube.x == x and cube.z == z) { "[]" } else { "  " }
+        })
+        .join("")
+    })
+
+    [piece.label().pad_end(14)] + rows
+  })
+
+  in_rows(panels, 5)
+}
+
+// The piece's layers, each as seen from above.
+pub fn in_hand(piece: Junk) -> Picture {
+  layers = span(piece, cube => cube.z).map(z => {
+    rows = span(piece, cube => cube.y).reversed().map(y => {
+      span(piece, cube => cube.x).map(x => layer_mark(piece, Offset { x, y, z })).join(" ")
+    })
+
+    [(if z == 0 { "bottom" } else { "{z} up" }).pad_end(9)] + rows
+  })
+
+  side_by_side(layers, "  ")
+    + ["Layers from above, north at the top. @ is the cube that you hold it by."]
+}
+
+fn layer_mark(piece: Junk, at: Offset) -> Text {
+  if at == Offset { x: 0, y: 0, z: 0 } { "@" } else if piece.cubes.has(at) { "#" } else { "." }
 }

@@ -1,12 +1,17 @@
 // Turns a line into a request.
+import ./junk { PieceId, Rotation }
 import ./players { Name }
 import ./refusal { Refusal }
 import ./shadows { Square }
 
-pub type View = look | why(Square)
+pub type View = look | why(Square) | cart | hand
+
+pub type QuarterTurns = Int where 1 <= it <= 3
+pub type Move = pick(PieceId) | rotate(Rotation, QuarterTurns) | toss
 
 pub type Request =
   | view(View)
+  | move(Move)
   | sign_up(name: Name, password: Text)
   | log_in(name: Name, password: Text)
   | help
@@ -17,6 +22,13 @@ table Verb | arguments: Str  | purpose: Str {
   login    | "NAME PASSWORD" | "come back as one"
   look     | ""              | "see the three walls and the score"
   why      | "COLUMN LEVEL"  | "find what casts a wall square, as in: why e 3"
+  cart     | ""              | "see what the cart has brought"
+  pick     | "NUMBER"        | "pick a piece from the cart"
+  hand     | ""              | "see the piece that you hold"
+  turn     | "[1-3]"         | "turn it clockwise, by that many quarters"
+  tip      | "[1-3]"         | "tip its top to the north"
+  roll     | "[1-3]"         | "roll its top to the east"
+  toss     | ""              | "throw it away"
   help     | ""              | "show this list"
   quit     | ""              | "leave"
 }
@@ -41,6 +53,13 @@ fn parse_arguments(verb: Verb, arguments: [Str]) -> Request? {
     (:login, [name, password]) => :log_in(parse_name(name), password)
     (:look, []) => :view(:look)
     (:why, [column, level]) => :view(:why(try shadows.parse_square(column.lower_ascii(), level)))
+    (:cart, []) => :view(:cart)
+    (:pick, [number]) => :move(:pick(try parse_id(number)))
+    (:hand, []) => :view(:hand)
+    (:turn, _) => :move(:rotate(:turn, try parse_turns(arguments)))
+    (:tip, _) => :move(:rotate(:tip, try parse_turns(arguments)))
+    (:roll, _) => :move(:rotate(:roll, try parse_turns(arguments)))
+    (:toss, []) => :move(:toss)
     (:help, []) => :help
     (:quit, []) => :quit
     else => none
@@ -48,3 +67,13 @@ fn parse_arguments(verb: Verb, arguments: [Str]) -> Request? {
 }
 
 fn parse_name(word: Str) -> Name { Name.of(word.lower_ascii()) else fail Refusal.bad_name }
+
+fn parse_id(word: Str) -> PieceId? { PieceId.of(try word.to_int()) }
+
+fn parse_turns(arguments: [Str]) -> QuarterTurns? {
+  match arguments {
+    [] => 1
+    [count] => QuarterTurns.of(try count.to_int())
+    else => none
+  }
+}

@@ -17,6 +17,10 @@ pub type Refusal =
   | not_in_yard(PieceId)
   | not_yours(builder: Text)
   | empty_yard
+  | not_in_cart(PieceId)
+  | not_signed_in
+  | hands_full
+  | hands_empty
 
 // Returns the words that the player sees.
 pub fn Refusal.message(self) -> Text {
@@ -36,5 +40,9 @@ pub fn Refusal.message(self) -> Text {
     :not_in_yard(id) => "piece {id} isn't in the yard"
     :not_yours(builder) => "that's {builder}'s piece, and {builder} is still building"
     :empty_yard => "there's nothing in the yard to bow for"
+    :not_in_cart(id) => "piece {id} isn't in the cart"
+    :not_signed_in => "signup or login first"
+    :hands_full => "your hands are full, so put or toss what you have"
+    :hands_empty => "your hands are empty, so pick something from the cart"
   }
 }

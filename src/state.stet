@@ -2,6 +2,8 @@
 import server/rules
 import server/saved_state
 import server/store
+import ./cart { Cart }
+import ./junk { Junk }
 import ./players { Account, Name }
 import ./refusal { Refusal }
 import ./stage { Stage }
@@ -10,6 +12,8 @@ const max_players = 100_000
 
 pub type State {
   pub readonly accounts: store.Table<Name, Account> = store.Table(max_rows: max_players),
+  hands: store.Table<Name, Junk> = store.Table(max_rows: max_players),
+  pub cart: Cart = Cart(),
   pub stage: Stage = Stage(),
 }
 
@@ -39,4 +43,22 @@ pub fn State.add_account(edit self, name: Name, account: Account) {
   if @accounts.has(name) { fail Refusal.name_taken }
   if @accounts.size() >= max_players { fail Refusal.too_many_players }
   @accounts.insert(name, account)
+}
+
+// ## Hands
+// A player holds one piece at most, and keeps it between visits.
+
+pub fn State.held_by(self, player: Name) -> Junk {
+  @hands.get(player) else fail Refusal.hands_empty
+}
+
+pub fn State.pick_up(edit self, player: Name, piece: Junk) {
+  if @hands.has(player) { fail Refusal.hands_full }
+  @hands.insert(player, piece)
+}
+
+pub fn State.let_go(edit self, player: Name) -> Junk {
+  piece = @held_by(player)
+  @hands.remove(player)
+  piece
 }

@@ -4,14 +4,20 @@ import net
 import tasks
 import server/account
 import server/listener
+import server/rate
+import ./moves
 import ./players { Name }
-import ./protocol { Request }
+import ./protocol { Move, Request }
 import ./refusal { Refusal }
 import ./sign_in
 import ./state { database }
 import ./views
 
 const max_line_size = 256
+
+// These are for each player. Nobody can pick as fast as the cart delivers, and so keep it empty.
+const all_moves = rate.Rate { name: "moves", n: 120, per: 1m, burst: 120 }
+const picks = rate.Rate { name: "picks", n: 15, per: 1m, burst: 20 }
 
 pub const options: listener.Options = listener.Options {
   idle_timeout: 1h,
@@ -74,7 +80,8 @@ fn Session.respond(edit self, edit connection: listener.Connection, line: [u8]) 
 
 fn Session.run(edit self, edit connection: listener.Connection, request: Request) -> Text {
   match request {
-    :view(view) => views.show(database.state(), view)
+    :view(view) => views.show(database.state(), @player, view)
+    :move(move) => play(@player else fail Refusal.not_signed_in, move)
     :sign_up(name, password) => {
       sign_in.sign_up(connection.source(), name, password)
       @player = name
@@ -95,6 +102,12 @@ fn Session.run(edit self, edit connection: listener.Connection, request: Request
       "ok goodbye"
     }
   }
+}
+
+fn play(player: Name, move: Move) -> Text {
+  if not rate.spend(all_moves, player, 1) { fail Refusal.too_fast }
+  if move is :pick(_) and not rate.spend(picks, player, 1) { fail Refusal.too_fast }
+  state.change((game, now) => moves.play(edit game, player, move, now))
 }
 
 // The listener calls this whenever a connection ends, unless handle_connection returned normally.

@@ -1,14 +1,22 @@
 // The replies to commands that only look.
+import ./junk { Junk }
 import ./pictures
+import ./players { Name }
 import ./protocol { View }
+import ./refusal { Refusal }
 import ./shadows { Square }
 import ./stage { Stage }
 import ./state { State }
 
-pub fn show(game: State, view: View) -> Text {
+pub fn show(game: State, player: Name?, view: View) -> Text {
   match view {
     :look => look(game.stage)
     :why(square) => why(game.stage, square)
+    :cart => reply(
+      pictures.cart_load(game.cart.load),
+      "the cart has {game.cart.load.size.with_noun("piece", "pieces")}",
+    )
+    :hand => holding(game.held_by(player else fail Refusal.not_signed_in))
   }
 }
 
@@ -18,6 +26,8 @@ pub fn reply(lines: [Text], summary: Str) -> Text { (lines + ["ok {summary}"]).j
 pub fn points(current: Stage) -> Text {
   "{current.score()} of {current.dance.perfect_score()} points"
 }
+
+pub fn holding(piece: Junk) -> Text { reply(pictures.in_hand(piece), "you hold {piece.label()}") }
 
 fn look(current: Stage) -> Text {
   reply(

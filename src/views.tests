@@ -17,7 +17,7 @@ fn sample() -> State {
 
 fn shown(line: Str) -> Text {
   :view(view) = protocol.parse(line.bytes) else panic("that isn't a view")
-  show(sample(), view)
+  show(sample(), "ann", view)
 }
 
 test "look shows each shadow over its outline" {

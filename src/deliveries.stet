@@ -1,0 +1,16 @@
+// Keeps the cart coming. A full cart waits, so that a piece doesn't vanish as someone asks for it.
+import tasks
+import ./junk { Kind }
+import ./state { database }
+
+const interval = 3s
+
+pub fn run() {
+  while tasks.sleep(interval) is :woke {
+    if not database.state().cart.has_room() { continue }
+    kind = Kind.all[Random.below(Kind.all.size)]
+    state.change((game, _) => game.cart.deliver(kind)) catch e {
+      Log.line("a delivery wasn't saved: {e}")
+    }
+  }
+}
