@@ -1,8 +1,8 @@
 // These tests run the real main on a simulated network, disk and clock.
 import tasks
 import server/scenarios {
-  checkpoint, count_writes_containing, power_loss, send_sigterm, start, wait, write_bytes,
-  write_bytes_until,
+  checkpoint, count_writes_containing, power_loss, send_sigterm, set_disk_fault, start, wait,
+  write_bytes, write_bytes_until,
 }
 
 with scenarios
@@ -164,5 +164,100 @@ test "a player who picks too fast has to wait, and others don't" {
     expect ask("bo", "pick 2") == "ok you hold pipe 2"
     wait(5s)
     expect ask("ann", "pick 1") == "ok you hold tin 1"
+  })
+}
+
+// ## Building
+
+fn build(name: Str, id: Int, target: Str) {
+  expect ask(name, "pick {id}").starts_with("ok") and ask(name, "put {target}").starts_with("ok")
+}
+
+test "two players build on each other's work, and then move on to the next dance" {
+  with_server(() => {
+    for name in ["ann", "bo"] { join(name) }
+    _ = ask("ann", "pick 3")
+    expect ask("ann", "preview e5") == "ok at e5 1 it would score -4"
+    expect ask("ann", "put g5 2") == "no nothing is under it to hold it up"
+    expect ask("ann", "put g5") == "ok you put drainpipe 3 at g5 1: +12, 12 of 123 points"
+
+    _ = ask("bo", "pick 4")
+    expect ask("bo", "put c5 4") == "no piece 3 is in the way"
+    expect ask("bo", "put c5") == "ok you put broom 4 at c5 5: +11, 23 of 123 points"
+
+    expect ask("ann", "lift 3") == "no that would bring down piece 4, which is bo's"
+    expect ask("ann", "lift 4") == "no that's bo's piece, and bo is still building"
+    expect ask("ann", "bow") == "ok you bow. Still building: bo"
+    expect ask("bo", "bow") == "ok the curtain falls on sculpture 1. Next is Swan Landfill"
+    expect ask("ann", "look") == "ok sculpture 2, Swan Landfill: 0 of 120 points"
+  })
+}
+
+test "a lifted piece comes back to empty hands, and your own pieces on it are lost" {
+  with_server(() => {
+    join("ann")
+    build("ann", 3, "g5")
+    build("ann", 4, "c5")
+    _ = ask("ann", "pick 1")
+    expect ask("ann", "lift 3").starts_with("no your hands are full")
+    expect ask("ann", "look").ends_with(": 23 of 123 points")
+
+    _ = ask("ann", "toss")
+    expect ask("ann", "lift 3")
+      == "ok you lifted drainpipe 3, and lost 1 piece that it held up: -23, 0 of 123 points"
+    expect ask("ann", "put c5") == "ok you put drainpipe 3 at c5 1: +12, 12 of 123 points"
+  })
+}
+
+test "of two who put a piece in one place at once, only one succeeds" {
+  with_server(() => {
+    for name in ["ann", "bo"] { join(name) }
+    for (name, id) in [("ann", 1), ("bo", 3)] { _ = ask(name, "pick {id}") }
+    replies = simulate(only: [], () => tasks.map(["ann", "bo"], name => ask(name, "put g5 1")))
+    expect replies.count(reply => reply.starts_with("ok you put")) == 1
+    expect replies.count(reply => reply.ends_with("is in the way")) == 1
+  })
+}
+
+test "a support can't be lifted just as someone else builds on it" {
+  with_server(() => {
+    for name in ["ann", "bo"] { join(name) }
+    build("ann", 3, "g5")
+    _ = ask("bo", "pick 4")
+    (lifted, put) =
+      simulate(only: [], () => tasks.all(() => ask("ann", "lift 3"), () => ask("bo", "put c5 5")))
+    expect if lifted.starts_with("ok") {
+      put == "no nothing is under it to hold it up"
+    } else {
+      lifted == "no that would bring down piece 4, which is bo's" and put.starts_with("ok")
+    }
+  })
+}
+
+test "whatever fails, a piece is either held or in the yard, and a confirmed move is kept" {
+  with_server(() => {
+    join("ann")
+    _ = ask("ann", "pick 3")
+    reply = simulate(() => ask("ann", "put g5"))
+
+    log_in("ann-again", "ann")
+    is_in_yard = ask("ann-again", "why g 1").ends_with("is dark")
+    is_held = ask("ann-again", "hand") == "ok you hold drainpipe 3"
+    expect is_in_yard != is_held
+    if reply.starts_with("ok") { expect is_in_yard }
+    if reply.starts_with("no that couldn't be saved") { expect is_held }
+  })
+}
+
+test "a move that can't be saved is refused, and can be made again" {
+  with_server(() => {
+    join("ann")
+    _ = ask("ann", "pick 3")
+    set_disk_fault(:full)
+    expect ask("ann", "put g5") == "no that couldn't be saved, so try again later"
+    expect ask("ann", "why g 1").ends_with("is lit")
+
+    set_disk_fault(:ok)
+    expect ask("ann", "put g5").starts_with("ok you put")
   })
 }

@@ -1,12 +1,14 @@
 // The commands that change the game. Each edits a draft of the State, which is discarded if the
 // command is refused.
+import ./junk { PieceId }
+import ./pictures
 import ./players { Name }
-import ./protocol { Move }
+import ./protocol { Move, Target }
 import ./state { State }
 import ./views
 
 // Returns the reply.
-pub fn play(edit game: State, player: Name, move: Move, _now: Moment) -> Text {
+pub fn play(edit game: State, player: Name, move: Move, now: Moment) -> Text {
   match move {
     :pick(id) => {
       piece = game.cart.hand_out(id)
@@ -20,5 +22,42 @@ pub fn play(edit game: State, player: Name, move: Move, _now: Moment) -> Text {
       views.holding(piece)
     }
     :toss => views.reply([], "you toss {game.let_go(player).label()} over the fence")
+    :put(target) => put(edit game, player, target, now)
+    :lift(id) => lift(edit game, player, id, now)
+    :bow => bow(edit game, player, now)
   }
+}
+
+fn put(edit game: State, player: Name, target: Target, now: Moment) -> Text {
+  score_before = game.stage.score()
+  held = game.let_go(player)
+  piece = game.stage.heap.position(held, player, target.spot, target.level)
+  game.stage.put(piece, now)
+  report(game, "put {held.label()} at {piece.place_name()}", score_before)
+}
+
+fn lift(edit game: State, player: Name, id: PieceId, now: Moment) -> Text {
+  score_before = game.stage.score()
+  lifted = game.stage.lift(id, player, now)
+  held = lifted.piece.as_junk()
+  game.pick_up(player, held)
+
+  var deed = "lifted {held.label()}"
+  if not lifted.fallen.is_empty() {
+    deed.add(", and lost {lifted.fallen.size.with_noun("piece", "pieces")} that it held up")
+  }
+
+  report(game, deed, score_before)
+}
+
+// Returns the reply to a move that changed the sculpture.
+fn report(game: State, deed: Str, score_before: Int) -> Text {
+  outcome = "{deed}: {views.signed(game.stage.score() - score_before)}, {views.points(game.stage)}"
+  views.reply(pictures.walls(game.stage.dance, game.stage.heap.pieces), "you {outcome}")
+}
+
+fn bow(edit game: State, player: Name, now: Moment) -> Text {
+  finale = "the curtain falls on sculpture {game.stage.id}. Next is {game.stage.dance.next().title}"
+  if game.stage.bow(player, now) { return views.reply([], finale) }
+  views.reply([], "you bow. Still building: {game.stage.active_builders(now).join(", ")}")
 }

@@ -1,13 +1,24 @@
 // Turns a line into a request.
+import ./grid { Level, Spot }
 import ./junk { PieceId, Rotation }
 import ./players { Name }
 import ./refusal { Refusal }
 import ./shadows { Square }
 
-pub type View = look | why(Square) | cart | hand
+// Where a piece's handle goes. With no level, the piece is lowered from above.
+pub data Target { spot: Spot, level: Level? }
+
+pub type View = look | why(Square) | cart | hand | preview(Target)
 
 pub type QuarterTurns = Int where 1 <= it <= 3
-pub type Move = pick(PieceId) | rotate(Rotation, QuarterTurns) | toss
+
+pub type Move =
+  | pick(PieceId)
+  | rotate(Rotation, QuarterTurns)
+  | toss
+  | put(Target)
+  | lift(PieceId)
+  | bow
 
 pub type Request =
   | view(View)
@@ -29,6 +40,10 @@ table Verb | arguments: Str  | purpose: Str {
   tip      | "[1-3]"         | "tip its top to the north"
   roll     | "[1-3]"         | "roll its top to the east"
   toss     | ""              | "throw it away"
+  preview  | "SPOT [LEVEL]"  | "see what put would do"
+  put      | "SPOT [LEVEL]"  | "lower it onto a spot, or fit it in at a level"
+  lift     | "NUMBER"        | "take a piece back out of the yard"
+  bow      | ""              | "finish; when all builders have, the next dance begins"
   help     | ""              | "show this list"
   quit     | ""              | "leave"
 }
@@ -60,6 +75,10 @@ fn parse_arguments(verb: Verb, arguments: [Str]) -> Request? {
     (:tip, _) => :move(:rotate(:tip, try parse_turns(arguments)))
     (:roll, _) => :move(:rotate(:roll, try parse_turns(arguments)))
     (:toss, []) => :move(:toss)
+    (:preview, _) => :view(:preview(try parse_target(arguments)))
+    (:put, _) => :move(:put(try parse_target(arguments)))
+    (:lift, [number]) => :move(:lift(try parse_id(number)))
+    (:bow, []) => :move(:bow)
     (:help, []) => :help
     (:quit, []) => :quit
     else => none
@@ -74,6 +93,15 @@ fn parse_turns(arguments: [Str]) -> QuarterTurns? {
   match arguments {
     [] => 1
     [count] => QuarterTurns.of(try count.to_int())
+    else => none
+  }
+}
+
+fn parse_target(arguments: [Str]) -> Target? {
+  spot = try grid.parse_spot((try arguments.first()).lower_ascii())
+  match arguments[1..] {
+    [] => Target { spot, level: none }
+    [level] => Target { spot, level: try grid.parse_level(level) }
     else => none
   }
 }

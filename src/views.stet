@@ -2,7 +2,7 @@
 import ./junk { Junk }
 import ./pictures
 import ./players { Name }
-import ./protocol { View }
+import ./protocol { Target, View }
 import ./refusal { Refusal }
 import ./shadows { Square }
 import ./stage { Stage }
@@ -17,6 +17,7 @@ pub fn show(game: State, player: Name?, view: View) -> Text {
       "the cart has {game.cart.load.size.with_noun("piece", "pieces")}",
     )
     :hand => holding(game.held_by(player else fail Refusal.not_signed_in))
+    :preview(target) => preview(game, player else fail Refusal.not_signed_in, target)
   }
 }
 
@@ -34,6 +35,20 @@ fn look(current: Stage) -> Text {
     pictures.walls(current.dance, current.heap.pieces),
     "sculpture {current.id}, {current.dance.title}: {points(current)}",
   )
+}
+
+fn preview(game: State, player: Name, target: Target) -> Text {
+  var heap = copy game.stage.heap
+  piece = heap.position(game.held_by(player), player, target.spot, target.level)
+  heap.place(piece)
+
+  dance = game.stage.dance
+  gain = dance.score(heap.pieces) - game.stage.score()
+  reply(pictures.walls(dance, heap.pieces), "at {piece.place_name()} it would score {signed(gain)}")
+}
+
+pub fn signed(gain: Int) -> Text {
+  if gain > 0 { "+{gain}" } else { "{gain}" }
 }
 
 fn why(current: Stage, square: Square) -> Text {

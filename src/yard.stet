@@ -1,13 +1,22 @@
 // The sculpture. Other modules can't write its pieces, so its rules hold everywhere.
 import server/store
 import ./grid { Cell, Level, Spot }
-import ./junk { Junk, Kind, PieceId }
+import ./junk { Junk, Kind, Offset, PieceId }
 import ./players { Name }
 import ./refusal { Refusal }
 
 pub data Piece { id: PieceId, kind: Kind, builder: Name, cells: List<Cell> }
 
+// Its first cell is where its handle was put.
+pub fn Piece.place_name(self) -> Text { @cells[0].name() }
+
 pub fn Piece.label(self) -> Text { "{@builder}'s {@kind.name} {@id}" }
+
+// Returns the piece as it is in a player's hands, still turned the same way.
+pub fn Piece.as_junk(self) -> Junk {
+  cubes = @cells.map(cell => Offset { x: cell.x, y: cell.y, z: cell.z })
+  Junk { id: @id, kind: @kind, cubes: junk.from_handle(cubes) }
+}
 
 // The pieces are in an order that they could have been stacked in. So following supports from any
 // piece leads to the ground, and pieces that only hold each other up don't count as supported.
