@@ -261,3 +261,29 @@ test "a move that can't be saved is refused, and can be made again" {
     expect ask("ann", "put g5").starts_with("ok you put")
   })
 }
+
+// ## Performances
+
+test "a sculpture is preserved at its best, through a wrecking, a sweep and a power failure" {
+  with_server(() => {
+    for name in ["bo", "ann"] { join(name) }
+    build("ann", 3, "g5")
+    build("bo", 4, "c5")
+    for line in ["lift 4", "put a1", "bow"] { expect ask("bo", line).starts_with("ok") }
+    expect ask("ann", "bow").starts_with("ok the curtain falls")
+
+    power_loss()
+    start([])
+    connect("visitor")
+    expect send("visitor", "best") == """
+      The Dustbin Disco, out of 123 points
+         23  sculpture 1, 2027-03-01, by ann, bo
+      Swan Landfill, out of 120 points
+        nobody has danced it yet
+      The Scrapyard Sand Dance, out of 122 points
+        nobody has danced it yet
+      ok those are the best performances
+
+      """
+  })
+}

@@ -33,7 +33,7 @@ fn put(edit game: State, player: Name, target: Target, now: Moment) -> Text {
   held = game.let_go(player)
   piece = game.stage.heap.position(held, player, target.spot, target.level)
   game.stage.put(piece, now)
-  report(game, "put {held.label()} at {piece.place_name()}", score_before)
+  conclude(edit game, "put {held.label()} at {piece.place_name()}", score_before, now)
 }
 
 fn lift(edit game: State, player: Name, id: PieceId, now: Moment) -> Text {
@@ -47,11 +47,12 @@ fn lift(edit game: State, player: Name, id: PieceId, now: Moment) -> Text {
     deed.add(", and lost {lifted.fallen.size.with_noun("piece", "pieces")} that it held up")
   }
 
-  report(game, deed, score_before)
+  conclude(edit game, deed, score_before, now)
 }
 
-// Returns the reply to a move that changed the sculpture.
-fn report(game: State, deed: Str, score_before: Int) -> Text {
+// Finishes a move that changed the sculpture, and returns its reply.
+fn conclude(edit game: State, deed: Str, score_before: Int, now: Moment) -> Text {
+  game.preserve_if_best(now)
   outcome = "{deed}: {views.signed(game.stage.score() - score_before)}, {views.points(game.stage)}"
   views.reply(pictures.walls(game.stage.dance, game.stage.heap.pieces), "you {outcome}")
 }

@@ -8,7 +8,7 @@ import ./shadows { Square }
 // Where a piece's handle goes. With no level, the piece is lowered from above.
 pub data Target { spot: Spot, level: Level? }
 
-pub type View = look | why(Square) | cart | hand | preview(Target)
+pub type View = look | why(Square) | cart | hand | preview(Target) | best
 
 pub type QuarterTurns = Int where 1 <= it <= 3
 
@@ -44,6 +44,7 @@ table Verb | arguments: Str  | purpose: Str {
   put      | "SPOT [LEVEL]"  | "lower it onto a spot, or fit it in at a level"
   lift     | "NUMBER"        | "take a piece back out of the yard"
   bow      | ""              | "finish; when all builders have, the next dance begins"
+  best     | ""              | "list the best performances of each dance"
   help     | ""              | "show this list"
   quit     | ""              | "leave"
 }
@@ -79,6 +80,7 @@ fn parse_arguments(verb: Verb, arguments: [Str]) -> Request? {
     (:put, _) => :move(:put(try parse_target(arguments)))
     (:lift, [number]) => :move(:lift(try parse_id(number)))
     (:bow, []) => :move(:bow)
+    (:best, []) => :view(:best)
     (:help, []) => :help
     (:quit, []) => :quit
     else => none

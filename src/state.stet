@@ -3,6 +3,8 @@ import server/rules
 import server/saved_state
 import server/store
 import ./cart { Cart }
+import ./dances { Dance }
+import ./hall { Hall, Performance }
 import ./junk { Junk }
 import ./players { Account, Name }
 import ./refusal { Refusal }
@@ -15,6 +17,7 @@ pub type State {
   hands: store.Table<Name, Junk> = store.Table(max_rows: max_players),
   pub cart: Cart = Cart(),
   pub stage: Stage = Stage(),
+  halls: store.Table<Text, Hall> = store.Table(),  // By the name of the dance.
 }
 
 pub State is store.Tables
@@ -61,4 +64,20 @@ pub fn State.let_go(edit self, player: Name) -> Junk {
   piece = @held_by(player)
   @hands.remove(player)
   piece
+}
+
+// ## Performances
+
+pub fn State.hall_of(self, dance: Dance) -> Hall { @halls.get(dance.name) else Hall() }
+
+// Call this whenever the sculpture changes, so that its best moment is kept whatever is done to it
+// afterward.
+pub fn State.preserve_if_best(edit self, now: Moment) {
+  score = @stage.score()
+  if score <= 0 { return }  // An empty yard does as well.
+
+  var updated = @hall_of(@stage.dance)
+  if updated.offer(Performance { sculpture: @stage.id, score, at: now, heap: @stage.heap }) {
+    @halls.put(@stage.dance.name, updated)
+  }
 }

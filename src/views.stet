@@ -1,4 +1,7 @@
 // The replies to commands that only look.
+import time
+import ./dances { Dance }
+import ./hall { Performance }
 import ./junk { Junk }
 import ./pictures
 import ./players { Name }
@@ -7,6 +10,7 @@ import ./refusal { Refusal }
 import ./shadows { Square }
 import ./stage { Stage }
 import ./state { State }
+import ./yard
 
 pub fn show(game: State, player: Name?, view: View) -> Text {
   match view {
@@ -18,6 +22,7 @@ pub fn show(game: State, player: Name?, view: View) -> Text {
     )
     :hand => holding(game.held_by(player else fail Refusal.not_signed_in))
     :preview(target) => preview(game, player else fail Refusal.not_signed_in, target)
+    :best => best(game)
   }
 }
 
@@ -58,4 +63,23 @@ fn why(current: Stage, square: Square) -> Text {
   subject = "{square.name()} on the {square.wall.name} wall, {place} the outline,"
   if casters.is_empty() { return reply([], "{subject} is lit") }
   reply(["From the {square.wall.lamp} lamp, the beam meets:"] + lines, "{subject} is dark")
+}
+
+fn best(game: State) -> Text {
+  var lines = List<Text>()
+  for dance in Dance.all {
+    lines.push("{dance.title}, out of {dance.perfect_score()} points")
+    performances = game.hall_of(dance).best
+    if performances.is_empty() { lines.push("  nobody has danced it yet") }
+    for performance in performances {
+      lines.push("{"{performance.score}".pad_start(5)}  {credits(performance)}")
+    }
+  }
+
+  reply(lines, "those are the best performances")
+}
+
+fn credits(performance: Performance) -> Text {
+  builders = yard.builders(performance.heap.pieces).join(", ")
+  "sculpture {performance.sculpture}, {time.date(performance.at)}, by {builders}"
 }

@@ -1,0 +1,55 @@
+// The best performances of one dance.
+import server/store
+import ./stage { SculptureId }
+import ./yard { Yard }
+
+const places = 10
+
+// A sculpture as it stood at its best.
+pub data Performance { sculpture: SculptureId, score: Int, at: Moment, heap: Yard }
+
+pub type Hall { pub readonly best: List<Performance> = [] }
+  claim @best.size <= 10
+
+  // The highest scores come first, and no sculpture has two places.
+  // allow(slow-guard): there are ten places.
+  claim every i, later in @best {
+    every j in 0..i {
+      @best[j].score >= later.score and @best[j].sculpture != later.sculpture
+    }
+  }
+
+pub Hall is store.Row
+
+pub fn Hall.new() -> Hall { Hall {} }
+
+// Whether this performance is preserved, or has no need to be: its own sculpture has done as well,
+// or ten others have.
+spec fn Hall.does_justice_to(self, performance: Performance) -> Bool {
+  (any kept in @best {
+    kept.sculpture == performance.sculpture and kept.score >= performance.score
+  }) or (@best.size == 10 and every kept in @best { kept.score >= performance.score })
+}
+
+// Preserves the performance if it earns a place, and returns whether it did. In a tie, the earlier
+// performance stays ahead.
+pub fn Hall.offer(edit self, new: Performance) -> Bool {
+  claim result == not (old self).does_justice_to(new)
+  claim if result { @best.has(new) } else { @best == old @best }
+  claim every kept in @best { kept == new or (old @best).has(kept) }
+
+  // A performance only gives way to a better one, and only if there's no room for both.
+  claim every kept in old @best {
+    @best.has(kept) or (new.score > kept.score and @does_justice_to(kept))
+  }
+
+  rival = @best.find_where(kept => kept.sculpture == new.sculpture)
+    else if @best.size == places { places - 1 } else { none }
+  if rival is some(at) {
+    if @best[at].score >= new.score { return false }
+    @best.remove(at)
+  }
+
+  @best.insert(@best.find_where(kept => kept.score < new.score) else @best.size, new)
+  true
+}
