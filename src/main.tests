@@ -282,8 +282,49 @@ test "a sculpture is preserved at its best, through a wrecking, a sweep and a po
         nobody has danced it yet
       The Scrapyard Sand Dance, out of 122 points
         nobody has danced it yet
-      ok those are the best performances
+      ok replay a sculpture's number to see it dance
 
       """
+
+    replay = send("visitor", "replay 1")
+    expect replay.contains("|    ##########    |")
+    expect replay.ends_with(
+      "ok The Dustbin Disco, 23 points: sculpture 1, 2027-03-01, by ann, bo\n"
+    )
+    expect ask("visitor", "replay 2") == "no sculpture 2 isn't among the best"
+  })
+}
+
+test "the lamps light up in turn, half a second apart, and each shows its own wall's shadow" {
+  with_server(() => {
+    join("ann")
+    build("ann", 5, "b4")
+    since = checkpoint()
+    lines = send("ann", "dance").lines().map(line => copy line)
+    expect 6_000 <= checkpoint().at - since.at < 6_500
+    expect lines.size == 12 * 15 + 1
+
+    // The boot is at b4 1, c4 1 and b4 2.
+    bar = [
+      ("   (O)   .    .     north wall", "|  ##              |", "|  ####            |"),
+      ("    .   (O)   .     east wall", "|          ##      |", "|          ##      |"),
+      ("    .    .   (O)    corner wall", "|            ##    |", "|          ####    |"),
+    ]
+    for i in 0..12 {
+      frame = lines[i * 15..]
+      (heading, upper, lower) = bar[i % 3]
+      expect frame[1] == heading and frame[12] == upper and frame[13] == lower
+    }
+  })
+}
+
+test "a shutdown cuts a dance short" {
+  with_server(() => {
+    connect("visitor")
+    _ = write_bytes("visitor", "dance\n", 1s)
+    since = checkpoint()
+    send_sigterm()
+    expect since.exit_codes() == [0]
+    expect checkpoint().at - since.at < 1000
   })
 }

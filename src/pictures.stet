@@ -58,6 +58,14 @@ pub fn walls(dance: Dance, pieces: [Piece]) -> Picture {
     + ["## dark    XX dark, but outside the outline    :: still to darken"]
 }
 
+// One frame of the dance: a wall while its lamp is lit, with a row of lamps above it.
+pub fn frame(wall: Wall, pieces: [Piece]) -> Picture {
+  dark = shadows.dark_squares(pieces)
+  lamps = Wall.all.map(each_wall => if each_wall == wall { "(O)" } else { " . " }).join("  ")
+  heading: Picture = ["", "   {lamps}    {wall.name} wall"]
+  heading + wall_rows(wall, square => if dark.has(square) { "##" } else { "  " })
+}
+
 // ## Junk
 
 // Returns each value that the cubes reach along one axis, from the least.

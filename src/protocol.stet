@@ -4,6 +4,7 @@ import ./junk { PieceId, Rotation }
 import ./players { Name }
 import ./refusal { Refusal }
 import ./shadows { Square }
+import ./stage { SculptureId }
 
 // Where a piece's handle goes. With no level, the piece is lowered from above.
 pub data Target { spot: Spot, level: Level? }
@@ -23,6 +24,8 @@ pub type Move =
 pub type Request =
   | view(View)
   | move(Move)
+  | dance
+  | replay(SculptureId)
   | sign_up(name: Name, password: Text)
   | log_in(name: Name, password: Text)
   | help
@@ -32,6 +35,7 @@ table Verb | arguments: Str  | purpose: Str {
   signup   | "NAME PASSWORD" | "become a player"
   login    | "NAME PASSWORD" | "come back as one"
   look     | ""              | "see the three walls and the score"
+  dance    | ""              | "watch the shadows dance"
   why      | "COLUMN LEVEL"  | "find what casts a wall square, as in: why e 3"
   cart     | ""              | "see what the cart has brought"
   pick     | "NUMBER"        | "pick a piece from the cart"
@@ -45,6 +49,7 @@ table Verb | arguments: Str  | purpose: Str {
   lift     | "NUMBER"        | "take a piece back out of the yard"
   bow      | ""              | "finish; when all builders have, the next dance begins"
   best     | ""              | "list the best performances of each dance"
+  replay   | "NUMBER"        | "watch one of them"
   help     | ""              | "show this list"
   quit     | ""              | "leave"
 }
@@ -81,6 +86,8 @@ fn parse_arguments(verb: Verb, arguments: [Str]) -> Request? {
     (:lift, [number]) => :move(:lift(try parse_id(number)))
     (:bow, []) => :move(:bow)
     (:best, []) => :view(:best)
+    (:dance, []) => :dance
+    (:replay, [number]) => :replay(try SculptureId.of(try number.to_int()))
     (:help, []) => :help
     (:quit, []) => :quit
     else => none

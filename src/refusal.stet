@@ -21,6 +21,7 @@ pub type Refusal =
   | not_signed_in
   | hands_full
   | hands_empty
+  | not_preserved(sculpture: Int)
 
 // Returns the words that the player sees.
 pub fn Refusal.message(self) -> Text {
@@ -44,5 +45,6 @@ pub fn Refusal.message(self) -> Text {
     :not_signed_in => "signup or login first"
     :hands_full => "your hands are full, so put or toss what you have"
     :hands_empty => "your hands are empty, so pick something from the cart"
+    :not_preserved(sculpture) => "sculpture {sculpture} isn't among the best"
   }
 }

@@ -8,7 +8,7 @@ import ./hall { Hall, Performance }
 import ./junk { Junk }
 import ./players { Account, Name }
 import ./refusal { Refusal }
-import ./stage { Stage }
+import ./stage { SculptureId, Stage }
 
 const max_players = 100_000
 
@@ -69,6 +69,16 @@ pub fn State.let_go(edit self, player: Name) -> Junk {
 // ## Performances
 
 pub fn State.hall_of(self, dance: Dance) -> Hall { @halls.get(dance.name) else Hall() }
+
+pub fn State.performance_of(self, sculpture: SculptureId) -> (Dance, Performance) {
+  for dance in Dance.all {
+    for performance in @hall_of(dance).best {
+      if performance.sculpture == sculpture { return (dance, performance) }
+    }
+  }
+
+  fail Refusal.not_preserved(sculpture)
+}
 
 // Call this whenever the sculpture changes, so that its best moment is kept whatever is done to it
 // afterward.

@@ -9,6 +9,7 @@ import ./moves
 import ./players { Name }
 import ./protocol { Move, Request }
 import ./refusal { Refusal }
+import ./shows
 import ./sign_in
 import ./state { database }
 import ./views
@@ -48,6 +49,7 @@ pub fn handle_connection(edit connection: listener.Connection) {
       match e {
         Refusal(reason) => "no {reason.message()}"
         error.Error(failure) => report_unsaved(failure)
+        listener.EndReason(reason) => fail reason
       }
     }
 
@@ -82,6 +84,8 @@ fn Session.run(edit self, edit connection: listener.Connection, request: Request
   match request {
     :view(view) => views.show(database.state(), @player, view)
     :move(move) => play(@player else fail Refusal.not_signed_in, move)
+    :dance => shows.of_stage(database.state()).play(edit connection)
+    :replay(sculpture) => shows.of_preserved(database.state(), sculpture).play(edit connection)
     :sign_up(name, password) => {
       sign_in.sign_up(connection.source(), name, password)
       @player = name

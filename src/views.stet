@@ -35,11 +35,12 @@ pub fn points(current: Stage) -> Text {
 
 pub fn holding(piece: Junk) -> Text { reply(pictures.in_hand(piece), "you hold {piece.label()}") }
 
+pub fn status(current: Stage) -> Text {
+  "sculpture {current.id}, {current.dance.title}: {points(current)}"
+}
+
 fn look(current: Stage) -> Text {
-  reply(
-    pictures.walls(current.dance, current.heap.pieces),
-    "sculpture {current.id}, {current.dance.title}: {points(current)}",
-  )
+  reply(pictures.walls(current.dance, current.heap.pieces), status(current))
 }
 
 fn preview(game: State, player: Name, target: Target) -> Text {
@@ -76,10 +77,10 @@ fn best(game: State) -> Text {
     }
   }
 
-  reply(lines, "those are the best performances")
+  reply(lines, "replay a sculpture's number to see it dance")
 }
 
-fn credits(performance: Performance) -> Text {
+pub fn credits(performance: Performance) -> Text {
   builders = yard.builders(performance.heap.pieces).join(", ")
   "sculpture {performance.sculpture}, {time.date(performance.at)}, by {builders}"
 }

@@ -1,0 +1,43 @@
+// Plays a sculpture's shadows as an animation. The frames are all one height and have no control
+// codes, so on any terminal each one scrolls into the place of the last, like a flip book.
+import tasks
+import server/listener
+import ./pictures
+import ./shadows { Wall }
+import ./stage { SculptureId }
+import ./state { State }
+import ./views
+import ./yard { Yard }
+
+const beat = 500ms
+const bars = 4  // In each bar, every lamp lights up once.
+
+pub data Show { frames: List<Text>, last_line: Text }
+
+fn frames_of(heap: Yard) -> List<Text> {
+  Wall.all.map(wall => "{pictures.frame(wall, heap.pieces).join("\n")}\n")
+}
+
+pub fn of_stage(game: State) -> Show {
+  Show { frames: frames_of(game.stage.heap), last_line: views.reply([], views.status(game.stage)) }
+}
+
+pub fn of_preserved(game: State, sculpture: SculptureId) -> Show {
+  (dance, performance) = game.performance_of(sculpture)
+  summary = "{dance.title}, {performance.score} points: {views.credits(performance)}"
+  Show { frames: frames_of(performance.heap), last_line: views.reply([], summary) }
+}
+
+// Sends the frames, and returns the line that ends the reply.
+pub fn Show.play(self, edit connection: listener.Connection) -> Text {
+  for _ in 0..bars {
+    for frame in @frames {
+      connection.send(frame)
+      connection.flush()
+      if tasks.sleep(beat) is not :woke { fail listener.EndReason.aborted }
+      if listener.is_draining() { return @last_line }
+    }
+  }
+
+  @last_line
+}
