@@ -29,6 +29,8 @@ fn ask(client: Str, line: Str) -> Text {
   send(client, line).lines().last_where(each_line => is_last_line(each_line)) else ""
 }
 
+fn listen(client: Str) -> Text { write_bytes(client, "", 1s).bytes().utf8_lossy() }
+
 fn connect(client: Str) { expect ask(client, "") == "ok type help for the commands" }
 
 // Opens a connection with the player's name, and signs them up on it.
@@ -187,9 +189,45 @@ test "two players build on each other's work, and then move on to the next dance
 
     expect ask("ann", "lift 3") == "no that would bring down piece 4, which is bo's"
     expect ask("ann", "lift 4") == "no that's bo's piece, and bo is still building"
-    expect ask("ann", "bow") == "ok you bow. Still building: bo"
-    expect ask("bo", "bow") == "ok the curtain falls on sculpture 1. Next is Swan Landfill"
+    expect ask("ann", "bow") == "ok you bowed. Still building: bo"
+    expect ask("bo", "bow")
+      == "ok you bowed, and the curtain fell on sculpture 1. Next is Swan Landfill"
     expect ask("ann", "look") == "ok sculpture 2, Swan Landfill: 0 of 120 points"
+  })
+}
+
+test "everyone else hears of a move, but never in the middle of a reply" {
+  with_server(() => {
+    join("ann")
+    connect("visitor")
+    build("ann", 3, "g5")
+    expect listen("visitor") == "* ann put drainpipe 3 at g5 1: +12, 12 of 123 points\n"
+    expect listen("ann") == ""
+
+    (show, _) = tasks.all(
+      () => send("visitor", "dance"),
+      () => {
+        wait(1s)
+        ask("ann", "bow")
+      },
+    )
+    heard = show + listen("visitor")
+    expect heard.ends_with("""
+      ok sculpture 1, The Dustbin Disco: 12 of 123 points
+      * ann bowed, and the curtain fell on sculpture 1. Next is Swan Landfill
+
+      """)
+  })
+}
+
+test "a client that stops reading doesn't hold up the others" {
+  with_server(() => {
+    join("ann")
+    connect("stalled")
+    _ = write_bytes("stalled", "look\n".repeat(200), 0s)
+    since = checkpoint()
+    build("ann", 3, "g5")
+    expect checkpoint().at - since.at < 1000
   })
 }
 
@@ -270,7 +308,7 @@ test "a sculpture is preserved at its best, through a wrecking, a sweep and a po
     build("ann", 3, "g5")
     build("bo", 4, "c5")
     for line in ["lift 4", "put a1", "bow"] { expect ask("bo", line).starts_with("ok") }
-    expect ask("ann", "bow").starts_with("ok the curtain falls")
+    expect ask("ann", "bow").starts_with("ok you bowed, and the curtain fell")
 
     power_loss()
     start([])

@@ -33,7 +33,7 @@ fn put(edit game: State, player: Name, target: Target, now: Moment) -> Text {
   held = game.let_go(player)
   piece = game.stage.heap.position(held, player, target.spot, target.level)
   game.stage.put(piece, now)
-  conclude(edit game, "put {held.label()} at {piece.place_name()}", score_before, now)
+  conclude(edit game, player, "put {held.label()} at {piece.place_name()}", score_before, now)
 }
 
 fn lift(edit game: State, player: Name, id: PieceId, now: Moment) -> Text {
@@ -47,18 +47,27 @@ fn lift(edit game: State, player: Name, id: PieceId, now: Moment) -> Text {
     deed.add(", and lost {lifted.fallen.size.with_noun("piece", "pieces")} that it held up")
   }
 
-  conclude(edit game, deed, score_before, now)
+  conclude(edit game, player, deed, score_before, now)
 }
 
 // Finishes a move that changed the sculpture, and returns its reply.
-fn conclude(edit game: State, deed: Str, score_before: Int, now: Moment) -> Text {
+fn conclude(edit game: State, player: Name, deed: Str, score_before: Int, now: Moment) -> Text {
   game.preserve_if_best(now)
   outcome = "{deed}: {views.signed(game.stage.score() - score_before)}, {views.points(game.stage)}"
+  game.news.post(player, outcome)
   views.reply(pictures.walls(game.stage.dance, game.stage.heap.pieces), "you {outcome}")
 }
 
 fn bow(edit game: State, player: Name, now: Moment) -> Text {
-  finale = "the curtain falls on sculpture {game.stage.id}. Next is {game.stage.dance.next().title}"
-  if game.stage.bow(player, now) { return views.reply([], finale) }
-  views.reply([], "you bow. Still building: {game.stage.active_builders(now).join(", ")}")
+  sculpture = game.stage.id
+  was_building = game.stage.is_building(player, now)
+  has_ended = game.stage.bow(player, now)
+  deed = if has_ended {
+    "bowed, and the curtain fell on sculpture {sculpture}. Next is {game.stage.dance.title}"
+  } else {
+    "bowed. Still building: {game.stage.active_builders(now).join(", ")}"
+  }
+
+  if was_building or has_ended { game.news.post(player, deed) }
+  views.reply([], "you {deed}")
 }

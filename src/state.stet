@@ -6,6 +6,7 @@ import ./cart { Cart }
 import ./dances { Dance }
 import ./hall { Hall, Performance }
 import ./junk { Junk }
+import ./news { News }
 import ./players { Account, Name }
 import ./refusal { Refusal }
 import ./stage { SculptureId, Stage }
@@ -17,6 +18,7 @@ pub type State {
   hands: store.Table<Name, Junk> = store.Table(max_rows: max_players),
   pub cart: Cart = Cart(),
   pub stage: Stage = Stage(),
+  pub news: News = News(),
   halls: store.Table<Text, Hall> = store.Table(),  // By the name of the dance.
 }
 

@@ -35,14 +35,18 @@ const greeting = """
   ok type help for the commands
   """
 
-type Session { player: Name? = none, has_sent_command: Bool = false, is_over: Bool = false }
+type Session {
+  player: Name? = none,
+  has_sent_command: Bool = false,
+  is_over: Bool = false,
+  last_notice: Int,
+}
 
 pub fn handle_connection(edit connection: listener.Connection) {
   connection.send("{greeting}\n")
-  var session = Session {}
+  var session = Session { last_notice: database.state().news.latest() }
   while not session.is_over {
-    connection.mark_idle()  // A shutdown doesn't wait for a connection that is between requests.
-    line = connection.read_line(max_line_size)
+    line = session.next_line(edit connection)
     if line.trim().is_empty() { continue }
 
     reply = session.respond(edit connection, line) catch e {
@@ -55,6 +59,28 @@ pub fn handle_connection(edit connection: listener.Connection) {
 
     connection.send("{reply}\n")
   }
+}
+
+// Waits for a line, and passes on other players' moves meanwhile. So they never come in the middle
+// of a reply.
+fn Session.next_line(edit self, edit connection: listener.Connection) -> List<u8> {
+  loop {
+    connection.send(@take_news())
+    seen = @last_notice
+    watch = database.watch(game => game.news.latest() > seen) catch _ {
+      fail listener.EndReason.aborted
+    }
+
+    connection.mark_idle()  // A shutdown doesn't wait for a connection that is between requests.
+    return connection.read_line_or(max_line_size, watch.key, () => watch.is_due()) else continue
+  }
+}
+
+fn Session.take_news(edit self) -> Text {
+  game = database.state()
+  lines = game.news.lines_after(@last_notice, @player)
+  @last_notice = game.news.latest()
+  lines
 }
 
 fn report_unsaved(failure: error.Error) -> Text {
