@@ -29,7 +29,11 @@ pub fn parse_spot(word: Str) -> Spot? {
 
 pub fn parse_level(word: Str) -> Level? { Level.of(try (try word.to_int()).checked_sub(1)) }
 
-pub fn Cell.name(self) -> Text { "{Char(u8(Int('e') + @x))}{5 + @y} {@z + 1}" }
+pub fn row_number(y: Across) -> Int { 5 + y }
+
+pub fn Cell.spot_name(self) -> Text { "{Char(u8(Int('e') + @x))}{row_number(@y)}" }
+
+pub fn Cell.name(self) -> Text { "{@spot_name()} {@z + 1}" }
 
 expect parse_spot("a9") == Spot { x: -4, y: 4 }
 expect parse_spot("j5") is none and parse_spot("e0") is none and parse_spot("e55") is none

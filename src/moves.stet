@@ -44,7 +44,7 @@ fn lift(edit game: State, player: Name, id: PieceId, now: Moment) -> Text {
 
   var deed = "lifted {held.label()}"
   if not lifted.fallen.is_empty() {
-    deed.add(", and lost {lifted.fallen.size.with_noun("piece", "pieces")} that it held up")
+    deed.add(", and lost {views.count_of_pieces(lifted.fallen.size)} that it held up")
   }
 
   conclude(edit game, player, deed, score_before, now)

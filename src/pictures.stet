@@ -1,7 +1,7 @@
 // Drawings in plain text, at most 80 columns wide. A square is two characters, so that it looks
 // square.
 import ./dances { Dance }
-import ./grid { Level, reach }
+import ./grid { Cell, Level, reach }
 import ./junk { Junk, Offset }
 import ./shadows { Square, Wall }
 import ./yard { Piece }
@@ -17,11 +17,6 @@ fn side_by_side(panels: [Picture], gap: Str) -> Picture {
   })
 }
 
-// Puts the pictures in rows of `count`, with a blank line after each row.
-fn in_rows(panels: [Picture], count: Int) -> Picture {
-  panels.chunks(count).map(row => side_by_side(row, "  ") + [""]).flat_map(lines => lines)
-}
-
 // ## Walls
 
 table mark(is_dark: Bool, is_in_outline: Bool) -> Str {
@@ -30,6 +25,8 @@ table mark(is_dark: Bool, is_in_outline: Bool) -> Str {
   false | true  => "::"
   false | false => "  "
 }
+
+fn column_names(wall: Wall) -> Text { wall.columns.char_list().map(name => "{name}").join(" ") }
 
 // Returns a wall's rows, from the top.
 fn wall_rows(wall: Wall, draw: fn(Square) -> Text) -> Picture {
@@ -51,7 +48,7 @@ pub fn walls(dance: Dance, pieces: [Piece]) -> Picture {
   panels = Wall.all.map(wall => {
     var panel: Picture = [" {wall.name} wall"]
     panel.append(wall_rows(wall, square => mark(dark.has(square), outline.has(square))))
-    panel + [" {wall.columns.char_list().map(name => "{name}").join(" ")}"]
+    panel + [" {column_names(wall)}"]
   })
 
   side_by_side([levels] + panels, "  ")
@@ -64,6 +61,41 @@ pub fn frame(wall: Wall, pieces: [Piece]) -> Picture {
   lamps = Wall.all.map(each_wall => if each_wall == wall { "(O)" } else { " . " }).join("  ")
   heading: Picture = ["", "   {lamps}    {wall.name} wall"]
   heading + wall_rows(wall, square => if dark.has(square) { "##" } else { "  " })
+}
+
+// ## Plans
+
+// The yard from above, a level at a time, with what a cube would do in each free cell.
+pub fn plans(dance: Dance, pieces: [Piece], levels: [Level]) -> Picture {
+  filled = Set.of(pieces.flat_map(piece => piece.cells))
+  dark = shadows.dark_squares(pieces)
+  outline = dance.outline()
+
+  var lines = Picture()
+  for group in levels.chunks(3) {
+    panels = group.map(level => plan(level, cell => plan_mark(cell, filled, dark, outline)))
+    lines.append(side_by_side(panels, "     ") + [""])
+  }
+
+  lines + ["# junk    + would darken the outline    o harmless    . would spill outside it"]
+}
+
+fn plan(level: Level, draw: fn(Cell) -> Text) -> Picture {
+  var lines: Picture = ["   level {level + 1}"]
+  for y in reverse -reach..reach + 1 {
+    marks = List.filled_by(2 * reach + 1, i => grid.cell_at(i - reach, y, level).map(draw) else " ")
+    lines.push("{grid.row_number(y)}  {marks.join(" ")}")
+  }
+
+  lines + ["   {column_names(:north)}"]
+}
+
+fn plan_mark(cell: Cell, filled: Set<Cell>, dark: Set<Square>, outline: Set<Square>) -> Text {
+  if filled.has(cell) { return "#" }
+  darkened =
+    Wall.all.map(wall => shadows.shadow_of(cell, wall)).filter(square => not dark.has(square))
+  if darkened.is_empty() { return "o" }
+  if darkened.all(square => outline.has(square)) { "+" } else { "." }
 }
 
 // ## Junk
@@ -87,7 +119,7 @@ pub fn cart_load(load: [Junk]) -> Picture {
     [piece.label().pad_end(14)] + rows
   })
 
-  in_rows(panels, 5)
+  panels.chunks(5).map(group => side_by_side(group, "  ") + [""]).flat_map(lines => lines)
 }
 
 // The piece's layers, each as seen from above.

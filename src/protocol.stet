@@ -9,7 +9,7 @@ import ./stage { SculptureId }
 // Where a piece's handle goes. With no level, the piece is lowered from above.
 pub data Target { spot: Spot, level: Level? }
 
-pub type View = look | why(Square) | cart | hand | preview(Target) | best
+pub type View = look | why(Square) | plan(Level?) | cart | hand | preview(Target) | best
 
 pub type QuarterTurns = Int where 1 <= it <= 3
 
@@ -37,6 +37,7 @@ table Verb | arguments: Str  | purpose: Str {
   look     | ""              | "see the three walls and the score"
   dance    | ""              | "watch the shadows dance"
   why      | "COLUMN LEVEL"  | "find what casts a wall square, as in: why e 3"
+  plan     | "[LEVEL]"       | "see the yard from above, and where a cube would help"
   cart     | ""              | "see what the cart has brought"
   pick     | "NUMBER"        | "pick a piece from the cart"
   hand     | ""              | "see the piece that you hold"
@@ -56,8 +57,17 @@ table Verb | arguments: Str  | purpose: Str {
 
 fn Verb.form(self) -> Text { "{@name} {@arguments}".trim() }
 
+const how_to_play = """
+  Three lamps shine across the yard in turn, and each wall bears a dancer's pose.
+  A dark square gains a point inside its outline, and loses one outside it.
+  Spots run from a to i going east, and 1 to 9 going north, so e5 is the middle.
+  Level 1 is on the ground. A piece needs the ground or another piece under at
+  least one of its cubes. To begin: signup, look, plan 1, cart, pick, put.
+
+  """
+
 pub fn help() -> List<Text> {
-  Verb.all.map(verb => "  {verb.form().pad_end(22)}{verb.purpose}")
+  [how_to_play] + Verb.all.map(verb => "  {verb.form().pad_end(22)}{verb.purpose}")
 }
 
 // Returns none if the line doesn't begin with a command's name.
@@ -74,6 +84,8 @@ fn parse_arguments(verb: Verb, arguments: [Str]) -> Request? {
     (:login, [name, password]) => :log_in(parse_name(name), password)
     (:look, []) => :view(:look)
     (:why, [column, level]) => :view(:why(try shadows.parse_square(column.lower_ascii(), level)))
+    (:plan, []) => :view(:plan(none))
+    (:plan, [level]) => :view(:plan(try grid.parse_level(level)))
     (:cart, []) => :view(:cart)
     (:pick, [number]) => :move(:pick(try parse_id(number)))
     (:hand, []) => :view(:hand)

@@ -1,6 +1,7 @@
 // The replies to commands that only look.
 import time
 import ./dances { Dance }
+import ./grid { Level }
 import ./hall { Performance }
 import ./junk { Junk }
 import ./pictures
@@ -16,9 +17,11 @@ pub fn show(game: State, player: Name?, view: View) -> Text {
   match view {
     :look => look(game.stage)
     :why(square) => why(game.stage, square)
+    :plan(none) => whole_plan(game.stage)
+    :plan(some(level)) => level_plan(game.stage, level)
     :cart => reply(
       pictures.cart_load(game.cart.load),
-      "the cart has {game.cart.load.size.with_noun("piece", "pieces")}",
+      "the cart has {count_of_pieces(game.cart.load.size)}",
     )
     :hand => holding(game.held_by(player else fail Refusal.not_signed_in))
     :preview(target) => preview(game, player else fail Refusal.not_signed_in, target)
@@ -42,6 +45,27 @@ pub fn status(current: Stage) -> Text {
 fn look(current: Stage) -> Text {
   reply(pictures.walls(current.dance, current.heap.pieces), status(current))
 }
+
+fn whole_plan(current: Stage) -> Text {
+  levels: List<Level> = List.filled_by(grid.height, level => level)
+  reply(
+    pictures.plans(current.dance, current.heap.pieces, levels),
+    "the yard has {count_of_pieces(current.heap.pieces.size)}",
+  )
+}
+
+// This also names the pieces, so that a player can find the one to lift.
+fn level_plan(current: Stage, level: Level) -> Text {
+  listing: List<Text> = current.heap.pieces.filter_map(piece => {
+    spots = piece.cells.filter(cell => cell.z == level).map(cell => cell.spot_name())
+    if spots.is_empty() { none } else { "  {piece.label()}, at {spots.join(" ")}" }
+  })
+
+  picture = pictures.plans(current.dance, current.heap.pieces, [level])
+  reply(picture + listing, "level {level + 1} has {count_of_pieces(listing.size)}")
+}
+
+pub fn count_of_pieces(count: Int) -> Text { count.with_noun("piece", "pieces") }
 
 fn preview(game: State, player: Name, target: Target) -> Text {
   var heap = copy game.stage.heap

@@ -52,3 +52,29 @@ test "why names each piece in the beam, nearest the lamp first" {
   expect shown("why 9 12") == "ok 9 12 on the east wall, outside the outline, is lit"
   expect shown("why k 1") fails refusal.Refusal.usage("why COLUMN LEVEL")
 }
+
+test "a level's plan shows where a cube would help, and names the pieces" {
+  expect shown("plan 2") == """
+       level 2
+    9          . . . . .
+    8        . . . . . .
+    7      . . . . . . .
+    6    . . . . . . . .
+    5  . . + . . . # . .
+    4  . . . . . . . .
+    3  . . . . . . #
+    2  . . . . . .
+    1  . . . . .
+       a b c d e f g h i
+
+    # junk    + would darken the outline    o harmless    . would spill outside it
+      ann's pipe 1, at g5
+      bo's boot 2, at g3
+    ok level 2 has 2 pieces
+    """
+}
+
+test "the pictures and the help fit in 80 columns" {
+  text = each(shown("look"), shown("plan"), shown("cart"), protocol.help().join("\n"))
+  expect text.lines().all(line => line.size <= 80)
+}
