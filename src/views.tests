@@ -78,3 +78,16 @@ test "the pictures and the help fit in 80 columns" {
   text = each(shown("look"), shown("plan"), shown("cart"), protocol.help().join("\n"))
   expect text.lines().all(line => line.size <= 80)
 }
+
+test "a cell is harmless if its three squares are dark already" {
+  var game = State.new()
+  for i, cells in ["e6 1, e7 1", "f5 1, g5 1", "c3 1, d4 1"] {
+    game.stage.put(
+      Piece { id: i + 1, kind: :tin, builder: "ann", cells: cells_at(cells) },
+      Moment.epoch(),
+    )
+  }
+
+  row = show(game, none, :plan(0)).lines()[5]
+  expect row.words().list()[5] == "o"  // This is e5.
+}
