@@ -64,6 +64,7 @@ pub data Lifted { piece: Piece, fallen: List<Piece> }
 
 pub fn Stage.lift(edit self, id: PieceId, player: Name, now: Moment) -> Lifted {
   claim spares_others(old self, self, player, now)
+  claim if succeeds { @last_moves.get(player) == now }
 
   // Even a builder who is away loses only the piece that was asked for.
   claim every piece in old @heap.pieces {
