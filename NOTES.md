@@ -18,3 +18,26 @@
 5. While I'm still building, nobody can lift my piece or sweep it away.
 6. A preserved performance only ever gives way to a better one.
 7. A move that the server has confirmed is never lost, and no piece of junk goes to two players.
+
+## Other rules
+- Support ignores weight and balance. Touching at the side or hanging underneath isn't support, and
+  nor are two pieces that rest only on each other.
+- The yard is the 61 spots that all three lamps shine across, so the square's north-west and
+  south-east corners are outside it. A beam passes through the middles of cubes, and one that only
+  grazes an edge isn't blocked.
+- A piece is placed by its handle, which is its lowest cube: of several, the southernmost and then
+  the westernmost. A piece that's put at a level needs no clear path to get there.
+- A player holds one piece at a time, and keeps it between visits and from one sculpture to the next.
+  Whoever puts a piece down becomes its builder.
+- A new server's cart has one of each kind of junk. After that, each delivery is of a random kind.
+- A sculpture has one place at most among the best, and needs a score above 0. A tie goes to
+  whichever reached that score first.
+- An empty yard can't be bowed for. A builder who keeps moving and never bows keeps the sculpture
+  open for as long as they like, since there's no vote or moderator.
+- Names and commands ignore case. A name is 1 to 16 letters or digits, and a password is one word of
+  8 characters or more that isn't a common one. A lost password can't be reset.
+- A connection is closed by a wrong password, a first line that isn't a command, a line over 256
+  bytes or an hour of silence.
+- There's room for 100,000 players, and an address may try 60 sign-ups an hour. A player may make
+  120 moves a minute, and 15 picks a minute after a burst of 20. Refused ones count too.
+- A client that falls over 100 moves behind is told that it missed some.
