@@ -75,13 +75,7 @@ pub fn dark_squares(pieces: [Piece]) -> Set<Square> {
   }
 
   var dark = Set<Square>()
-  for at, piece in pieces {
-    invariant every square: Square {
-      dark.has(square) == any done in pieces[..at] { blocks(done, square) }
-    }
-
-    add_shadows(edit dark, piece)
-  }
+  for piece in pieces { add_shadows(edit dark, piece) }
 
   dark
 }

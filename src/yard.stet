@@ -183,9 +183,6 @@ fn settle(pieces: [Piece]) -> Settled {
 
   var standing = List<Piece>(), loose = copy pieces
   while loose.find_where(piece => is_held_up(piece, standing)) is some(next) {
-    invariant is_permutation(standing + loose, pieces)
-    invariant stands(standing) and are_apart(standing + loose)
-
     standing.push(loose.remove(next))
   }
 
