@@ -366,3 +366,29 @@ test "a shutdown cuts a dance short" {
     expect checkpoint().at - since.at < 1000
   })
 }
+
+// ## Limits
+
+const too_fast = "no that's too many in a short time, so wait a little"
+
+test "a player may make 120 moves in any minute, on however many connections" {
+  with_server(() => {
+    for name in ["ann", "bo"] { join(name) }
+    log_in("ann-again", "ann")
+    since = checkpoint()
+    expect ask("ann", "pick 1") == "ok you hold tin 1"
+    for _ in 0..59 { expect ask("ann", "turn") == "ok you hold tin 1" }
+    for _ in 0..60 {
+      expect ask("ann-again", "lift 9") == "no piece 9 isn't in the yard"
+    }
+
+    expect ask("ann", "toss") == too_fast
+    expect ask("ann", "hand") == "ok you hold tin 1"
+    expect ask("bo", "pick 2") == "ok you hold pipe 2"
+
+    wait(59s - Duration.from_ms(checkpoint().at - since.at))
+    expect ask("ann-again", "toss") == too_fast
+    wait(2s)  // A move can count for up to a second longer, since they're counted in batches.
+    expect ask("ann", "toss") == "ok you toss tin 1 over the fence"
+  })
+}
