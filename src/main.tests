@@ -1,8 +1,8 @@
 // These tests run the real main on a simulated network, disk and clock.
 import tasks
 import server/scenarios {
-  checkpoint, count_writes_containing, power_loss, send_sigterm, set_disk_fault, start, wait,
-  write_bytes, write_bytes_until,
+  Checkpoint, checkpoint, count_writes_containing, power_loss, send_sigterm, set_disk_fault, start,
+  wait, write_bytes, write_bytes_until,
 }
 
 with scenarios
@@ -371,6 +371,10 @@ test "a shutdown cuts a dance short" {
 
 const too_fast = "no that's too many in a short time, so wait a little"
 
+fn wait_until(since: Checkpoint, time: Duration) {
+  wait(time - Duration.from_ms(checkpoint().at - since.at))
+}
+
 test "a player may make 120 moves in any minute, on however many connections" {
   with_server(() => {
     for name in ["ann", "bo"] { join(name) }
@@ -386,9 +390,88 @@ test "a player may make 120 moves in any minute, on however many connections" {
     expect ask("ann", "hand") == "ok you hold tin 1"
     expect ask("bo", "pick 2") == "ok you hold pipe 2"
 
-    wait(59s - Duration.from_ms(checkpoint().at - since.at))
+    wait_until(since, 59s)
     expect ask("ann-again", "toss") == too_fast
     wait(2s)  // A move can count for up to a second longer, since they're counted in batches.
     expect ask("ann", "toss") == "ok you toss tin 1 over the fence"
+  })
+}
+
+test "a player may pick 20 times at once, and then once in four seconds" {
+  with_server(() => {
+    join("ann")
+    since = checkpoint()
+    for _ in 0..20 {
+      expect ask("ann", "pick 99") == "no piece 99 isn't in the cart"
+    }
+
+    for turn in 1..=15 {
+      wait_until(since, 4s * turn - 500ms)
+      expect ask("ann", "pick 99") == too_fast
+      wait_until(since, 4s * turn + 500ms)
+      expect ask("ann", "pick 99") == "no piece 99 isn't in the cart"
+    }
+  })
+}
+
+test "an address may try 60 sign-ups an hour, and its players can still log in" {
+  with_server(() => {
+    since = checkpoint()
+    join("ann")
+    connect("new")
+    for _ in 0..58 {
+      expect ask("new", "signup bo short").starts_with("no a password needs")
+    }
+
+    join("bo")
+
+    connect("late")
+    expect ask("late", "signup cy cy-password") == too_fast
+    log_in("ann-again", "ann")
+
+    wait_until(since, 59m)
+    expect ask("late", "signup cy cy-password") == too_fast
+    wait(2m)
+    expect ask("late", "signup cy cy-password") == "ok welcome, cy"
+  })
+}
+
+test "an hour of silence closes a connection, even if it hears news meanwhile" {
+  with_server(() => {
+    join("ann")
+    connect("visitor")
+    since = checkpoint()
+    wait(40m)
+    build("ann", 3, "g5")
+
+    wait_until(since, 59m)
+    expect listen("visitor") == "* ann put drainpipe 3 at g5 1: +12, 12 of 123 points\n"
+
+    wait(2m)
+    goodbye = write_bytes("visitor", "", 1s)
+    expect goodbye.bytes() == "* you've been quiet for a long time, so goodbye\n"
+    expect goodbye.is_closed()
+    expect ask("ann", "look").starts_with("ok")
+  })
+}
+
+test "a line may have 256 bytes, and a longer one closes the connection" {
+  ending = each("\n", "\r\n")
+  with_server(() => {
+    connect("visitor")
+    expect write_bytes("visitor", "help".pad_end(256) + ending, 1s).bytes().ends_with("\nok\n")
+    reply = write_bytes("visitor", "help".pad_end(257) + ending, 1s)
+    expect reply.bytes() == "no that line is too long\n" and reply.is_closed()
+  })
+}
+
+test "a password needs 8 characters, and can't be a common one" {
+  with_server(() => {
+    connect("new")
+    for weak in ["kettle7", "kéttlé7", "password", "12345678"] {
+      expect ask("new", "signup ann {weak}").starts_with("no a password needs")
+    }
+
+    expect ask("new", "signup ann kettle78") == "ok welcome, ann"
   })
 }
