@@ -1,37 +1,69 @@
 // Plays random games, and checks what the players see against a plain model of the spec.
+import random
 import ./dances { Dance }
 import ./grid { Spot }
 import ./junk { Junk, Kind, Rotation }
 import ./shadows { Wall }
 import ./yard { Piece }
 
-type Player = ann | bo
+type Player = ann | bo | cy
 type Near = Int where -2 <= it <= 2  // Pieces near the middle often meet.
 type Low = Int where 0 <= it <= 4
+
+// A builder is away after 30 minutes, which these add up to exactly, or just miss.
+table Pause | length: Duration {
+  instant   | 1ms
+  quarter   | 15m
+  nearly    | 30m - 1ms
+  half_hour | 30m
+}
 
 type Step =
   | lower(Player, Kind, List<Rotation>, x: Near, y: Near)
   | fit(Player, Kind, List<Rotation>, x: Near, y: Near, level: Low)
   | lift(Player, oldest_but: Low)
+  | bow(Player)
+  | pause(Pause)
 
 type Steps = List<Step> where it.size <= 30
 
+// A sculpture's best moment so far.
+data Peak { sculpture: Int, score: Int, at: Moment, pieces: List<Piece> }
+
+// The real game, and what the model remembers beside it.
+type Trial {
+  game: State = State.new(),
+  now: Moment = Moment.epoch(),
+  building_until: Map<Text, Moment> = Map(),
+  sculpture: Int = 1,
+  peaks: Map<Int, Peak> = Map(),
+  lifts_for_others: Int = 0,
+}
+
 // Makes a move as the store does, on a draft. Returns whether it was allowed.
-fn attempt(edit game: State, player: Player, move: Move) -> Bool {
-  var draft = copy game
-  _ = play(edit draft, player.name, move, Moment.epoch()) catch _ { return false }
-  game = draft
+fn Trial.attempt(edit self, player: Player, move: Move) -> Bool {
+  var draft = copy @game
+  _ = play(edit draft, player.name, move, @now) catch _ { return false }
+  for other in Player.all {
+    if other != player { expect hand_of(draft, other) == hand_of(@game, other) }
+  }
+
+  @game = draft
   true
 }
 
-fn fetch(edit game: State, player: Player, kind: Kind, rotations: [Rotation]) -> Junk {
-  _ = attempt(edit game, player, :toss)
-  _ = game.cart.hand_out(game.cart.load[0].id)
-  game.cart.deliver(kind)
-  expect attempt(edit game, player, :pick(game.cart.load[game.cart.load.size - 1].id))
-  game.cart.deliver(:tin)
-  for rotation in rotations { expect attempt(edit game, player, :rotate(rotation, 1)) }
-  game.held_by(player.name)
+fn hand_of(game: State, player: Player) -> Junk? {
+  some(game.held_by(player.name) catch _ { return none })
+}
+
+fn Trial.fetch(edit self, player: Player, kind: Kind, rotations: [Rotation]) -> Junk {
+  _ = @attempt(player, :toss)
+  _ = @game.cart.hand_out(@game.cart.load[0].id)
+  @game.cart.deliver(kind)
+  expect @attempt(player, :pick(@game.cart.load[@game.cart.load.size - 1].id))
+  @game.cart.deliver(:tin)
+  for rotation in rotations { expect @attempt(player, :rotate(rotation, 1)) }
+  @game.held_by(player.name)
 }
 
 // ## The model
@@ -85,11 +117,22 @@ fn is_blocked(filled: Set<Point>, wall: Wall, nth: Int, z: Int) -> Bool {
   false
 }
 
-// Reads the walls and the score from the reply to `look`.
-fn check_look(game: State) {
-  reply = views.show(game, none, :look)
+// The dances in their order, each with its title and its perfect score.
+const program: List<(Dance, Text, Int)> = [
+  (:disco, "The Dustbin Disco", 123),
+  (:ballet, "Swan Landfill", 120),
+  (:sand, "The Scrapyard Sand Dance", 122),
+]
+
+fn Trial.is_building(self, name: Str) -> Bool {
+  @building_until.get(name) is some(end) and @now < end
+}
+
+// Reads the walls from the reply to `look`, and returns the score that they show.
+fn Trial.check_look(self) -> Int {
+  reply = views.show(@game, none, :look)
   lines = reply.lines()
-  filled = Set.of(points_of(game.stage.heap.pieces))
+  filled = Set.of(points_of(@game.stage.heap.pieces))
   var score = 0
   for z in 0..12 {
     for wall in Wall.all {
@@ -102,84 +145,160 @@ fn check_look(game: State) {
     }
   }
 
-  expect reply.ends_with(": {score} of 123 points")
+  (_, title, perfect) = program[(@sculpture - 1) % 3]
+  expect reply.ends_with("ok sculpture {@sculpture}, {title}: {score} of {perfect} points")
+  score
+}
+
+// Each dance's hall has the ten highest peaks of its sculptures, and the earlier ones of a tie.
+fn Trial.check_halls(self) {
+  for nth, (dance, _, _) in program {
+    peaks = @peaks.values().filter(peak => (peak.sculpture - 1) % 3 == nth)
+    preserved = @game.hall_of(dance).best.map(kept => {
+      Peak { sculpture: kept.sculpture, score: kept.score, at: kept.at, pieces: kept.heap.pieces }
+    })
+
+    expect preserved == peaks.sorted_by(peak => (-peak.score, peak.sculpture)).first_items(10)
+  }
+}
+
+fn Trial.check_no_piece_is_doubled(self) {
+  ids = @game.cart.load.map(piece => piece.id)
+    + Player.all.filter_map(player => hand_of(@game, player)?.id)
+    + @game.stage.heap.pieces.map(piece => piece.id)
+  expect Set.of(ids).size == ids.size
 }
 
 // ## The games
 
-fn check_put(edit game: State, player: Player, target: Target, points: List<Point>) {
-  filled = points_of(game.stage.heap.pieces)
+fn Trial.check_put(edit self, player: Player, target: Target, points: List<Point>) {
+  held = hand_of(@game, player)
+  filled = points_of(@game.stage.heap.pieces)
   is_allowed = points.all(is_in_yard) and is_free(points, filled) and has_footing(points, filled)
-  expect attempt(edit game, player, :put(target)) == is_allowed
-  expect points_of(game.stage.heap.pieces) == if is_allowed { filled + points } else { filled }
-}
-
-fn check_lift(edit game: State, player: Player, piece: Piece) {
-  _ = attempt(edit game, player, :toss)
-  rest = game.stage.heap.pieces.filter(other => other.id != piece.id)
-  standing = supported(rest)
-  is_allowed = piece.builder == player.name
-    and rest.all(other => other.builder == player.name or standing.has(other.id))
-  expect attempt(edit game, player, :lift(piece.id)) == is_allowed
+  expect @attempt(player, :put(target)) == is_allowed
+  expect points_of(@game.stage.heap.pieces) == if is_allowed { filled + points } else { filled }
   if not is_allowed { return }
 
-  expect game.stage.heap.pieces.map(other => other.id).sorted() == standing
-  handle = piece.cells[0]
-  expect moved(game.held_by(player.name), handle.x, handle.y, handle.z) == points_of([piece])
+  placed = @game.stage.heap.pieces.last()
+  expect placed?.builder == player.name and placed?.as_junk() == held
+  expect hand_of(@game, player) is none
+  @building_until[player.name] = @now + 30m
 }
 
-test "a game agrees with the model, and its best moment is preserved" (steps: Steps) {
-  var game = State.new(), best = 0
-  for step in steps {
-    match step {
-      :lower(player, kind, rotations, x, y) => {
-        held = fetch(edit game, player, kind, rotations)
-        filled = points_of(game.stage.heap.pieces)
-        var z = 20
-        while is_free(moved(held, x, y, z - 1), filled) { z -= 1 }
-        check_put(
-          edit game,
-          player,
-          Target { spot: Spot { x, y }, level: none },
-          moved(held, x, y, z),
-        )
-      }
-      :fit(player, kind, rotations, x, y, level) => {
-        held = fetch(edit game, player, kind, rotations)
-        check_put(
-          edit game,
-          player,
-          Target { spot: Spot { x, y }, level },
-          moved(held, x, y, level),
-        )
-      }
-      :lift(player, nth) => if game.stage.heap.pieces.get(nth) is some(piece) {
-        check_lift(edit game, player, piece)
-      }
-    }
+fn Trial.check_lift(edit self, player: Player, piece: Piece) {
+  _ = @attempt(player, :toss)
+  rest = @game.stage.heap.pieces.filter(other => other.id != piece.id)
+  standing = supported(rest)
+  is_allowed = (piece.builder == player.name or not @is_building(piece.builder))
+    and rest.all(other => other.builder == player.name or standing.has(other.id))
+  expect @attempt(player, :lift(piece.id)) == is_allowed
+  if not is_allowed { return }
 
-    check_look(game)
-    best = max(best, game.stage.score())
-    preserved =
-      game.hall_of(:disco).best.map(kept => (kept.score, Dance.disco.score(kept.heap.pieces)))
-    expect preserved == if best > 0 { [(best, best)] } else { [] }
+  expect @game.stage.heap.pieces.map(other => other.id).sorted() == standing
+  handle = piece.cells[0]
+  expect moved(@game.held_by(player.name), handle.x, handle.y, handle.z) == points_of([piece])
+  @building_until[player.name] = @now + 30m
+  if piece.builder != player.name { @lifts_for_others += 1 }
+}
+
+fn Trial.check_bow(edit self, player: Player) {
+  pieces = copy @game.stage.heap.pieces
+  held = hand_of(@game, player)
+  expect @attempt(player, :bow) == not pieces.is_empty()
+  if pieces.is_empty() { return }
+
+  @building_until.swap_remove(player.name)
+  is_swept = not pieces.any(piece => @is_building(piece.builder))
+  if is_swept { @sculpture += 1 }
+  expect @game.stage.heap.pieces == if is_swept { [] } else { pieces }
+  expect hand_of(@game, player) == held
+}
+
+fn Trial.check_step(edit self, step: Step) {
+  match step {
+    :lower(player, kind, rotations, x, y) => {
+      held = @fetch(player, kind, rotations)
+      filled = points_of(@game.stage.heap.pieces)
+      var z = 20
+      while is_free(moved(held, x, y, z - 1), filled) { z -= 1 }
+      @check_put(player, Target { spot: Spot { x, y }, level: none }, moved(held, x, y, z))
+    }
+    :fit(player, kind, rotations, x, y, level) => {
+      held = @fetch(player, kind, rotations)
+      @check_put(player, Target { spot: Spot { x, y }, level }, moved(held, x, y, level))
+    }
+    :lift(player, nth) => if @game.stage.heap.pieces.get(nth) is some(piece) {
+      @check_lift(player, piece)
+    }
+    :bow(player) => @check_bow(player)
+    :pause(pause) => @now = @now + pause.length
+  }
+
+  score = @check_look()
+  if score > (@peaks.get(@sculpture)?.score else 0) {
+    @peaks[@sculpture] = Peak {
+      sculpture: @sculpture,
+      score,
+      at: @now,
+      pieces: @game.stage.heap.pieces,
+    }
+  }
+
+  @check_halls()
+  @check_no_piece_is_doubled()
+}
+
+test "a game agrees with the model, and its best moments are preserved" (steps: Steps) {
+  var trial = Trial {}
+  for step in steps { trial.check_step(step) }
+}
+
+fn any_of<T: Copy>(edit rng: random.Rng, choices: [T]) -> T { choices[rng.below(choices.size)] }
+
+// A sculpture is begun where an upright piece scores in its dance, so that the halls fill up.
+fn next_step(edit rng: random.Rng, trial: Trial) -> Step {
+  player = any_of(edit rng, Player.all)
+  if trial.game.stage.heap.pieces.is_empty() {
+    (x, y) = [(2, 0), (0, 0), (1, 2)][(trial.sculpture - 1) % 3]
+    return :lower(player, any_of(edit rng, [Kind.tin, :drainpipe, :boot]), [], x, y)
+  }
+
+  kind = any_of(edit rng, Kind.all)
+  rotations = List.filled_by(rng.below(3), _ => any_of(edit rng, Rotation.all))
+  match rng.below(10) {
+    0..=2 => :lower(player, kind, rotations, rng.below(5) - 2, rng.below(3) - 1)
+    3 => :fit(player, kind, rotations, rng.below(5) - 2, rng.below(3) - 1, rng.below(4))
+    4..=5 => :lift(player, rng.below(2))
+    6..=7 => :bow(player)
+    else => :pause(any_of(edit rng, Pause.all))
+  }
+}
+
+// Generated games are too short to get through the dances, or to fill a hall.
+test "a long game agrees with the model, until every hall has turned sculptures away" {
+  var rng = random.new(each(1, 2)), trial = Trial {}
+  while trial.sculpture <= 45 { trial.check_step(next_step(edit rng, trial)) }
+
+  expect trial.lifts_for_others >= 10
+  for nth in 0..3 {
+    expect trial.peaks.count((sculpture, _) => sculpture % 3 == nth) > 12
   }
 }
 
 test "a yard that's packed with the smallest junk can be viewed, and a column lifted out" {
-  var game = State.new()
+  var trial = Trial {}
   for _ in 0..6 {
     for x in -4..=4 {
       for y in max(-4, x - 4)..=min(4, x + 4) {
-        _ = fetch(edit game, :ann, :tin, [])
-        expect attempt(edit game, :ann, :put(Target { spot: Spot { x, y }, level: none }))
+        _ = trial.fetch(:ann, :tin, [])
+        expect trial.attempt(:ann, :put(Target { spot: Spot { x, y }, level: none }))
       }
     }
   }
 
-  expect game.stage.heap.pieces.size == 366
-  check_look(game)
-  expect views.show(game, none, :plan(none)).ends_with("ok the yard has 366 pieces")
-  expect attempt(edit game, :ann, :lift(game.stage.heap.pieces[0].id))
-  expect game.stage.heap.pieces.size == 360
+  expect trial.game.stage.heap.pieces.size == 366
+  _ = trial.check_look()
+  expect views.show(trial.game, none, :plan(none)).ends_with("ok the yard has 366 pieces")
+  expect trial.attempt(:ann, :lift(trial.game.stage.heap.pieces[0].id))
+  expect trial.game.stage.heap.pieces.size == 360
 }
