@@ -61,6 +61,8 @@ pub fn shadow_of(cell: Cell, wall: Wall) -> Square {
 
 // Returns the step at which a beam toward this wall reaches the cell.
 fn step_at(cell: Cell, wall: Wall) -> Int {
+  claim beam(shadow_of(cell, wall), result) == (cell.x, cell.y)
+
   match wall {
     :north => cell.y
     :east => cell.x
@@ -109,6 +111,26 @@ pub fn casters(pieces: [Piece], square: Square) -> List<Caster> {
   claim every piece in pieces {
     if blocks(piece, square) {
       any caster in result { caster.piece == piece }
+    }
+  }
+
+  // No piece is named twice.
+  claim is_permutation(
+    result.map(caster => caster.piece),
+    pieces.filter(piece => blocks(piece, square)),
+  )
+
+  // They come in the order that the beam meets them, each with the first of its cubes that it
+  // meets.
+  claim every i in 1..result.size {
+    step_at(result[i - 1].cell, square.wall) <= step_at(result[i].cell, square.wall)
+  }
+
+  claim every caster in result {
+    every cell in caster.piece.cells {
+      if is_in_beam(cell, square) {
+        step_at(caster.cell, square.wall) <= step_at(cell, square.wall)
+      }
     }
   }
 
