@@ -1,4 +1,6 @@
 // The dances, and how closely a sculpture's shadows follow one.
+part proofs/dances
+
 import ./grid
 import ./shadows { Square, Wall }
 import ./yard { Piece }
@@ -75,23 +77,47 @@ fn read_poses(drawing: Str) -> Set<Square> {
   squares
 }
 
+const disco_outline = read_poses(disco_poses)
+const ballet_outline = read_poses(ballet_poses)
+const sand_outline = read_poses(sand_poses)
+
 // Returns the squares that should be dark.
-pub fn Dance.outline(self) -> Set<Square> {
-  read_poses(match self {
-    :disco => disco_poses
-    :ballet => ballet_poses
-    :sand => sand_poses
-  })
+pub fn Dance.outline(self) -> read Set<Square> {
+  match self {
+    :disco => disco_outline
+    :ballet => ballet_outline
+    :sand => sand_outline
+  }
 }
 
 pub fn Dance.next(self) -> Dance { Dance.all[(Int(self) + 1) % Dance.all.size] }
 
 pub fn Dance.perfect_score(self) -> Int { @outline().size }
 
+spec fn is_dark(square: Square, pieces: [Piece]) -> Bool {
+  any piece in pieces { shadows.blocks(piece, square) }
+}
+
 // A dark square gains a point inside the outline, and loses one outside it.
+pub spec fn points(outline: Set<Square>, pieces: [Piece]) -> Int {
+  opaque
+  shadows.all_squares().sum(square => {
+    if not is_dark(square, pieces) { 0 } else if outline.has(square) { 1 } else { -1 }
+  })
+}
+
 pub fn Dance.score(self, pieces: [Piece]) -> Int {
+  claim result == points(@outline(), pieces)
+
+  // Nothing beats casting the outlines exactly, and nothing else does as well.
+  claim result <= @perfect_score()
+  claim (result == @perfect_score())
+    == every square: Square { is_dark(square, pieces) == @outline().has(square) }
+
   outline = @outline()
   dark = shadows.dark_squares(pieces)
   inside = dark.count(square => outline.has(square))
+  proof points_by_counting(outline, pieces, dark)
+  proof only_a_match_is_perfect(outline, pieces)
   inside - (dark.size - inside)
 }

@@ -13,6 +13,17 @@ pub table Wall | lamp: Str    | columns: Str {
 
 pub data Square { wall: Wall, column: Across, level: Level }
 
+// Each square of each wall, once.
+pub spec fn all_squares() -> [Square] {
+  claim every square: Square { result.has(square) }
+  claim every i, square in result {
+    every j in 0..i { result[j] != square }
+  }
+
+  range_list(0, 3 * 9 * 12)
+    .map(n => Square { wall: Wall.all[n / 108], column: n / 12 % 9 - 4, level: n % 12 })
+}
+
 pub fn Square.name(self) -> Text { "{Char(@wall.columns[@column + reach])} {@level + 1}" }
 
 // No two walls have a column of the same name, so it also says which wall is meant.
