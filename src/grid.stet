@@ -11,6 +11,10 @@ pub type Level = Int where 0 <= it < height  // Players count levels from 1.
 // which leaves out the north-west and south-east corners of the square.
 pub data Cell { x: Across, y: Across, z: Level } where -reach <= y - x <= reach
 
+pub spec fn is_in_yard(x: Int, y: Int, z: Int) -> Bool {
+  -4 <= x <= 4 and -4 <= y <= 4 and -4 <= y - x <= 4 and 0 <= z < 12
+}
+
 // Returns none outside the yard.
 pub fn cell_at(x: Int, y: Int, z: Int) -> Cell? {
   east = try Across.of(x)

@@ -1,7 +1,10 @@
 // The kinds of rubbish, and how a piece turns in a player's hands.
+part proofs/junk
 
 // A cube's place within a piece: x runs east, y north and z up.
 pub data Offset { x: Int, y: Int, z: Int }
+
+const origin = Offset { x: 0, y: 0, z: 0 }
 
 pub type Kind = tin | pipe | drainpipe | broom | boot | tap | umbrella | chair | spring | kettle
 
@@ -26,15 +29,50 @@ pub type PieceId = Int where it >= 1
 pub data Junk { id: PieceId, kind: Kind, cubes: List<Offset> }
 
 pub fn Junk.new(id: PieceId, kind: Kind) -> Junk {
+  claim result.id == id and result.kind == kind and starts_at_handle(result.cubes)
+
   Junk { id, kind, cubes: from_handle(cubes_of(kind).map(((x, y, z)) => Offset { x, y, z })) }
 }
 
 pub fn Junk.label(self) -> Text { "{@kind.name} {@id}" }
 
+// Whether the cubes run from the bottom up, then from the south, then from the west.
+pub spec fn are_in_order(cubes: [Offset]) -> Bool {
+  every i, later in cubes {
+    every j in 0..i {
+      (cubes[j].z, cubes[j].y, cubes[j].x) <= (later.z, later.y, later.x)
+    }
+  }
+}
+
+pub spec fn starts_at_handle(cubes: [Offset]) -> Bool {
+  are_in_order(cubes) and (cubes.size == 0 or cubes[0] == origin)
+}
+
+// Where each cube is, measured from `start`.
+spec fn measured_from(start: Offset, cubes: [Offset]) -> [(Int, Int, Int)] {
+  cubes.map(cube => (cube.x - start.x, cube.y - start.y, cube.z - start.z))
+}
+
+// Whether `cubes` is `original` moved as a whole, with no cube gained, lost or turned.
+pub spec fn is_same_shape(cubes: [Offset], original: [Offset]) -> Bool {
+  cubes.size == original.size
+    and (original.size == 0 or any handle in original {
+      is_permutation(measured_from(origin, cubes), measured_from(handle, original))
+    })
+}
+
 // Moves the cubes so that their handle is at the origin.
 pub fn from_handle(cubes: [Offset]) -> List<Offset> {
+  claim starts_at_handle(result) and is_same_shape(result, cubes)
+  claim if are_in_order(cubes) and cubes.size > 0 {
+    measured_from(origin, result) == measured_from(cubes[0], cubes)
+  }
+
   sorted = cubes.sorted_by(cube => (cube.z, cube.y, cube.x))
   handle = sorted.first() else return []
+  proof any_order_has_the_shape(sorted, cubes)
+  prove if are_in_order(cubes) { sorted == cubes }
   sorted.map(cube => Offset { x: cube.x - handle.x, y: cube.y - handle.y, z: cube.z - handle.z })
 }
 
@@ -52,6 +90,20 @@ fn Offset.rotated(self, rotation: Rotation) -> Offset {
   }
 }
 
+spec fn squared_distance(a: Offset, b: Offset) -> Int {
+  (a.x - b.x) * (a.x - b.x) + (a.y - b.y) * (a.y - b.y) + (a.z - b.z) * (a.z - b.z)
+}
+
+// A turn neither stretches a piece nor folds two of its cubes together.
+pub proof fn turns_are_rigid(a: Offset, b: Offset, rotation: Rotation) {
+  claim if a.rotated(rotation) returns turned_a and b.rotated(rotation) returns turned_b {
+    squared_distance(turned_a, turned_b) == squared_distance(a, b)
+  }
+}
+
 pub fn Junk.rotate(edit self, rotation: Rotation) {
+  claim @id == old @id and @kind == old @kind and starts_at_handle(@cubes)
+  claim is_same_shape(@cubes, (old @cubes).map(cube => cube.rotated(rotation)))
+
   @cubes = from_handle(@cubes.map(cube => cube.rotated(rotation)))
 }

@@ -12,8 +12,25 @@ pub fn Piece.place_name(self) -> Text { @cells[0].name() }
 
 pub fn Piece.label(self) -> Text { "{@builder}'s {@kind.name} {@id}" }
 
+// Whether this is the piece `held`, cube for cube, with its handle at (x, y, z).
+pub spec fn Piece.is_placed(self, held: Junk, x: Int, y: Int, z: Int) -> Bool {
+  @id == held.id
+    and @kind == held.kind
+    and @cells.size == held.cubes.size
+    and every i, cube in held.cubes {
+      @cells[i].x == x + cube.x and @cells[i].y == y + cube.y and @cells[i].z == z + cube.z
+    }
+}
+
 // Returns the piece as it is in a player's hands, still turned the same way.
 pub fn Piece.as_junk(self) -> Junk {
+  claim result.id == @id and result.kind == @kind and junk.starts_at_handle(result.cubes)
+
+  // A piece comes back out of the yard just as it went in.
+  claim every held: Junk, x: Int, y: Int, z: Int {
+    if junk.starts_at_handle(held.cubes) and @is_placed(held, x, y, z) { result == held }
+  }
+
   cubes = @cells.map(cell => Offset { x: cell.x, y: cell.y, z: cell.z })
   Junk { id: @id, kind: @kind, cubes: junk.from_handle(cubes) }
 }
@@ -82,6 +99,15 @@ pub fn Yard.place(edit self, piece: Piece) {
 // Returns the piece that `held` becomes with its handle at that spot and level. With no level, it's
 // lowered from above until it lands.
 pub fn Yard.position(self, held: Junk, builder: Name, spot: Spot, level: Level?) -> Piece {
+  spec handle_level = if level is some(given) { Int(given) } else { @landing_level(held, spot) }
+  claim if succeeds {
+    result.builder == builder and result.is_placed(held, spot.x, spot.y, handle_level)
+  }
+
+  claim succeeds == every cube in held.cubes {
+    grid.is_in_yard(spot.x + cube.x, spot.y + cube.y, handle_level + cube.z)
+  }
+
   z: Int = level else @landing_level(held, spot)
   var cells = List<Cell>()
   for cube in held.cubes {
@@ -93,7 +119,22 @@ pub fn Yard.position(self, held: Junk, builder: Name, spot: Spot, level: Level?)
   Piece { id: held.id, kind: held.kind, builder, cells }
 }
 
+// Whether a piece with its handle at this level is above everything in its cubes' columns.
+spec fn Yard.is_clear_above(self, held: Junk, spot: Spot, level: Int) -> Bool {
+  every piece in @pieces {
+    every cell in piece.cells {
+      every cube in held.cubes {
+        if cell.x == spot.x + cube.x and cell.y == spot.y + cube.y { cell.z < level + cube.z }
+      }
+    }
+  }
+}
+
 fn Yard.landing_level(self, held: Junk, spot: Spot) -> Int {
+  // A lowered piece passes through nothing, and goes as far down as it can.
+  claim result >= 0 and @is_clear_above(held, spot, result)
+  claim result == 0 or not @is_clear_above(held, spot, result - 1)
+
   var level = 0
   for piece in @pieces {
     for cell in piece.cells {
