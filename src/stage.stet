@@ -56,11 +56,28 @@ pub fn Stage.put(edit self, piece: Piece, now: Moment) {
     @heap.pieces.has(piece) and @last_moves.get(piece.builder) == now
   }
 
+  // It's accepted exactly when the piece has room and support, and nothing else moves.
+  claim succeeds == (old @heap).can_take(piece)
+  claim if succeeds {
+    @heap.pieces == old @heap.pieces + [piece]
+  } else {
+    identical(self, old self)
+  }
+
+  claim @id == old @id and @dance == old @dance
+
   @heap.place(piece)
   note_move(edit @last_moves, piece.builder, now)
 }
 
 pub data Lifted { piece: Piece, fallen: List<Piece> }
+
+// Whether there's such a piece, it's the player's or its builder is away, and nobody else needs it.
+pub spec fn Stage.allows_lift(self, id: PieceId, player: Name, now: Moment) -> Bool {
+  at = @heap.pieces.find_where(piece => piece.id == id) else return false
+  builder = @heap.pieces[at].builder
+  (builder == player or not @is_building(builder, now)) and @heap.can_spare(at, player)
+}
 
 pub fn Stage.lift(edit self, id: PieceId, player: Name, now: Moment) -> Lifted {
   claim spares_others(old self, self, player, now)
@@ -69,6 +86,16 @@ pub fn Stage.lift(edit self, id: PieceId, player: Name, now: Moment) -> Lifted {
   // Even a builder who is away loses only the piece that was asked for.
   claim every piece in old @heap.pieces {
     piece.id == id or piece.builder == player or @heap.pieces.has(piece)
+  }
+
+  claim succeeds == (old self).allows_lift(id, player, now)
+  claim if fails { identical(self, old self) }
+  claim @id == old @id and @dance == old @dance
+
+  // Each piece is now either in the yard, fallen or lifted.
+  claim if succeeds {
+    result.piece.id == id
+      and is_permutation(@heap.pieces + result.fallen + [result.piece], old @heap.pieces)
   }
 
   at = @heap.pieces.find_where(piece => piece.id == id) else fail Refusal.not_in_yard(id)
@@ -86,6 +113,22 @@ pub fn Stage.lift(edit self, id: PieceId, player: Name, now: Moment) -> Lifted {
 // returns true.
 pub fn Stage.bow(edit self, player: Name, now: Moment) -> Bool {
   claim spares_others(old self, self, player, now)
+
+  claim succeeds == not (old @heap.pieces).is_empty()
+  claim if fails { identical(self, old self) } else { not @is_building(player, now) }
+
+  // The yard is swept exactly when nobody else with a piece in it is still building.
+  claim if succeeds {
+    result == every piece in old @heap.pieces {
+      piece.builder == player or not (old self).is_building(piece.builder, now)
+    }
+  }
+
+  claim if succeeds and result {
+    @heap.pieces.is_empty() and @id == old @id + 1 and @dance == (old @dance).next()
+  } else {
+    identical(@heap, old @heap) and @id == old @id and @dance == old @dance
+  }
 
   // So of two players who bow at once, the second can't skip a dance.
   if @heap.pieces.is_empty() { fail Refusal.empty_yard }

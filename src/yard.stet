@@ -74,6 +74,8 @@ fn rests_on(upper: Piece, lower: Piece) -> Bool {
 }
 
 fn is_held_up(piece: Piece, others: [Piece]) -> Bool {
+  claim result == (is_on_ground(piece) or any other in others { rests_on(piece, other) })
+
   is_on_ground(piece) or others.any(other => rests_on(piece, other))
 }
 
@@ -82,10 +84,16 @@ pub fn builders(pieces: [Piece]) -> List<Name> { Set.of(pieces.map(piece => piec
 
 // ## Placing
 
+// Whether the piece has room and support.
+pub spec fn Yard.can_take(self, piece: Piece) -> Bool {
+  is_held_up(piece, @pieces) and every other in @pieces {
+    every cell in piece.cells { not other.cells.has(cell) }
+  }
+}
+
 pub fn Yard.place(edit self, piece: Piece) {
   // A piece can go anywhere that it has room and support, and nothing else moves.
-  claim succeeds
-    == (not (old @pieces).any(other => overlap(piece, other)) and is_held_up(piece, old @pieces))
+  claim succeeds == (old self).can_take(piece)
   claim @pieces == if succeeds { old @pieces + [piece] } else { old @pieces }
 
   if @pieces.first_where(other => overlap(piece, other)) is some(other) {
@@ -166,6 +174,15 @@ spec fn are_apart(pieces: [Piece]) -> Bool {
   }
 }
 
+// Whether there's a way for all but the remover's pieces to stand without the one at this index.
+pub spec fn Yard.can_spare(self, at: Int, remover: Name) -> Bool {
+  0 <= at < @pieces.size and any survivors: [Piece] {
+    stands(survivors)
+      and every piece in survivors { @pieces.without(at).has(piece) }
+      and every piece in @pieces.without(at) { piece.builder == remover or survivors.has(piece) }
+  }
+}
+
 // Takes out the piece at this index. Returns the remover's own pieces that fell without it.
 pub fn Yard.remove(edit self, at: Size, remover: Name) -> List<Piece> {
   proved require at < @pieces.size
@@ -183,14 +200,7 @@ pub fn Yard.remove(edit self, at: Size, remover: Name) -> List<Piece> {
   }
 
   // It's only refused if there's no way for everyone else's pieces to stand.
-  claim every survivors: [Piece] {
-    if stands(survivors)
-        and every piece in survivors { rest.has(piece) }
-        and every piece in rest { piece.builder == remover or survivors.has(piece) } {
-      succeeds
-    }
-  }
-
+  claim succeeds == (old self).can_spare(at, remover)
   claim if fails { @pieces == old @pieces }
 
   var others = copy @pieces
