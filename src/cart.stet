@@ -24,12 +24,14 @@ pub fn Cart.new() -> Cart {
 pub fn Cart.has_room(self) -> Bool { @load.size < capacity }
 
 // Whether the piece with this number has come and gone.
-spec fn Cart.has_given_out(self, id: PieceId) -> Bool {
+pub spec fn Cart.has_given_out(self, id: PieceId) -> Bool {
   id < @next_id and every piece in @load { piece.id != id }
 }
 
 pub fn Cart.deliver(edit self, kind: Kind) {
   claim every id: PieceId { @has_given_out(id) == (old self).has_given_out(id) }
+  claim @load
+    == if old @load.size < 10 { old @load + [Junk(old @next_id, kind)] } else { old @load }
 
   if not @has_room() { return }
   @load.push(Junk(@next_id, kind))
@@ -38,6 +40,9 @@ pub fn Cart.deliver(edit self, kind: Kind) {
 
 pub fn Cart.hand_out(edit self, id: PieceId) -> Junk {
   claim succeeds == (old @load).any(piece => piece.id == id)
+
+  claim @load == (old @load).filter(piece => piece.id != id)
+  claim if succeeds { (old @load).has(result) }
 
   // The cart never gives out a piece twice.
   claim if succeeds { result.id == id and @has_given_out(id) }

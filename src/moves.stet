@@ -1,26 +1,17 @@
 // The commands that change the game. Each edits a draft of the State, which is discarded if the
 // command is refused.
-import ./junk { PieceId }
+import ./junk { PieceId, Rotation }
 import ./pictures
 import ./players { Name }
-import ./protocol { Move, Target }
+import ./protocol { Move, QuarterTurns, Target }
 import ./state { State }
 import ./views
 
 // Returns the reply.
 pub fn play(edit game: State, player: Name, move: Move, now: Moment) -> Text {
   match move {
-    :pick(id) => {
-      piece = game.cart.hand_out(id)
-      game.pick_up(player, piece)
-      views.holding(piece)
-    }
-    :rotate(rotation, times) => {
-      var piece = game.let_go(player)
-      for _ in 0..times { piece.rotate(rotation) }
-      game.pick_up(player, piece)
-      views.holding(piece)
-    }
+    :pick(id) => pick(edit game, player, id)
+    :rotate(rotation, times) => rotate(edit game, player, rotation, times)
     :toss => views.reply([], "you toss {game.let_go(player).label()} over the fence")
     :put(target) => put(edit game, player, target, now)
     :lift(id) => lift(edit game, player, id, now)
@@ -28,7 +19,26 @@ pub fn play(edit game: State, player: Name, move: Move, now: Moment) -> Text {
   }
 }
 
+fn pick(edit game: State, player: Name, id: PieceId) -> Text {
+  claim if succeeds and (old game).has_each_piece_once() { game.has_each_piece_once() }
+
+  piece = game.cart.hand_out(id)
+  game.pick_up(player, piece)
+  views.holding(piece)
+}
+
+fn rotate(edit game: State, player: Name, rotation: Rotation, times: QuarterTurns) -> Text {
+  claim if succeeds and (old game).has_each_piece_once() { game.has_each_piece_once() }
+
+  var piece = game.let_go(player)
+  for _ in 0..times { piece.rotate(rotation) }
+  game.pick_up(player, piece)
+  views.holding(piece)
+}
+
 fn put(edit game: State, player: Name, target: Target, now: Moment) -> Text {
+  claim if succeeds and (old game).has_each_piece_once() { game.has_each_piece_once() }
+
   score_before = game.stage.score()
   held = game.let_go(player)
   piece = game.stage.heap.position(held, player, target.spot, target.level)
@@ -37,6 +47,8 @@ fn put(edit game: State, player: Name, target: Target, now: Moment) -> Text {
 }
 
 fn lift(edit game: State, player: Name, id: PieceId, now: Moment) -> Text {
+  claim if succeeds and (old game).has_each_piece_once() { game.has_each_piece_once() }
+
   score_before = game.stage.score()
   lifted = game.stage.lift(id, player, now)
   held = lifted.piece.as_junk()

@@ -98,6 +98,15 @@ pub fn Stage.lift(edit self, id: PieceId, player: Name, now: Moment) -> Lifted {
       and is_permutation(@heap.pieces + result.fallen + [result.piece], old @heap.pieces)
   }
 
+  claim if succeeds {
+    (old @heap.pieces).has(result.piece)
+      and every piece in @heap.pieces { (old @heap.pieces).has(piece) }
+  }
+
+  claim if succeeds and (old @heap.pieces).all_distinct(piece => piece.id) {
+    @heap.pieces.all_distinct(piece => piece.id) and every piece in @heap.pieces { piece.id != id }
+  }
+
   at = @heap.pieces.find_where(piece => piece.id == id) else fail Refusal.not_in_yard(id)
   piece = @heap.pieces[at]
   if piece.builder != player and @is_building(piece.builder, now) {

@@ -1,11 +1,13 @@
 // The saved data, and the one way to change it.
+part promises
+
 import server/rules
 import server/saved_state
 import server/store
 import ./cart { Cart }
 import ./dances { Dance }
 import ./hall { Hall, Performance }
-import ./junk { Junk }
+import ./junk { Junk, PieceId }
 import ./news { News }
 import ./players { Account, Name }
 import ./refusal { Refusal }
@@ -31,6 +33,14 @@ pub State is saved_state.Stored {
   fn rules(before: State, after: State, edit tx: saved_state.Tx) {
     accounts_are_fixed = after.accounts.all_old_rows(before.accounts, _ => false)
     tx.guard_rule("a name never passes to someone else", accounts_are_fixed)
+
+    // The rest never run. They're proved of every change that the program can make.
+    if not tx.skips_proof {
+      proved require if before.has_each_piece_once() { after.has_each_piece_once() }
+      proved require every id: PieceId {
+        if before.cart.has_given_out(id) { after.cart.has_given_out(id) }
+      }
+    }
   }
 }
 
@@ -38,7 +48,7 @@ pub const database = saved_state.Database<State>.new()
 
 // Runs `apply` on a draft of the State, and waits until its edits are on disk. If it fails, they're
 // discarded.
-pub fn change<T: Copy + Owned>(
+pub inline fn change<T: Copy + Owned>(
   apply: pure fn(edit State, Moment) -> T fails Refusal uses nothing,
 ) -> T {
   database.change(rules.no_caller(), (state, tx) => apply(edit state, tx.now))
