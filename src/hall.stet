@@ -23,24 +23,32 @@ pub Hall is store.Row
 
 pub fn Hall.new() -> Hall { Hall {} }
 
-// Whether this performance is preserved, or has no need to be: its own sculpture has done as well,
-// or ten others have.
-spec fn Hall.does_justice_to(self, performance: Performance) -> Bool {
-  (any kept in @best {
-    kept.sculpture == performance.sculpture and kept.score >= performance.score
-  }) or (@best.size == 10 and every kept in @best { kept.score >= performance.score })
+// Whether a performance is preserved, or has no need to be: its own sculpture has done as well, or
+// ten others have.
+pub spec fn does_justice(best: [Performance], sculpture: Int, score: Int) -> Bool {
+  (any kept in best { kept.sculpture == sculpture and kept.score >= score })
+    or (best.size == 10 and every kept in best { kept.score >= score })
+}
+
+// Whether each performance is still there, or gave way to a better one for lack of room for both.
+pub spec fn only_improves(was: [Performance], is_now: [Performance]) -> Bool {
+  every kept in was {
+    is_now.has(kept)
+      or (does_justice(is_now, kept.sculpture, kept.score)
+        and any better in is_now { better.score > kept.score and not was.has(better) })
+  }
 }
 
 // Preserves the performance if it earns a place, and returns whether it did. In a tie, the earlier
 // performance stays ahead.
 pub fn Hall.offer(edit self, new: Performance) -> Bool {
-  claim result == not (old self).does_justice_to(new)
+  claim result == not does_justice(old @best, new.sculpture, new.score)
   claim if result { @best.has(new) } else { @best == old @best }
   claim every kept in @best { kept == new or (old @best).has(kept) }
 
   // A performance only gives way to a better one, and only if there's no room for both.
   claim every kept in old @best {
-    @best.has(kept) or (new.score > kept.score and @does_justice_to(kept))
+    @best.has(kept) or (new.score > kept.score and does_justice(@best, kept.sculpture, kept.score))
   }
 
   rival = @best.find_where(kept => kept.sculpture == new.sculpture)

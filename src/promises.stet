@@ -15,4 +15,42 @@ pub spec fn State.has_each_piece_once(self) -> Bool {
     }
 }
 
-pub proof fn a_new_game_keeps_its_promises() { claim State.new().has_each_piece_once() }
+pub spec fn State.best_of(self, dance: Dance) -> [Performance] {
+  if @halls.row(dance.name) is some(found) { found.best } else { [] }
+}
+
+// Each preserved performance is under the dance that it was built for, with the score that its
+// shadows earn in that dance.
+pub spec fn State.has_true_records(self) -> Bool {
+  @stage.dance == stage.dance_of(@stage.id) and every dance: Dance {
+    every kept in @best_of(dance) {
+      kept.sculpture <= @stage.id
+        and stage.dance_of(kept.sculpture) == dance
+        and kept.score > 0
+        and kept.score == dances.points(dance.outline(), kept.heap.pieces)
+    }
+  }
+}
+
+// The sculpture as it stands is preserved, if it has earned that.
+pub spec fn State.has_judged_the_stage(self) -> Bool {
+  score = dances.points(@stage.dance.outline(), @stage.heap.pieces)
+  score <= 0 or hall.does_justice(@best_of(@stage.dance), @stage.id, score)
+}
+
+// A preserved performance only gives way to a better one, and a new one is the sculpture on stage.
+pub spec fn keeps_the_best(before: State, after: State) -> Bool {
+  every dance: Dance {
+    hall.only_improves(before.best_of(dance), after.best_of(dance))
+      and every kept in after.best_of(dance) {
+        before.best_of(dance).has(kept)
+          or (kept.sculpture == after.stage.id and kept.heap == after.stage.heap)
+      }
+  }
+}
+
+pub proof fn a_new_game_keeps_its_promises() {
+  claim State.new().has_each_piece_once()
+  claim State.new().has_true_records()
+  claim State.new().has_judged_the_stage()
+}

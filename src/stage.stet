@@ -10,6 +10,15 @@ const away_after = 30m
 
 pub type SculptureId = Int where it >= 1
 
+// The dances come in turn.
+pub spec fn dance_of(sculpture: Int) -> Dance {
+  match (sculpture - 1) % 3 {
+    0 => :disco
+    1 => :ballet
+    else => :sand
+  }
+}
+
 pub type Stage {
   pub readonly id: SculptureId = 1,
   pub readonly dance: Dance = :disco,

@@ -37,6 +37,9 @@ pub State is saved_state.Stored {
     // The rest never run. They're proved of every change that the program can make.
     if not tx.skips_proof {
       proved require if before.has_each_piece_once() { after.has_each_piece_once() }
+      proved require if before.has_true_records() { after.has_true_records() }
+      proved require if before.has_judged_the_stage() { after.has_judged_the_stage() }
+      proved require keeps_the_best(before, after)
       proved require every id: PieceId {
         if before.cart.has_given_out(id) { after.cart.has_given_out(id) }
       }
@@ -80,7 +83,11 @@ pub fn State.let_go(edit self, player: Name) -> Junk {
 
 // ## Performances
 
-pub fn State.hall_of(self, dance: Dance) -> Hall { @halls.get(dance.name) else Hall() }
+pub fn State.hall_of(self, dance: Dance) -> Hall {
+  claim result.best == @best_of(dance)
+
+  @halls.get(dance.name) else Hall()
+}
 
 pub fn State.performance_of(self, sculpture: SculptureId) -> (Dance, Performance) {
   for dance in Dance.all {
@@ -95,6 +102,10 @@ pub fn State.performance_of(self, sculpture: SculptureId) -> (Dance, Performance
 // Call this whenever the sculpture changes, so that its best moment is kept whatever is done to it
 // afterward.
 pub fn State.preserve_if_best(edit self, now: Moment) {
+  claim identical(self, State { ..old self, halls: @halls })
+  claim @has_judged_the_stage() and keeps_the_best(old self, self)
+  claim if (old self).has_true_records() { @has_true_records() }
+
   score = @stage.score()
   if score <= 0 { return }  // An empty yard does as well.
 
