@@ -9,8 +9,13 @@ import server/account
 import server/listener
 import server/saved_state
 import ./deliveries
+import ./sign_in
 import ./state { database }
 import ./talk
+
+// `State.rules` can't tell whose move a change is, so each of these claims that its own change
+// wrongs nobody. Give a new one the same claim before you list it.
+claim never uses saved_state.Database.change except [deliveries.run, sign_in.sign_up, talk.play]
 
 data Options is cli.Cli {
   listen: net.Address,  // where players connect

@@ -4,11 +4,13 @@ import ./junk { PieceId, Rotation }
 import ./pictures
 import ./players { Name }
 import ./protocol { Move, QuarterTurns, Target }
-import ./state { State }
+import ./state { State, wrongs_nobody }
 import ./views
 
 // Returns the reply.
 pub fn play(edit game: State, player: Name, move: Move, now: Moment) -> Text {
+  claim if succeeds { wrongs_nobody(old game, game, player, now) }
+
   match move {
     :pick(id) => pick(edit game, player, id)
     :rotate(rotation, times) => rotate(edit game, player, rotation, times)

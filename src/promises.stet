@@ -49,6 +49,15 @@ pub spec fn keeps_the_best(before: State, after: State) -> Bool {
   }
 }
 
+pub spec fn State.hand_of(self, player: Name) -> Junk? { @hands.row(player) }
+
+// Whether a change left alone everyone but `mover`, the player whose move it was, if anyone's.
+pub spec fn wrongs_nobody(before: State, after: State, mover: Name?, now: Moment) -> Bool {
+  stage.spares_others(before.stage, after.stage, mover, now) and every other: Name {
+    other == mover or after.hand_of(other) == before.hand_of(other)
+  }
+}
+
 pub proof fn a_new_game_keeps_its_promises() {
   claim State.new().has_each_piece_once()
   claim State.new().has_true_records()

@@ -19,7 +19,11 @@ pub fn sign_up(source: u64, name: Name, password: Str) {
     fail if e.status == 400 { Refusal.weak_password } else { Refusal.busy }
   }
 
-  state.change((game, _) => game.add_account(name, Account { password_hash }))
+  state.change((game, now) => {
+    claim state.wrongs_nobody(old game, game, none, now)
+
+    game.add_account(name, Account { password_hash })
+  })
 }
 
 pub fn is_right_password(socket: net.Conn, name: Name, password: Str) -> Bool {

@@ -45,7 +45,7 @@ pub fn Stage.active_builders(self, now: Moment) -> List<Name> {
 }
 
 // Whether `player`'s move left alone everyone else who was building, and all of their pieces.
-spec fn spares_others(was: Stage, is_now: Stage, player: Name, now: Moment) -> Bool {
+pub spec fn spares_others(was: Stage, is_now: Stage, player: Name?, now: Moment) -> Bool {
   every piece in was.heap.pieces {
     if piece.builder != player and was.is_building(piece.builder, now) {
       is_now.heap.pieces.has(piece)

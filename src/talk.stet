@@ -137,7 +137,11 @@ fn Session.run(edit self, edit connection: listener.Connection, request: Request
 fn play(player: Name, move: Move) -> Text {
   if not rate.spend(all_moves, player, 1) { fail Refusal.too_fast }
   if move is :pick(_) and not rate.spend(picks, player, 1) { fail Refusal.too_fast }
-  state.change((game, now) => moves.play(edit game, player, move, now))
+  state.change((game, now) => {
+    claim if succeeds { state.wrongs_nobody(old game, game, player, now) }
+
+    moves.play(edit game, player, move, now)
+  })
 }
 
 // The listener calls this whenever a connection ends, unless handle_connection returned normally.
