@@ -16,6 +16,8 @@ pub Cart is store.Row
 
 // The first load has one of each kind.
 pub fn Cart.new() -> Cart {
+  claim every piece in result.load { junk.starts_at_handle(piece.cubes) }
+
   var cart = Cart {}
   for kind in Kind.all { cart.deliver(kind) }
   cart

@@ -11,6 +11,64 @@ import ./views
 pub fn play(edit game: State, player: Name, move: Move, now: Moment) -> Text {
   claim if succeeds { wrongs_nobody(old game, game, player, now) }
 
+  spec was = (old game).stage
+  spec held = (old game).hand_of(player)
+
+  // A move is refused only by the rules of the game.
+  claim match move {
+    :pick(id) => succeeds == (held is none and (old game.cart.load).any(piece => piece.id == id))
+    :rotate(_, _) | :toss => succeeds == (held is not none)
+    :put(target) => if held is some(in_hand) {
+      if was.heap.position(in_hand, player, target.spot, target.level) returns piece {
+        succeeds == was.heap.can_take(piece)
+      }
+    } else {
+      fails
+    }
+    :lift(id) => succeeds == (held is none and was.allows_lift(id, player, now))
+    :bow => succeeds == not was.heap.pieces.is_empty()
+  }
+
+  // It does what was asked.
+  claim if succeeds {
+    match move {
+      :pick(id) => game.hand_of(player) is some(in_hand)
+        and in_hand.id == id
+        and (old game.cart.load).has(in_hand)
+      :rotate(_, _) =>
+        game.hand_of(player)?.id == held?.id and game.hand_of(player)?.kind == held?.kind
+      :toss => game.hand_of(player) is none
+      :put(target) => game.hand_of(player) is none
+        and held is some(in_hand)
+        and game.stage.heap.pieces
+          == was.heap.pieces + [was.heap.position(in_hand, player, target.spot, target.level)]
+      :lift(id) => was.heap.pieces.first_where(piece => piece.id == id) is some(piece)
+        and game.hand_of(player) == piece.as_junk()
+      :bow => game.hand_of(player) == held and not game.stage.is_building(player, now)
+    }
+  }
+
+  // Only a pick takes from the cart, and only a bow ends a sculpture.
+  claim if move is not :pick(_) { identical(game.cart, old game.cart) }
+  claim if move is :pick(_) | :rotate(_, _) | :toss { identical(game.stage, was) }
+  claim if move is not :bow { game.stage.id == was.id }
+
+  // A bow sweeps the yard whenever nobody else in it is still building.
+  claim if succeeds and move is :bow {
+    game.stage.heap.pieces.is_empty() == every piece in was.heap.pieces {
+      piece.builder == player or not was.is_building(piece.builder, now)
+    }
+  }
+
+  // A lift brings down nobody else's piece, even if they're away.
+  claim if succeeds and move is :lift(id) {
+    every piece in was.heap.pieces {
+      piece.id == id or piece.builder == player or game.stage.heap.pieces.has(piece)
+    }
+  }
+
+  claim if succeeds and move is :put(_) | :lift(_) { game.stage.is_building(player, now) }
+
   match move {
     :pick(id) => pick(edit game, player, id)
     :rotate(rotation, times) => rotate(edit game, player, rotation, times)

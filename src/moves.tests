@@ -253,6 +253,16 @@ test "a game agrees with the model, and its best moments are preserved" (steps: 
   for step in steps { trial.check_step(step) }
 }
 
+test "a player's piece turns by as many quarters as they ask" {
+  rotation = each(Rotation.all)
+  times = each(1..=3)
+  var trial = Trial {}
+  var expected = trial.fetch(:ann, :spring, [])
+  for _ in 0..times { expected.rotate(rotation) }
+  expect trial.attempt(:ann, :rotate(rotation, times))
+  expect hand_of(trial.game, :ann) == expected
+}
+
 fn any_of<T: Copy>(edit rng: random.Rng, choices: [T]) -> T { choices[rng.below(choices.size)] }
 
 // A sculpture is begun where an upright piece scores in its dance, so that the halls fill up.

@@ -51,6 +51,13 @@ pub spec fn keeps_the_best(before: State, after: State) -> Bool {
 
 pub spec fn State.hand_of(self, player: Name) -> Junk? { @hands.row(player) }
 
+// `Piece.as_junk` gives back just what was put down, provided that it was held by its handle.
+pub spec fn State.holds_junk_by_handles(self) -> Bool {
+  every piece in @cart.load { junk.starts_at_handle(piece.cubes) } and every holder: Name {
+    if @hand_of(holder) is some(held) { junk.starts_at_handle(held.cubes) }
+  }
+}
+
 // Whether a change left alone everyone but `mover`, the player whose move it was, if anyone's.
 pub spec fn wrongs_nobody(before: State, after: State, mover: Name?, now: Moment) -> Bool {
   stage.spares_others(before.stage, after.stage, mover, now) and every other: Name {
@@ -60,6 +67,7 @@ pub spec fn wrongs_nobody(before: State, after: State, mover: Name?, now: Moment
 
 pub proof fn a_new_game_keeps_its_promises() {
   claim State.new().has_each_piece_once()
+  claim State.new().holds_junk_by_handles()
   claim State.new().has_true_records()
   claim State.new().has_judged_the_stage()
 }
