@@ -17,6 +17,9 @@ import ./talk
 // wrongs nobody. Give a new one the same claim before you list it.
 claim never uses saved_state.Database.change except [deliveries.run, sign_in.sign_up, talk.play]
 
+// Only the password check reads a password's hash.
+claim never uses state.State.password_hash_of except [sign_in.is_right_password]
+
 data Options is cli.Cli {
   listen: net.Address,  // where players connect
   data: cli.File?,      // the folder that holds the game (data by default)

@@ -62,6 +62,27 @@ test "a name outlasts a power failure, and only its password opens it" {
   })
 }
 
+test "a password opens nobody else's name, and an unknown name gets the same refusal" {
+  name = each("ann", "nobody")
+  with_server(() => {
+    for player in ["ann", "bo"] { join(player) }
+    reply = write_bytes("bo", "login {name} bo-password\npick 1\n", 5s)
+    expect reply.bytes() == "no that's the wrong name or password\n" and reply.is_closed()
+  })
+}
+
+test "a refused sign-up leaves a connection with the name that it had" {
+  with_server(() => {
+    for player in ["ann", "bo"] { join(player) }
+    build("ann", 3, "g5")
+    expect ask("bo", "signup ann bo-password") == "no that name is taken"
+    expect ask("bo", "lift 3") == "no that's ann's piece, and ann is still building"
+
+    expect ask("bo", "login ann ann-password") == "ok welcome back, ann"
+    expect ask("bo", "lift 3").starts_with("ok you lifted")
+  })
+}
+
 test "a name has to be plain, and a password long enough" {
   with_server(() => {
     connect("new")

@@ -12,7 +12,7 @@ const sign_ups = rate.Rate { name: "sign-ups", n: 60, per: 1h }
 
 pub fn sign_up(source: u64, name: Name, password: Str) {
   // This saves a hash. The change checks again.
-  if database.state().accounts.has(name) { fail Refusal.name_taken }
+  if database.state().has_account(name) { fail Refusal.name_taken }
   if not rate.spend(sign_ups, "{source}", 1) { fail Refusal.too_fast }
 
   password_hash = account.check_and_hash(password, account.PasswordRules {}) catch e {
@@ -27,9 +27,11 @@ pub fn sign_up(source: u64, name: Name, password: Str) {
 }
 
 pub fn is_right_password(socket: net.Conn, name: Name, password: Str) -> Bool {
+  // Nothing but a yes or a no comes out, so no reply can hold the hash.
+  claim succeeds or fails Refusal.busy
+
   outcome = account.authenticate_conn(socket, credentials.wrap_password(name, password), _ => {
-    found = try database.state().accounts.get(name)
-    (name, found.password_hash, 0)
+    (name, try database.state().password_hash_of(name), 0)
   })
 
   match outcome {

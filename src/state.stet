@@ -16,7 +16,7 @@ import ./stage { SculptureId, Stage }
 const max_players = 100_000
 
 pub type State {
-  pub readonly accounts: store.Table<Name, Account> = store.Table(max_rows: max_players),
+  accounts: store.Table<Name, Account> = store.Table(max_rows: max_players),
   hands: store.Table<Name, Junk> = store.Table(max_rows: max_players),
   pub cart: Cart = Cart(),
   pub stage: Stage = Stage(),
@@ -57,6 +57,12 @@ pub inline fn change<T: Copy + Owned>(
 ) -> T {
   database.change(rules.no_caller(), (state, tx) => apply(edit state, tx.now))
 }
+
+// ## Accounts
+
+pub fn State.has_account(self, name: Name) -> Bool { @accounts.has(name) }
+
+pub fn State.password_hash_of(self, name: Name) -> Text? { @accounts.get(name)?.password_hash }
 
 pub fn State.add_account(edit self, name: Name, account: Account) {
   if @accounts.has(name) { fail Refusal.name_taken }

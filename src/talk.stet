@@ -107,6 +107,17 @@ fn Session.respond(edit self, edit connection: listener.Connection, line: [u8]) 
 }
 
 fn Session.run(edit self, edit connection: listener.Connection, request: Request) -> Text {
+  // A move is the one that was asked for, in the name that this connection has signed in with.
+  claim before play(mover, move) { mover == old @player and request == :move(move) }
+
+  // A connection only takes a name by creating its account, or by giving its password.
+  claim @player == old @player or match request {
+    :sign_up(name, password) => @player == name and sign_in.sign_up(_, name, password) returned _
+    :log_in(name, password) =>
+      @player == name and sign_in.is_right_password(_, name, password) returned true
+    else => false
+  }
+
   match request {
     :view(view) => views.show(database.state(), @player, view)
     :move(move) => play(@player else fail Refusal.not_signed_in, move)
