@@ -1,8 +1,8 @@
 // These tests run the real main on a simulated network, disk and clock.
 import tasks
 import server/scenarios {
-  Checkpoint, checkpoint, count_writes_containing, power_loss, send_sigterm, set_disk_fault, start,
-  wait, write_bytes, write_bytes_until,
+  Checkpoint, checkpoint, close, move_clock, count_writes_containing, power_loss, send_sigterm,
+  set_disk_fault, start, wait, write_bytes, write_bytes_until,
 }
 
 with scenarios
@@ -305,6 +305,88 @@ test "whatever fails, a piece is either held or in the yard, and a confirmed mov
     expect is_in_yard != is_held
     if reply.starts_with("ok") { expect is_in_yard }
     if reply.starts_with("no that couldn't be saved") { expect is_held }
+  })
+}
+
+// Returns all that a player can see of the game, apart from the cart, which moves by itself.
+fn seen_by(client: Str) -> List<Text> {
+  ["hand", "look", "plan", "best"].map(line => send(client, line))
+}
+
+test "each kind of move survives a power failure once it's confirmed" {
+  with_server(() => {
+    join("ann")
+    for line in ["pick 5", "turn", "toss", "pick 3", "put g5", "lift 3", "put c5", "bow"] {
+      expect ask("ann", line).starts_with("ok")
+      before = seen_by("ann")
+      power_loss()
+      start([])
+      close("ann")
+      log_in("ann", "ann")
+      expect seen_by("ann") == before
+    }
+
+    for id in [3, 5] {
+      expect ask("ann", "pick {id}") == "no piece {id} isn't in the cart"
+    }
+  })
+}
+
+test "a builder's half hour outlasts a restart, and then a visitor's bow sweeps the yard" {
+  with_server(() => {
+    for name in ["ann", "bo"] { join(name) }
+    build("ann", 3, "g5")
+    since = checkpoint()
+    power_loss()
+    start([])
+    log_in("bo-again", "bo")
+    connect("visitor")
+
+    wait_until(since, 29m)
+    expect ask("bo-again", "lift 3") == "no that's ann's piece, and ann is still building"
+    expect ask("bo-again", "bow") == "ok you bowed. Still building: ann"
+    expect listen("visitor") == ""
+
+    wait(1m)
+    expect ask("bo-again", "bow").starts_with("ok you bowed, and the curtain fell")
+    expect listen("visitor").starts_with("* bo bowed, and the curtain fell")
+  })
+}
+
+test "of three who bow at once, one ends the sculpture, and no dance is skipped" {
+  with_server(() => {
+    names = ["ann", "bo", "cy"]
+    for name in names { join(name) }
+    build("ann", 3, "g5")
+    build("bo", 4, "c5")
+    replies = simulate(only: [], () => tasks.map(names, name => ask(name, "bow")))
+    expect replies.count(reply => reply.contains("the curtain fell")) == 1
+    expect ask("cy", "look") == "ok sculpture 2, Swan Landfill: 0 of 120 points"
+  })
+}
+
+test "a piece that's put down just as the last builder bows isn't swept away" {
+  with_server(() => {
+    for name in ["ann", "bo"] { join(name) }
+    build("ann", 3, "g5")
+    _ = ask("bo", "pick 1")
+    (bowed, put) =
+      simulate(only: [], () => tasks.all(() => ask("ann", "bow"), () => ask("bo", "put e5")))
+    expect put.starts_with("ok you put tin 1 at e5 1")
+    expect send("bo", "why e 1").contains("bo's tin 1")
+    expect ask("bo", "why g 1").ends_with("is lit") == bowed.contains("the curtain fell")
+  })
+}
+
+test "of two who lift an abandoned piece at once, only one gets it" {
+  with_server(() => {
+    for name in ["ann", "bo", "cy"] { join(name) }
+    build("ann", 3, "g5")
+    move_clock(30m)
+    replies = simulate(only: [], () => tasks.map(["bo", "cy"], name => ask(name, "lift 3")))
+    expect replies.sorted()
+      == ["no piece 3 isn't in the yard", "ok you lifted drainpipe 3: -12, 0 of 123 points"]
+    expect ["ann", "bo", "cy"].count(name => ask(name, "hand").starts_with("ok")) == 1
   })
 }
 

@@ -146,6 +146,9 @@ fn Session.run(edit self, edit connection: listener.Connection, request: Request
 }
 
 fn play(player: Name, move: Move) -> Text {
+  // A move is only confirmed once the store has said that it's on disk.
+  claim if succeeds { state.change<Text>(_) returned _ }
+
   if not rate.spend(all_moves, player, 1) { fail Refusal.too_fast }
   if move is :pick(_) and not rate.spend(picks, player, 1) { fail Refusal.too_fast }
   state.change((game, now) => {
