@@ -13,13 +13,6 @@ proof fn any_order_has_the_shape(sorted: [Offset], cubes: [Offset]) {
     }
   } by {
     spec handle = sorted[0]
-    permutation_map(
-      sorted,
-      cubes,
-      cube => (cube.x - handle.x, cube.y - handle.y, cube.z - handle.z),
-    )
-    prove cubes.has(handle)
     prove measured_from(origin, moved) == measured_from(handle, sorted)
-    prove is_permutation(measured_from(origin, moved), measured_from(handle, cubes))
   }
 }
