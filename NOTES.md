@@ -34,10 +34,12 @@
   whichever reached that score first.
 - An empty yard can't be bowed for. A builder who keeps moving and never bows keeps the sculpture
   open for as long as they like, since there's no vote or moderator.
-- Names and commands ignore case. A name is 1 to 16 letters or digits, and a password is one word of
-  8 characters or more that isn't a common one. A lost password can't be reset.
+- Names and commands ignore case. A name is 1 to 16 letters or digits, beginning with a letter, and a
+  password is one word of 8 characters or more that isn't a common one. A lost password can't be reset.
 - A connection is closed by a wrong password, a first line that isn't a command, a line over 256
-  bytes or an hour of silence.
-- There's room for 100,000 players, and an address may try 60 sign-ups an hour. A player may make
-  120 moves a minute, and 15 picks a minute after a burst of 20. Refused ones count too.
+  bytes, a line that takes over ten minutes to arrive, or an hour of silence.
+- There's room for 100,000 players, and an address may try 60 sign-ups an hour, not counting those
+  whose name is taken or isn't allowed.
+- A player may make 120 moves in any minute, and 15 picks a minute after a burst of 20. Moves that
+  the game refuses count too.
 - A client that falls over 100 moves behind is told that it missed some.

@@ -558,6 +558,19 @@ test "an hour of silence closes a connection, even if it hears news meanwhile" {
   })
 }
 
+test "a line may take ten minutes to type, and no longer" {
+  with_server(() => {
+    connect("typist")
+    _ = write_bytes("typist", "he", 0s)
+    wait(9m)
+    expect ask("typist", "lp") == "ok"
+
+    _ = write_bytes("typist", "he", 0s)
+    wait(11m)
+    expect write_bytes("typist", "", 1s).is_closed()
+  })
+}
+
 test "a line may have 256 bytes, and a longer one closes the connection" {
   ending = each("\n", "\r\n")
   with_server(() => {
