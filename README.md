@@ -68,18 +68,45 @@ mostly tell you what other players did.
 
 ## What's proved
 
-- No two pieces overlap, and each has support leading down to the ground. This also holds for the
-  sculptures that are preserved. The yard accepts any piece that has room and support.
-- A removal brings down nobody else's piece, and only pieces with no support fall. The yard refuses
-  one only if there's no way for everyone else's pieces to stand.
-- The squares that count as dark are exactly those where a piece blocks the lamp's beam, and the
-  pieces found for `why` are exactly those that block it. Drawing them, and their order, is only tested.
-- No other player's put, lift or bow takes away a piece of someone who is still building. That each
-  move is made in the name of the player who sent it is only tested.
-- A preserved performance only gives way to a higher score, and one that earns a place gets it.
-  Working out the score, and offering it after each move, is only tested.
-- The cart never gives out the same piece twice.
+- **The yard.** No two pieces overlap, and each has support leading down to the ground. This also
+  holds for the sculptures that are preserved.
+- **Shadows.** The squares that count as dark are exactly those where a piece blocks the lamp's beam.
+  The pieces found for `why` are exactly those that block it, each once, nearest the lamp first.
+  Drawing the walls and wording the answer are only tested.
+- **The score.** It's a point for each dark square inside the outline, less one for each outside it,
+  and only an exact match gets the perfect score. Reading the outlines from their drawings is only
+  tested.
+- **One place for each piece.** A piece is never in two places among the cart, the yard and all the
+  players' hands, and one that has left the cart never returns to it.
+- **Shape.** A piece goes into the yard cube for cube as it was held, and is lifted out just as it
+  went in. A lowered piece passes through nothing, and goes as far down as it can. A quarter turn is
+  rigid. Which way a piece turns, and by how many quarters, is only tested.
+- **Other people's work.** Nobody's move takes or changes what you hold, or takes your piece from the
+  yard while you're still building. A lift brings down nobody else's piece, even if they're away, and
+  only pieces with no support fall.
+- **Fair moves are accepted.** The game refuses a pick only if your hands are full or the piece isn't
+  in the cart, and a turn or a toss only if your hands are empty. It refuses a put only if you hold
+  nothing, or the piece would stick out, overlap or float. It refuses a lift only if your hands are
+  full, there's no such piece, its builder is someone else who is still building, or there's no way
+  for everyone else's pieces to stand. It refuses a bow only in an empty yard, and sweeps exactly when
+  nobody else with a piece there is still building. The server can still refuse a move that comes too
+  fast or can't be saved.
+- **The best.** The dances come in turn, and each preserved performance is under its own dance, with
+  the score that its shadows earn. Whenever the sculpture earns a place, it gets it, and a preserved
+  performance only gives way to a higher score. Its date, and the order of a tie, are only tested.
+- **Names.** A move is made in the name that its connection signed in with, and a connection only
+  gets a name by creating its account or passing the password check. Only that check asks the saved
+  game for a password's hash, and no refusal of it holds one. That it accepts just the right password
+  is only tested.
+- **Saving.** A move only succeeds if the store has reported it saved. That it then survives a crash
+  or a power failure is only tested.
+
+The rules about the whole saved game are in src/promises.stet. They're proved of a new game and of
+every change to it, and aren't checked again when a game is loaded. The proofs trust the store to
+keep its rows, and to discard the edits of a move that's refused. They cover calls that return, so
+they don't rule out a panic.
 
 That an account is never replaced or removed is checked on every change. The rest is only tested:
-rotation, where a lowered piece lands, signing in, the animation, players who act at the same time,
-that each dance has a perfect sculpture, and that confirmed moves survive a crash or a power failure.
+reading commands, the text of replies and news, the animation, the cart's pace, the limits in
+NOTES.md, players who act at the same time, and that each dance has a perfect sculpture. Random games
+are also compared with a plain model, through pauses, sweeps and full halls.

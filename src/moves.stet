@@ -9,6 +9,7 @@ import ./views
 
 // Returns the reply.
 pub fn play(edit game: State, player: Name, move: Move, now: Moment) -> Text {
+  // Everyone else keeps what they hold, and their pieces in the yard if they're still building.
   claim if succeeds { wrongs_nobody(old game, game, player, now) }
 
   spec was = (old game).stage
@@ -67,6 +68,7 @@ pub fn play(edit game: State, player: Name, move: Move, now: Moment) -> Text {
     }
   }
 
+  // Putting or lifting a piece counts as building.
   claim if succeeds and move is :put(_) | :lift(_) { game.stage.is_building(player, now) }
 
   match move {

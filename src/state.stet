@@ -29,7 +29,7 @@ pub State is store.Tables
 pub fn State.new() -> State { State {} }
 
 pub State is saved_state.Stored {
-  // This runs after every change, and nothing is saved if a rule is broken.
+  // This runs after every change, and nothing is saved if a guarded rule is broken.
   fn rules(before: State, after: State, edit tx: saved_state.Tx) {
     accounts_are_fixed = after.accounts.all_old_rows(before.accounts, _ => false)
     tx.guard_rule("a name never passes to someone else", accounts_are_fixed)
