@@ -17,6 +17,9 @@ import ./talk
 // wrongs nobody. Give a new one the same claim before you list it.
 claim never uses saved_state.Database.change except [deliveries.run, sign_in.sign_up, talk.play]
 
+// So every move is in the name that its connection has signed in with.
+claim never uses talk.play except [talk.Session.run]
+
 // Only the password check reads a password's hash.
 claim never uses state.State.password_hash_of except [sign_in.is_right_password]
 

@@ -68,6 +68,17 @@ pub fn play(edit game: State, player: Name, move: Move, now: Moment) -> Text {
     }
   }
 
+  // Even the player's own pieces only fall if they couldn't stay, and a bow takes all or nothing.
+  claim if succeeds and move is :lift(id) {
+    every piece in was.heap.pieces {
+      piece.id == id or game.stage.heap.pieces.has(piece) or not game.stage.heap.can_take(piece)
+    }
+  }
+
+  claim if move is :bow {
+    game.stage.heap.pieces.is_empty() or game.stage.heap == was.heap
+  }
+
   // Putting or lifting a piece counts as building.
   claim if succeeds and move is :put(_) | :lift(_) { game.stage.is_building(player, now) }
 
@@ -110,6 +121,10 @@ fn put(edit game: State, player: Name, target: Target, now: Moment) -> Text {
 
 fn lift(edit game: State, player: Name, id: PieceId, now: Moment) -> Text {
   claim if succeeds and (old game).has_each_piece_once() { game.has_each_piece_once() }
+  claim if succeeds {
+    (old game).stage.heap.pieces.first_where(piece => piece.id == id) is some(piece)
+      and game.hand_of(player) == piece.as_junk()
+  }
 
   score_before = game.stage.score()
   lifted = game.stage.lift(id, player, now)

@@ -112,6 +112,14 @@ pub fn Stage.lift(edit self, id: PieceId, player: Name, now: Moment) -> Lifted {
       and every piece in @heap.pieces { (old @heap.pieces).has(piece) }
   }
 
+  claim if succeeds {
+    (old @heap.pieces).first_where(piece => piece.id == id) == result.piece
+  }
+
+  claim if succeeds {
+    every piece in result.fallen { not @heap.can_take(piece) }
+  }
+
   // So the lifted piece isn't in the yard as well.
   claim if succeeds and (old @heap.pieces).all_distinct(piece => piece.id) {
     @heap.pieces.all_distinct(piece => piece.id) and every piece in @heap.pieces { piece.id != id }
