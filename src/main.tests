@@ -353,6 +353,23 @@ test "a builder's half hour outlasts a restart, and then a visitor's bow sweeps 
   })
 }
 
+test "a move that was made while the clock was a year fast doesn't block the yard for a year" {
+  with_server(() => {
+    for name in ["ann", "bo"] { join(name) }
+    move_clock(24h * 365)
+    build("ann", 3, "g5")
+    move_clock(-24h * 365)
+    since = checkpoint()
+    expect ask("bo", "bow") == "ok you bowed. Still building: ann"
+
+    wait_until(since, 29m)
+    expect ask("bo", "lift 3") == "no that's ann's piece, and ann is still building"
+
+    wait(2m)
+    expect ask("bo", "bow").starts_with("ok you bowed, and the curtain fell")
+  })
+}
+
 test "of three who bow at once, one ends the sculpture, and no dance is skipped" {
   with_server(() => {
     names = ["ann", "bo", "cy"]
