@@ -82,6 +82,11 @@ pub fn play(edit game: State, player: Name, move: Move, now: Moment) -> Text {
   // Putting or lifting a piece counts as building.
   claim if succeeds and move is :put(_) | :lift(_) { game.stage.is_building(player, now) }
 
+  // Nobody who has left can block the yard for long.
+  claim if succeeds and move is :put(_) | :lift(_) | :bow {
+    game.stage.is_free_in_half_an_hour(now)
+  }
+
   match move {
     :pick(id) => pick(edit game, player, id)
     :rotate(rotation, times) => rotate(edit game, player, rotation, times)

@@ -54,6 +54,14 @@ pub spec fn spares_others(was: Stage, is_now: Stage, player: Name?, now: Moment)
   }
 }
 
+// Whether everyone will be away in half an hour unless they move again, whatever the clock said
+// when they last did.
+pub spec fn Stage.is_free_in_half_an_hour(self, now: Moment) -> Bool {
+  every player: Name, later: Moment {
+    if later - now >= 30m { not @is_building(player, later) }
+  }
+}
+
 fn note_move(edit last_moves: Map<Name, Moment>, player: Name, now: Moment) {
   last_moves.retain((_, last) => now - last < away_after)
   last_moves[player] = now
@@ -61,6 +69,7 @@ fn note_move(edit last_moves: Map<Name, Moment>, player: Name, now: Moment) {
 
 pub fn Stage.put(edit self, piece: Piece, now: Moment) {
   claim spares_others(old self, self, piece.builder, now)
+  claim if succeeds { @is_free_in_half_an_hour(now) }
   claim if succeeds {
     @heap.pieces.has(piece) and @last_moves.get(piece.builder) == now
   }
@@ -90,6 +99,7 @@ pub spec fn Stage.allows_lift(self, id: PieceId, player: Name, now: Moment) -> B
 
 pub fn Stage.lift(edit self, id: PieceId, player: Name, now: Moment) -> Lifted {
   claim spares_others(old self, self, player, now)
+  claim if succeeds { @is_free_in_half_an_hour(now) }
   claim if succeeds { @last_moves.get(player) == now }
 
   // Even a builder who is away loses only the piece that was asked for.
@@ -140,6 +150,7 @@ pub fn Stage.lift(edit self, id: PieceId, player: Name, now: Moment) -> Lifted {
 // returns true.
 pub fn Stage.bow(edit self, player: Name, now: Moment) -> Bool {
   claim spares_others(old self, self, player, now)
+  claim if succeeds { @is_free_in_half_an_hour(now) }
 
   claim succeeds == not (old @heap.pieces).is_empty()
   claim if fails { identical(self, old self) } else { not @is_building(player, now) }
