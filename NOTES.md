@@ -34,6 +34,8 @@
   whichever reached that score first.
 - An empty yard can't be bowed for. A builder who keeps moving and never bows keeps the sculpture
   open for as long as they like, since there's no vote or moderator.
+- If the server's clock is set back to before a builder's last move, their 30 minutes run from the
+  next time that anyone puts, lifts or bows.
 - Names and commands ignore case. A name is 1 to 16 letters or digits, beginning with a letter, and a
   password is one word of 8 characters or more that isn't a common one. A lost password can't be reset.
 - A connection is closed by a wrong password, a first line that isn't a command, a line over 256

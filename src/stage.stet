@@ -49,7 +49,9 @@ pub spec fn spares_others(was: Stage, is_now: Stage, player: Name?, now: Moment)
   every piece in was.heap.pieces {
     if piece.builder != player and was.is_building(piece.builder, now) {
       is_now.heap.pieces.has(piece)
-        and is_now.last_moves.get(piece.builder) == was.last_moves.get(piece.builder)
+        and was.last_moves.get(piece.builder) is some(last)
+        and is_now.last_moves.get(piece.builder) is some(kept)
+        and (kept == last or kept == min(last, now))
     }
   }
 }
@@ -62,8 +64,23 @@ pub spec fn Stage.is_free_in_half_an_hour(self, now: Moment) -> Bool {
   }
 }
 
-fn note_move(edit last_moves: Map<Name, Moment>, player: Name, now: Moment) {
+// Forgets those who are away. A move that's dated in the future, since the clock has been set back,
+// counts from now.
+fn bring_up_to_date(edit last_moves: Map<Name, Moment>, now: Moment) {
+  claim every player: Name {
+    if (old last_moves).get(player) is some(last) and now - last < 30m {
+      last_moves.get(player) == min(last, now)
+    } else {
+      not last_moves.has(player)
+    }
+  }
+
   last_moves.retain((_, last) => now - last < away_after)
+  for _, edit last in last_moves { last = min(last, now) }
+}
+
+fn note_move(edit last_moves: Map<Name, Moment>, player: Name, now: Moment) {
+  bring_up_to_date(edit last_moves, now)
   last_moves[player] = now
 }
 
@@ -171,6 +188,7 @@ pub fn Stage.bow(edit self, player: Name, now: Moment) -> Bool {
   // So of two players who bow at once, the second can't skip a dance.
   if @heap.pieces.is_empty() { fail Refusal.empty_yard }
 
+  bring_up_to_date(edit @last_moves, now)
   @last_moves.swap_remove(player)
   if @heap.pieces.any(piece => @is_building(piece.builder, now)) { return false }
   self = Stage { id: @id + 1, dance: @dance.next() }
