@@ -407,6 +407,18 @@ test "of two who lift an abandoned piece at once, only one gets it" {
   })
 }
 
+test "each of several pasted moves is confirmed as soon as it's saved" {
+  with_server(() => {
+    join("ann")
+    connect("visitor")
+    set_disk_fault(:slow(200ms))
+    _ = write_bytes("ann", "pick 3\nput g5\npick 5\n" + "turn\n".repeat(40), 0s)
+    wait(2s)
+    expect listen("visitor").starts_with("* ann put drainpipe 3")
+    expect listen("ann").contains("ok you put drainpipe 3")
+  })
+}
+
 test "a move that can't be saved is refused, and can be made again" {
   with_server(() => {
     join("ann")
