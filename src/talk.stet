@@ -58,6 +58,7 @@ pub fn handle_connection(edit connection: listener.Connection) {
     }
 
     connection.send("{reply}\n")
+    connection.flush()  // The next line may be here already, and have to wait for the disk.
   }
 }
 
