@@ -241,6 +241,19 @@ test "everyone else hears of a move, but never in the middle of a reply" {
   })
 }
 
+test "a player hears of a sweep before the reply to a put that came after it" {
+  with_server(() => {
+    for name in ["ann", "bo"] { join(name) }
+    build("ann", 3, "g5")
+    _ = ask("bo", "pick 1")
+    set_disk_fault(:slow(20ms))
+    _ = write_bytes("ann", "bow\n", 0s)
+    heard = send("bo", "put e5")
+    expect heard.starts_with("* ann bowed, and the curtain fell on sculpture 1.")
+    expect heard.ends_with("ok you put tin 1 at e5 1: +6, 6 of 120 points\n")
+  })
+}
+
 test "a client that stops reading doesn't hold up the others" {
   with_server(() => {
     join("ann")
