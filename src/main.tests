@@ -254,6 +254,37 @@ test "a player hears of a sweep before the reply to a put that came after it" {
   })
 }
 
+// Returns the moves that a client has been told of, its own among them, each as news would word it.
+fn history_heard_by(client: Str) -> List<Text> {
+  listen(client)
+    .lines()
+    .map(line => line.replace("ok you ", "* {client} "))
+    .filter(line => line.starts_with("* "))
+}
+
+test "however moves interleave, everyone is told of each one once, in the order that they were made" {
+  with_server(() => {
+    builders: List<(Text, Int, Text)> = [("ann", 3, "g5"), ("bo", 1, "c5"), ("cy", 5, "e5")]
+    for (name, id, _) in builders {
+      join(name)
+      _ = ask(name, "pick {id}")
+    }
+
+    connect("visitor")
+    simulate(only: [], () => {
+      _ = tasks.map(builders, ((name, id, spot)) => {
+        write_bytes(name, "put {spot}\nlift {id}\nput {spot}\nbow\n", 0s)
+      })
+
+      wait(5s)
+    })
+
+    history = history_heard_by("visitor")
+    expect history.size == 12 and history[11].contains("the curtain fell")
+    for (name, _, _) in builders { expect history_heard_by(name) == history }
+  })
+}
+
 test "a client that stops reading doesn't hold up the others" {
   with_server(() => {
     join("ann")
