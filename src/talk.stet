@@ -109,7 +109,7 @@ fn Session.respond(edit self, edit connection: listener.Connection, line: [u8]) 
 
 fn Session.run(edit self, edit connection: listener.Connection, request: Request) -> Text {
   // A move is the one that was asked for, in the name that this connection has signed in with.
-  claim before play(mover, move) { mover == old @player and request == :move(move) }
+  claim before play(mover, move, _) { mover == old @player and request == :move(move) }
 
   // A connection only takes a name by creating its account, or by giving its password.
   claim @player == old @player or match request {
@@ -121,7 +121,12 @@ fn Session.run(edit self, edit connection: listener.Connection, request: Request
 
   match request {
     :view(view) => views.show(database.state(), @player, view)
-    :move(move) => play(@player else fail Refusal.not_signed_in, move)
+    :move(move) => {
+      played = play(@player else fail Refusal.not_signed_in, move, @last_notice)
+      connection.send(played.earlier_news)
+      @last_notice = played.last_notice
+      played.reply
+    }
     :dance => shows.of_stage(database.state()).play(edit connection)
     :replay(sculpture) => shows.of_preserved(database.state(), sculpture).play(edit connection)
     :sign_up(name, password) => {
@@ -146,16 +151,22 @@ fn Session.run(edit self, edit connection: listener.Connection, request: Request
   }
 }
 
-fn play(player: Name, move: Move) -> Text {
+// Other players' moves may be saved just ahead of this one. Their news goes before its reply, so
+// that everyone hears of the moves in the same order.
+data Played { earlier_news: Text, reply: Text, last_notice: Int }
+
+fn play(player: Name, move: Move, seen: Int) -> Played {
   // A move is only confirmed once the store has said that it's on disk.
-  claim if succeeds { state.change<Text>(_) returned _ }
+  claim if succeeds { state.change<Played>(_) returned _ }
 
   if not rate.spend(all_moves, player, 1) { fail Refusal.too_fast }
   if move is :pick(_) and not rate.spend(picks, player, 1) { fail Refusal.too_fast }
   state.change((game, now) => {
     claim if succeeds { state.wrongs_nobody(old game, game, player, now) }
 
-    moves.play(edit game, player, move, now)
+    earlier_news = game.news.lines_after(seen, player)
+    reply = moves.play(edit game, player, move, now)
+    Played { earlier_news, reply, last_notice: game.news.latest() }
   })
 }
 
