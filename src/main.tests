@@ -543,6 +543,17 @@ test "a shutdown cuts a dance short" {
   })
 }
 
+test "a shutdown doesn't wait for dances that a visitor has lined up" {
+  with_server(() => {
+    connect("visitor")
+    _ = write_bytes("visitor", "dance\n".repeat(12), 1s)
+    since = checkpoint()
+    send_sigterm()
+    expect checkpoint().at - since.at < 1000
+    expect listen("visitor").ends_with("* the yard is closing\n")
+  })
+}
+
 // ## Limits
 
 const too_fast = "no that's too many in a short time, so wait a little"
