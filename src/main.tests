@@ -554,6 +554,22 @@ test "a shutdown doesn't wait for dances that a visitor has lined up" {
   })
 }
 
+test "a shutdown promptly answers whatever is lined up behind a dance, and says goodbye" {
+  line = each("look", "turn", "bow", "login ann ann-password", "help", "replay 1", "dance")
+  with_server(() => {
+    join("ann")
+    build("ann", 3, "g5")
+    _ = write_bytes("ann", "dance\n" + "{line}\n".repeat(10), 1s)
+    since = checkpoint()
+    send_sigterm()
+    expect since.exit_codes() == [0] and checkpoint().at - since.at < 1000
+
+    heard = listen("ann")
+    expect heard.lines().count(each_line => is_last_line(each_line)) == 11
+    expect heard.ends_with("* the yard is closing\n")
+  })
+}
+
 // ## Limits
 
 const too_fast = "no that's too many in a short time, so wait a little"
