@@ -32,10 +32,10 @@ pub fn of_preserved(game: State, sculpture: SculptureId) -> Show {
 pub fn Show.play(self, edit connection: listener.Connection) -> Text {
   for _ in 0..bars {
     for frame in @frames {
+      if listener.is_draining() { return @last_line }
       connection.send(frame)
       connection.flush()
       if tasks.sleep(beat) is not :woke { fail listener.EndReason.aborted }
-      if listener.is_draining() { return @last_line }
     }
   }
 
