@@ -119,7 +119,10 @@ pub fn cart_load(load: [Junk]) -> Picture {
     [piece.label().pad_end(14)] + rows
   })
 
-  panels.chunks(5).map(group => side_by_side(group, "  ") + [""]).flat_map(lines => lines)
+  // A label is its panel's widest line.
+  width = panels.map(panel => panel[0].size).max() else return []
+  per_row = (80 + 2) / (width + 2)
+  panels.chunks(per_row).map(group => side_by_side(group, "  ") + [""]).flat_map(lines => lines)
 }
 
 // The piece's layers, each as seen from above.
