@@ -94,10 +94,10 @@ mostly tell you what other players did.
 - **The best.** The dances come in turn, and each preserved performance is under its own dance, with
   the score that its shadows earn. Whenever the sculpture earns a place, it gets it, and a preserved
   performance only gives way to a higher score. Its date, and the order of a tie, are only tested.
-- **Names.** A move is made in the name that its connection signed in with, and a command only
-  changes that name by creating its account or passing the password check. Only that check asks the
-  saved game for a password's hash, and it answers just yes, no or busy. That it accepts only the
-  right password, and that a new connection has no name, are only tested.
+- **Names.** A move is made in the name that its connection signed in with, and only if that
+  connection created the name's account or passed its password check. That check says yes only when
+  the account library does. Nothing else asks the saved game for a password's hash, and the check
+  answers just yes, no or busy. That it accepts only the right password is only tested.
 - **Saving.** A move only succeeds if the store has reported it saved. That it then survives a crash
   or a power failure is only tested.
 

@@ -3,6 +3,7 @@ import net
 import server/account
 import server/credentials
 import server/rate
+import server/saved_state
 import ./players { Account, Name }
 import ./refusal { Refusal }
 import ./state { database }
@@ -11,6 +12,9 @@ import ./state { database }
 const sign_ups = rate.Rate { name: "sign-ups", n: 60, per: 1h }
 
 pub fn sign_up(source: u64, name: Name, password: Str) {
+  // It only succeeds once the store has saved the change below.
+  claim if succeeds { saved_state.Database.change returned _ }
+
   // This saves a hash. The change checks again.
   if database.state().has_account(name) { fail Refusal.name_taken }
   if not rate.spend(sign_ups, "{source}", 1) { fail Refusal.too_fast }
@@ -21,6 +25,7 @@ pub fn sign_up(source: u64, name: Name, password: Str) {
 
   state.change((game, now) => {
     claim state.wrongs_nobody(old game, game, none, now)
+    claim if succeeds { not (old game).has_account(name) and game.has_account(name) }
 
     game.add_account(name, Account { password_hash })
   })
@@ -29,6 +34,9 @@ pub fn sign_up(source: u64, name: Name, password: Str) {
 pub fn is_right_password(socket: net.Conn, name: Name, password: Str) -> Bool {
   // Nothing but a yes or a no comes out, so no reply can hold the hash.
   claim succeeds or fails Refusal.busy
+
+  // The answer is yes exactly when the library's check knows the caller.
+  claim if succeeds { result == account.authenticate_conn returned :known(_) }
 
   outcome = account.authenticate_conn(socket, credentials.wrap_password(name, password), _ => {
     (name, try database.state().password_hash_of(name), 0)

@@ -43,6 +43,11 @@ type Session {
 }
 
 pub fn handle_connection(edit connection: listener.Connection) {
+  // Nobody moves in a name unless this connection created its account or gave its password.
+  claim before play(mover, _, _) {
+    sign_in.sign_up(_, mover, _) returned _ or sign_in.is_right_password(_, mover, _) returned true
+  }
+
   connection.send("{greeting}\n")
   var session = Session { last_notice: database.state().news.latest() }
   while not session.is_over {
