@@ -5,6 +5,7 @@ import tasks
 import server/account
 import server/listener
 import server/rate
+import server/saved_state
 import ./moves
 import ./players { Name }
 import ./protocol { Move, Request }
@@ -162,7 +163,7 @@ data Played { earlier_news: Text, reply: Text, last_notice: Int }
 
 fn play(player: Name, move: Move, seen: Int) -> Played {
   // A move is only confirmed once the store has said that it's on disk.
-  claim if succeeds { state.change<Played>(_) returned _ }
+  claim if succeeds { saved_state.Database.change returned _ }
 
   if not rate.spend(all_moves, player, 1) { fail Refusal.too_fast }
   if move is :pick(_) and not rate.spend(picks, player, 1) { fail Refusal.too_fast }
