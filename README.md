@@ -79,8 +79,9 @@ mostly tell you what other players did.
 - **One place for each piece.** A piece is never in two places among the cart, the yard and all the
   players' hands, and one that has left the cart never returns to it.
 - **Shape.** A piece goes into the yard cube for cube as it was held, and is lifted out just as it
-  went in. A lowered piece passes through nothing, and goes as far down as it can. A quarter turn is
-  rigid. Which way a piece turns, and by how many quarters, is only tested.
+  went in. A lowered piece passes through nothing, and goes as far down as it can. A piece turns by
+  as many quarters as you ask, and each is rigid and never mirrors it. Which way a quarter goes, and
+  that it's a right angle, are only tested.
 - **Other people's work.** Nobody's move takes or changes what you hold, or takes your piece from the
   yard while you're still building. A lift brings down nobody else's piece, even if they're away, and
   only pieces with no support fall.

@@ -21,12 +21,7 @@ test "each dance has three different poses" {
 fn can_be_rotated_to(kind: Kind, cubes: List<Offset>) -> Bool {
   var found: List<Junk> = [Junk(1, kind)], at = 0
   while at < found.size {
-    for rotation in Rotation.all {
-      var piece = found[at]
-      piece.rotate(rotation)
-      found.push_unique(piece)
-    }
-
+    for rotation in Rotation.all { found.push_unique(found[at].rotated(rotation)) }
     at += 1
   }
 

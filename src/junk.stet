@@ -101,9 +101,22 @@ pub proof fn turns_are_rigid(a: Offset, b: Offset, rotation: Rotation) {
   }
 }
 
-pub fn Junk.rotate(edit self, rotation: Rotation) {
-  claim @id == old @id and @kind == old @kind and starts_at_handle(@cubes)
-  claim is_same_shape(@cubes, (old @cubes).map(cube => cube.rotated(rotation)))
+// The volume that three offsets span, whose sign changes in a mirror.
+spec fn handedness(a: Offset, b: Offset, c: Offset) -> Int {
+  a.x * (b.y * c.z - b.z * c.y) + a.y * (b.z * c.x - b.x * c.z) + a.z * (b.x * c.y - b.y * c.x)
+}
 
-  @cubes = from_handle(@cubes.map(cube => cube.rotated(rotation)))
+pub proof fn turns_never_mirror(a: Offset, b: Offset, c: Offset, rotation: Rotation) {
+  claim if a.rotated(rotation) returns turned_a
+      and b.rotated(rotation) returns turned_b
+      and c.rotated(rotation) returns turned_c {
+    handedness(turned_a, turned_b, turned_c) == handedness(a, b, c)
+  }
+}
+
+pub fn Junk.rotated(self, rotation: Rotation) -> Junk {
+  claim result.id == @id and result.kind == @kind and starts_at_handle(result.cubes)
+  claim is_same_shape(result.cubes, @cubes.map(cube => cube.rotated(rotation)))
+
+  Junk { ..self, cubes: from_handle(@cubes.map(cube => cube.rotated(rotation))) }
 }

@@ -1,6 +1,6 @@
 fn rotated(kind: Kind, rotations: [Rotation]) -> List<(Int, Int, Int)> {
   var piece = Junk(1, kind)
-  for rotation in rotations { piece.rotate(rotation) }
+  for rotation in rotations { piece = piece.rotated(rotation) }
   piece.cubes.map(cube => (cube.x, cube.y, cube.z))
 }
 

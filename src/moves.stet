@@ -36,8 +36,12 @@ pub fn play(edit game: State, player: Name, move: Move, now: Moment) -> Text {
       :pick(id) => game.hand_of(player) is some(in_hand)
         and in_hand.id == id
         and (old game.cart.load).has(in_hand)
-      :rotate(_, _) =>
-        game.hand_of(player)?.id == held?.id and game.hand_of(player)?.kind == held?.kind
+      :rotate(rotation, times) => held is some(in_hand)
+        and game.hand_of(player) == match times {
+          1 => in_hand.rotated(rotation)
+          2 => in_hand.rotated(rotation).rotated(rotation)
+          3 => in_hand.rotated(rotation).rotated(rotation).rotated(rotation)
+        }
       :toss => game.hand_of(player) is none
       :put(target) => game.hand_of(player) is none
         and held is some(in_hand)
@@ -109,7 +113,7 @@ fn rotate(edit game: State, player: Name, rotation: Rotation, times: QuarterTurn
   claim if succeeds and (old game).has_each_piece_once() { game.has_each_piece_once() }
 
   var piece = game.let_go(player)
-  for _ in 0..times { piece.rotate(rotation) }
+  for _ in 0..times { piece = piece.rotated(rotation) }
   game.pick_up(player, piece)
   views.holding(piece)
 }

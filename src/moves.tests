@@ -258,7 +258,7 @@ test "a player's piece turns by as many quarters as they ask" {
   times = each(1..=3)
   var trial = Trial {}
   var expected = trial.fetch(:ann, :spring, [])
-  for _ in 0..times { expected.rotate(rotation) }
+  for _ in 0..times { expected = expected.rotated(rotation) }
   expect trial.attempt(:ann, :rotate(rotation, times))
   expect hand_of(trial.game, :ann) == expected
 }
