@@ -85,6 +85,8 @@ mostly tell you what other players did.
 - **Other people's work.** Nobody's move takes or changes what you hold, or takes your piece from the
   yard while you're still building. A lift brings down nobody else's piece, even if they're away, and
   only pieces with no support fall.
+- **Builders who leave.** Half an hour after any put, lift or bow, everyone who hasn't moved since
+  is away, even if the clock was set back before it. Nobody else's move makes you a builder again.
 - **Fair moves are accepted.** The game refuses a pick only if your hands are full or the piece isn't
   in the cart, and a turn or a toss only if your hands are empty. It refuses a put only if you hold
   nothing, or the piece would stick out, overlap or float. It refuses a lift only if your hands are

@@ -86,6 +86,13 @@ pub fn play(edit game: State, player: Name, move: Move, now: Moment) -> Text {
   // Putting or lifting a piece counts as building.
   claim if succeeds and move is :put(_) | :lift(_) { game.stage.is_building(player, now) }
 
+  // Nobody else's move makes a player who is away count as building again.
+  claim if succeeds {
+    every other: Name {
+      if other != player and game.stage.is_building(other, now) { was.is_building(other, now) }
+    }
+  }
+
   // Nobody who has left can block the yard for long.
   claim if succeeds and move is :put(_) | :lift(_) | :bow {
     game.stage.is_free_in_half_an_hour(now)
