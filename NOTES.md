@@ -8,6 +8,11 @@
 - **When does a sculpture end?** The spec doesn't say. Here the yard is swept for the next dance when
   someone bows and each of its builders has bowed or is away.
 - **What makes a performance the best?** Here it's how closely the shadows match the outlines.
+- **Should one person be able to spoil the game?** Here they can. With two names they can toss junk
+  as fast as the cart brings it. And a builder who keeps moving and never bows keeps the sculpture
+  open for as long as they like. A limit on picks for each address would also slow a group that
+  shares one, and ending a sculpture would take a vote, a deadline or a moderator.
+- **May a password be the player's own name?** Here it may, though everyone can see the name.
 
 ## Rules that must always hold
 1. A wall square is dark exactly when some piece blocks its lamp, and asking what casts it names
@@ -32,16 +37,20 @@
 - A new server's cart has one of each kind of junk. After that, each delivery is of a random kind.
 - A sculpture has one place at most among the best, and needs a score above 0. A tie goes to
   whichever reached that score first.
-- An empty yard can't be bowed for. A builder who keeps moving and never bows keeps the sculpture
-  open for as long as they like, since there's no vote or moderator.
+- An empty yard can't be bowed for.
 - If the server's clock is set back to before a builder's last move, their 30 minutes run from the
   next time that anyone puts, lifts or bows.
 - Names and commands ignore case. A name is 1 to 16 letters or digits, beginning with a letter, and a
   password is one word of 8 characters or more that isn't a common one. A lost password can't be reset.
 - A connection is closed by a wrong password, a first line that isn't a command, a line over 256
-  bytes, a line that takes over ten minutes to arrive, or an hour of silence.
+  bytes, a line that takes over ten minutes to arrive, an hour of silence, or a minute in which the
+  client's buffers are full and it reads nothing.
+- After five wrong passwords for a name, an address has to wait between tries at it. Meanwhile even
+  the right password is told that the server is busy.
 - There's room for 100,000 players, and an address may try 60 sign-ups an hour, not counting those
   whose name is taken or isn't allowed.
 - A player may make 120 moves in any minute, and 15 picks a minute after a burst of 20. Moves that
   the game refuses count too.
+- Everyone is told of puts, lifts and bows in the order that they were made. A player gets no news of
+  their own, even on a second connection.
 - A client that falls over 100 moves behind is told that it missed some.

@@ -658,6 +658,31 @@ test "an hour of silence closes a connection, even if it hears news meanwhile" {
   })
 }
 
+test "a client that reads nothing for a minute is dropped" {
+  pause = each(50s, 70s)
+  with_server(() => {
+    connect("stalled")
+    _ = write_bytes("stalled", "look\n".repeat(200), 0s)
+    wait(pause)
+    replies = listen("stalled").lines().count(line => is_last_line(line))
+    expect (replies == 200) == (pause < 1m)
+  })
+}
+
+test "after five wrong passwords, even the right one has to wait" {
+  with_server(() => {
+    join("ann")
+    for i in 0..6 { connect("try-{i}") }
+    for i in 0..5 {
+      expect ask("try-{i}", "login ann wrong-{i}") == "no that's the wrong name or password"
+    }
+
+    expect ask("try-5", "login ann ann-password") == "no the server is busy, so try again soon"
+    wait(2s)
+    expect ask("try-5", "login ann ann-password") == "ok welcome back, ann"
+  })
+}
+
 test "a line may take ten minutes to type, and no longer" {
   with_server(() => {
     connect("typist")

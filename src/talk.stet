@@ -17,7 +17,7 @@ import ./views
 
 const max_line_size = 256
 
-// These are for each player. Nobody can pick as fast as the cart delivers, and so keep it empty.
+// These are for each name. One name can't pick as fast as the cart delivers, though two can.
 const all_moves = rate.Rate { name: "moves", n: 120, per: 1m }
 const picks = rate.Rate { name: "picks", n: 15, per: 1m, burst: 20 }
 
