@@ -8,6 +8,8 @@
 - **When does a sculpture end?** The spec doesn't say. Here the yard is swept for the next dance when
   someone bows and each of its builders has bowed or is away.
 - **What makes a performance the best?** Here it's how closely the shadows match the outlines.
+- **What becomes of the best if a dance is redrawn?** Here they keep the scores that they earned under
+  the old outlines, which may then be unbeatable. They could be scored again, or cleared.
 - **Should one person be able to spoil the game?** Here they can. With two names they can toss junk
   as fast as the cart brings it. And a builder who keeps moving and never bows keeps the sculpture
   open for as long as they like. A limit on picks for each address would also slow a group that
