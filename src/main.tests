@@ -217,6 +217,31 @@ test "two players build on each other's work, and then move on to the next dance
   })
 }
 
+test "a sign-up, a delivery and another player's moves leave a builder's hands and piece alone" {
+  with_server(() => {
+    join("ann")
+    build("ann", 3, "g5")
+    _ = ask("ann", "pick 4")
+
+    join("bo")
+    expect_ann_has_her_work()
+
+    wait(4s)
+    expect send("ann", "cart").contains(" 11")
+    expect_ann_has_her_work()
+
+    for line in ["pick 1", "toss"] {
+      expect ask("bo", line).starts_with("ok")
+      expect_ann_has_her_work()
+    }
+  })
+}
+
+fn expect_ann_has_her_work() {
+  expect ask("ann", "hand") == "ok you hold broom 4"
+  expect ask("ann", "look").ends_with(": 12 of 123 points")
+}
+
 test "everyone else hears of a move, but never in the middle of a reply" {
   with_server(() => {
     join("ann")
