@@ -25,6 +25,7 @@
 5. While I'm still building, nobody can lift my piece or sweep it away.
 6. A preserved performance only ever gives way to a better one.
 7. A move that the server has confirmed is never lost, and no piece of junk goes to two players.
+8. Nothing but my own move changes what I hold, or takes my piece while I'm building.
 
 ## Other rules
 - Support ignores weight and balance. Touching at the side or hanging underneath isn't support, and

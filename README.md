@@ -82,9 +82,9 @@ mostly tell you what other players did.
   went in. A lowered piece passes through nothing, and goes as far down as it can. A piece turns by
   as many quarters as you ask, and each is rigid and never mirrors it. Which way a quarter goes, and
   that it's a right angle, are only tested.
-- **Other people's work.** Nobody's move takes or changes what you hold, or takes your piece from the
-  yard while you're still building. A lift brings down nobody else's piece, even if they're away, and
-  only pieces with no support fall.
+- **Other people's work.** Nothing but your own move takes or changes what you hold, or takes your
+  piece from the yard while you're still building. A lift brings down nobody else's piece, even if
+  they're away, and only pieces with no support fall.
 - **Builders who leave.** Half an hour after any put, lift or bow, everyone who hasn't moved since
   is away, even if the clock was set back before it. Nobody else's move makes you a builder again.
 - **Fair moves are accepted.** The game refuses a pick only if your hands are full or the piece isn't

@@ -9,11 +9,7 @@ pub fn run() {
   while tasks.sleep(interval) is :woke {
     if not database.state().cart.has_room() { continue }
     kind = Kind.all[Random.below(Kind.all.size)]
-    state.change((game, now) => {
-      claim state.wrongs_nobody(old game, game, none, now)
-
-      game.cart.deliver(kind)
-    }) catch e {
+    state.change((game, _) => game.cart.deliver(kind)) catch e {
       Log.line("a delivery wasn't saved: {e}")
     }
   }

@@ -13,9 +13,9 @@ import ./sign_in
 import ./state { database }
 import ./talk
 
-// `State.rules` can't tell whose move a change is, so each of these claims that its own change
-// wrongs nobody. Give a new one the same claim before you list it.
-claim never uses saved_state.Database.change except [deliveries.run, sign_in.sign_up, talk.play]
+// `State.rules` can't tell whose move a change is. So each of these claims that it makes just one
+// change, which wrongs nobody. New code should call one of them, and not join this list.
+claim never uses saved_state.Database.change except [state.change, talk.play]
 
 // So every move is in the name that its connection has signed in with.
 claim never uses talk.play except [talk.Session.run]

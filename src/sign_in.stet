@@ -23,8 +23,7 @@ pub fn sign_up(source: u64, name: Name, password: Str) {
     fail if e.status == 400 { Refusal.weak_password } else { Refusal.busy }
   }
 
-  state.change((game, now) => {
-    claim state.wrongs_nobody(old game, game, none, now)
+  state.change((game, _) => {
     claim if succeeds { not (old game).has_account(name) and game.has_account(name) }
 
     game.add_account(name, Account { password_hash })

@@ -1,4 +1,4 @@
-// The saved data, and the one way to change it.
+// The saved data, and how it's changed.
 part promises
 
 import server/rules
@@ -51,11 +51,18 @@ pub State is saved_state.Stored {
 pub const database = saved_state.Database<State>.new()
 
 // Runs `apply` on a draft of the State, and waits until its edits are on disk. If it fails, they're
-// discarded.
+// discarded. This is for every change but a player's move, which `talk.play` makes.
 pub inline fn change<T: Copy + Owned>(
   apply: pure fn(edit State, Moment) -> T fails Refusal uses nothing,
 ) -> T {
-  database.change(rules.no_caller(), (state, tx) => apply(edit state, tx.now))
+  claim saved_state.Database.change.calls.size <= 1
+
+  database.change(rules.no_caller(), (game, tx) => {
+    // This is proved of each `apply` in the program.
+    claim if succeeds { wrongs_nobody(old game, game, none, (old tx).now) }
+
+    apply(edit game, tx.now)
+  })
 }
 
 // ## Accounts

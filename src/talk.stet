@@ -5,6 +5,7 @@ import tasks
 import server/account
 import server/listener
 import server/rate
+import server/rules
 import server/saved_state
 import ./moves
 import ./players { Name }
@@ -165,13 +166,16 @@ fn play(player: Name, move: Move, seen: Int) -> Played {
   // A move is only confirmed once the store has said that it's on disk.
   claim if succeeds { saved_state.Database.change returned _ }
 
+  // So there's no change here that the claim below doesn't cover.
+  claim saved_state.Database.change.calls.size <= 1
+
   if not rate.spend(all_moves, player, 1) { fail Refusal.too_fast }
   if move is :pick(_) and not rate.spend(picks, player, 1) { fail Refusal.too_fast }
-  state.change((game, now) => {
-    claim if succeeds { state.wrongs_nobody(old game, game, player, now) }
+  database.change(rules.no_caller(), (game, tx) => {
+    claim if succeeds { state.wrongs_nobody(old game, game, player, (old tx).now) }
 
     earlier_news = game.news.lines_after(seen, player)
-    reply = moves.play(edit game, player, move, now)
+    reply = moves.play(edit game, player, move, tx.now)
     Played { earlier_news, reply, last_notice: game.news.latest() }
   })
 }
