@@ -95,6 +95,24 @@ test "a name has to be plain, and a password long enough" {
   })
 }
 
+const own_name = "no a password mustn't be your name"
+
+test "a password can't be the name, which stays free, and the other refusals come first" {
+  with_server(() => {
+    connect("new")
+    expect ask("new", "signup margarethe MARGARETHE") == own_name
+    expect ask("new", "pick 1") == "no signup or login first"
+    expect ask("new", "signup margarethe margarethe-kettle") == "ok welcome, margarethe"
+    expect ask("new", "signup margarethe margarethe") == "no that name is taken"
+    for name in ["cy", "password"] {
+      expect ask("new", "signup {name} {name}")
+        == "no a password needs 8 characters or more, and mustn't be a common one"
+    }
+
+    expect ask("new", "signup 9margarethe 9margarethe").starts_with("no a name is")
+  })
+}
+
 test "of two who sign up with one name at once, only one gets it" {
   with_server(() => {
     for i in 0..2 { connect("new-{i}") }
