@@ -20,6 +20,9 @@ claim never uses saved_state.Database.change except [state.change, talk.play]
 // So every move is in the name that its connection has signed in with.
 claim never uses talk.play except [talk.Session.run]
 
+// So every new account's password has met a sign-up's rules.
+claim never uses state.State.add_account except [sign_in.sign_up]
+
 // Only the password check reads a password's hash.
 claim never uses state.State.password_hash_of except [sign_in.is_right_password]
 

@@ -113,6 +113,36 @@ test "a password can't be the name, which stays free, and the other refusals com
   })
 }
 
+// A password is hashed in its normal form, where the Kelvin sign is a K.
+type Case = lower | upper | kelvin
+type Symbol = Int where 0 <= it < 36
+type Spelling = List<(Symbol, Case)> where 6 <= it.size <= 14
+
+fn in_case(symbol: Str, case: Case) -> Text {
+  match case {
+    :lower => symbol
+    :kelvin if symbol == "k" => "\u{212a}"
+    :upper | :kelvin => symbol.upper_ascii()
+  }
+}
+
+test "no way of writing a name can be its password, and the connection stays as it was" (
+  first: Case,
+  rest: Spelling,
+) {
+  // No common password begins with "kq".
+  name = "kq" + rest.map(((symbol, _)) => symbol.to_radix(36, 1)).join("")
+  password = "{in_case("k", first)}q"
+    + rest.map(((symbol, case)) => in_case(symbol.to_radix(36, 1), case)).join("")
+  with_server(() => {
+    join("ann")
+    _ = ask("ann", "pick 1")
+    expect ask("ann", "signup {name.upper_ascii()} {password}") == own_name
+    expect ask("ann", "hand") == "ok you hold tin 1"
+    expect ask("ann", "login {name} {password}") == "no that's the wrong name or password"
+  })
+}
+
 test "of two who sign up with one name at once, only one gets it" {
   with_server(() => {
     for i in 0..2 { connect("new-{i}") }
@@ -679,6 +709,15 @@ test "an address may try 60 sign-ups an hour, and its players can still log in" 
     expect ask("late", "signup cy cy-password") == too_fast
     wait(2m)
     expect ask("late", "signup cy cy-password") == "ok welcome, cy"
+  })
+}
+
+test "a sign-up whose password is its name counts as a try, and the limit is told first" {
+  with_server(() => {
+    connect("new")
+    for _ in 0..59 { _ = ask("new", "signup bo short") }
+    expect ask("new", "signup margarethe margarethe") == own_name
+    expect ask("new", "signup margarethe margarethe") == too_fast
   })
 }
 

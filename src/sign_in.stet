@@ -1,5 +1,6 @@
 // Signing up and logging in. A player's name is what makes a piece theirs.
 import net
+import unicode
 import server/account
 import server/credentials
 import server/rate
@@ -12,8 +13,12 @@ import ./state { database }
 const sign_ups = rate.Rate { name: "sign-ups", n: 60, per: 1h }
 
 pub fn sign_up(source: u64, name: Name, password: Str) {
-  // It only succeeds once the store has saved the change below.
+  // It only succeeds once the store has saved the change below, and it makes no other.
   claim if succeeds { saved_state.Database.change returned _ }
+  claim saved_state.Database.change.calls.size <= 1
+
+  // Everyone can see a name, so no account is saved that its own name would open.
+  claim if saved_state.Database.change returned _ { unicode.fold_simple(password) != name }
 
   // This saves a hash. The change checks again.
   if database.state().has_account(name) { fail Refusal.name_taken }
