@@ -14,7 +14,6 @@
   as fast as the cart brings it. And a builder who keeps moving and never bows keeps the sculpture
   open for as long as they like. A limit on picks for each address would also slow a group that
   shares one, and ending a sculpture would take a vote, a deadline or a moderator.
-- **May a password be the player's own name?** Here it may, though everyone can see the name.
 
 ## Rules that must always hold
 1. A wall square is dark exactly when some piece blocks its lamp, and asking what casts it names
@@ -26,6 +25,7 @@
 6. A preserved performance only ever gives way to a better one.
 7. A move that the server has confirmed is never lost, and no piece of junk goes to two players.
 8. Nothing but my own move changes what I hold, or takes my piece while I'm building.
+9. No new account has its own name as its password.
 
 ## Other rules
 - Support ignores weight and balance. Touching at the side or hanging underneath isn't support, and
@@ -45,6 +45,8 @@
   next time that anyone puts, lifts or bows.
 - Names and commands ignore case. A name is 1 to 16 letters or digits, beginning with a letter, and a
   password is one word of 8 characters or more that isn't a common one. A lost password can't be reset.
+- A sign-up whose password is its name, ignoring case, is refused for that only if there's no other
+  reason. An older account with such a password still logs in.
 - A connection is closed by a wrong password, a first line that isn't a command, a line over 256
   bytes, a line that takes over ten minutes to arrive, an hour of silence, or a minute in which the
   client's buffers are full and it reads nothing.

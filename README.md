@@ -101,6 +101,8 @@ mostly tell you what other players did.
   connection created the name's account or passed its password check. That check says yes only when
   the account library does. Nothing else asks the saved game for a password's hash, and the check
   answers just yes, no or busy. That it accepts only the right password is only tested.
+- **Passwords.** Only a sign-up adds an account, and none succeeds if its password is its name,
+  ignoring case.
 - **Saving.** A move only succeeds if the store has reported it saved. That it then survives a crash
   or a power failure is only tested.
 

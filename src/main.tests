@@ -1,15 +1,45 @@
 // These tests run the real main on a simulated network, disk and clock.
+import error
 import tasks
+import server/rules
 import server/scenarios {
-  Checkpoint, checkpoint, close, move_clock, count_writes_containing, power_loss, send_sigterm,
-  set_disk_fault, start, wait, write_bytes, write_bytes_until,
+  Checkpoint, checkpoint, close, move_clock, count_writes_containing, power_loss, run_command,
+  send_sigterm, set_disk_fault, start, wait, write_bytes, write_bytes_until,
 }
+import ./players { Account }
+import ./refusal { Refusal }
+import ./state { State }
 
 with scenarios
 
 fn with_server(scene: fn()) {
   scenarios.run(main, settings: ["--listen", "127.0.0.1:8090"], scene)
 }
+
+// Runs the scene on a disk that `old_version` has saved a game on. The scene has to `start_server`.
+fn after_old_version(old_version: concurrent fn() fails Refusal | error.Error, scene: fn()) {
+  scenarios.run(
+    main,
+    autostart: false,
+    other_programs: _ => {
+      old_version() catch _ { return 1 }
+      0
+    },
+    scene: () => {
+      expect run_command("", program: "old-version").exit_code == 0
+      scene()
+    },
+  )
+}
+
+// Saves a game without going through today's commands.
+fn save_game(prepare: pure fn(edit State) fails Refusal) {
+  with saved_state.Store = database.open_in("data") {
+    database.upkeep().run(() => database.change(rules.no_caller(), (game, _) => prepare(edit game)))
+  }
+}
+
+fn start_server() { start(["--listen", "127.0.0.1:8090"]) }
 
 fn is_last_line(line: Str) -> Bool {
   line == "ok" or line.starts_with("ok ") or line.starts_with("no ")
@@ -140,6 +170,19 @@ test "no way of writing a name can be its password, and the connection stays as 
     expect ask("ann", "signup {name.upper_ascii()} {password}") == own_name
     expect ask("ann", "hand") == "ok you hold tin 1"
     expect ask("ann", "login {name} {password}") == "no that's the wrong name or password"
+  })
+}
+
+fn save_margarethe() {
+  password_hash = account.hash("margarethe")
+  save_game(game => game.add_account("margarethe", Account { password_hash }))
+}
+
+test "an older account whose password is its name still logs in" {
+  after_old_version(save_margarethe, () => {
+    start_server()
+    connect("back")
+    expect ask("back", "login margarethe margarethe") == "ok welcome back, margarethe"
   })
 }
 

@@ -6,6 +6,7 @@ pub type Refusal =
   | bad_name
   | name_taken
   | weak_password
+  | password_is_name
   | too_many_players
   | too_fast
   | busy
@@ -30,6 +31,7 @@ pub fn Refusal.message(self) -> Text {
     :bad_name => "a name is 1 to 16 letters or digits, and begins with a letter"
     :name_taken => "that name is taken"
     :weak_password => "a password needs 8 characters or more, and mustn't be a common one"
+    :password_is_name => "a password mustn't be your name"
     :too_many_players => "there's no room for more players"
     :too_fast => "that's too many in a short time, so wait a little"
     :busy => "the server is busy, so try again soon"

@@ -7,7 +7,7 @@ import server/rate
 import server/saved_state
 import ./players { Account, Name }
 import ./refusal { Refusal }
-import ./state { database }
+import ./state { State, database }
 
 // This is for each address, and leaves room for a class or a party that shares one.
 const sign_ups = rate.Rate { name: "sign-ups", n: 60, per: 1h }
@@ -31,8 +31,15 @@ pub fn sign_up(source: u64, name: Name, password: Str) {
   state.change((game, _) => {
     claim if succeeds { not (old game).has_account(name) and game.has_account(name) }
 
-    game.add_account(name, Account { password_hash })
+    open_account(edit game, name, password, password_hash)
   })
+}
+
+fn open_account(edit game: State, name: Name, password: Str, password_hash: Str) {
+  game.add_account(name, Account { password_hash })
+
+  // Every other refusal comes first. This one discards the draft, and the account with it.
+  if unicode.fold_simple(password) == name { fail Refusal.password_is_name }
 }
 
 pub fn is_right_password(socket: net.Conn, name: Name, password: Str) -> Bool {
