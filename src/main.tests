@@ -249,14 +249,47 @@ test "a player picks one piece at a time, and turns it" {
 test "the cart keeps delivering new pieces until it's full" {
   with_server(() => {
     join("ann")
-    for id in 1..=10 {
-      expect ask("ann", "pick {id}").starts_with("ok") and ask("ann", "toss").starts_with("ok")
-    }
+    for id in 1..=10 { pick_and_toss("ann", id) }
 
     wait(1m)
     expect ask("ann", "cart") == "ok the cart has 10 pieces"
     expect ask("ann", "pick 21") == "no piece 21 isn't in the cart"
     expect ask("ann", "pick 20").starts_with("ok")
+  })
+}
+
+// Returns the numbers that `cart` shows.
+fn cart_ids(client: Str) -> List<Int> {
+  (picture, summary) = send(client, "cart").cut_text("ok ")
+  ids = picture.words().filter_map(word => word.to_int())
+  expect summary == "the cart has {ids.size} pieces\n"
+  ids
+}
+
+fn pick_and_toss(name: Str, id: Int) {
+  expect ask(name, "pick {id}").starts_with("ok") and ask(name, "toss").starts_with("ok")
+}
+
+const hands_full = "no your hands are full, so put or toss what you have"
+
+test "a pick that would leave two pieces brings a third, and a refused one brings nothing" {
+  with_server(() => {
+    join("ann")
+    for id in 1..=7 { pick_and_toss("ann", id) }
+    expect send("ann", "cart").starts_with("chair 8         spring 9        kettle 10\n")
+    expect ask("ann", "pick 8") == "ok you hold chair 8"
+    expect cart_ids("ann") == [9, 10, 11]
+
+    load = send("ann", "cart")
+    expect ask("ann", "pick 9") == hands_full
+    expect ask("ann", "pick 12") == "no piece 12 isn't in the cart"
+    expect send("ann", "cart") == load
+
+    power_loss()
+    start([])
+    log_in("ann-again", "ann")
+    expect ask("ann-again", "hand") == "ok you hold chair 8"
+    expect send("ann-again", "cart") == load
   })
 }
 
