@@ -16,6 +16,7 @@ pub Cart is store.Row
 
 // The first load has one of each kind.
 pub fn Cart.new() -> Cart {
+  claim result.load.size == 10
   claim every piece in result.load { junk.starts_at_handle(piece.cubes) }
 
   var cart = Cart {}

@@ -15,6 +15,9 @@ pub spec fn State.has_each_piece_once(self) -> Bool {
     }
 }
 
+// There's junk for the next player, whatever the others have taken.
+pub spec fn State.has_junk_to_pick(self) -> Bool { @cart.load.size >= 3 }
+
 pub spec fn State.best_of(self, dance: Dance) -> [Performance] {
   if @halls.row(dance.name) is some(found) { found.best } else { [] }
 }
@@ -67,6 +70,7 @@ pub spec fn wrongs_nobody(before: State, after: State, mover: Name?, now: Moment
 
 pub proof fn a_new_game_keeps_its_promises() {
   claim State.new().has_each_piece_once()
+  claim State.new().has_junk_to_pick()
   claim State.new().holds_junk_by_handles()
   claim State.new().has_true_records()
   claim State.new().has_judged_the_stage()

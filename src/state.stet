@@ -37,6 +37,7 @@ pub State is saved_state.Stored {
     // The rest never run. They're proved of every change that the program can make.
     if not tx.skips_proof {
       proved require if before.has_each_piece_once() { after.has_each_piece_once() }
+      proved require if before.has_junk_to_pick() { after.has_junk_to_pick() }
       proved require if before.holds_junk_by_handles() { after.holds_junk_by_handles() }
       proved require if before.has_true_records() { after.has_true_records() }
       proved require if before.has_judged_the_stage() { after.has_judged_the_stage() }
