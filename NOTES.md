@@ -26,6 +26,7 @@
 7. A move that the server has confirmed is never lost, and no piece of junk goes to two players.
 8. Nothing but my own move changes what I hold, or takes my piece while I'm building.
 9. No new account has its own name as its password.
+10. The cart always holds at least three pieces.
 
 ## Other rules
 - Support ignores weight and balance. Touching at the side or hanging underneath isn't support, and
@@ -37,7 +38,8 @@
   the westernmost. A piece that's put at a level needs no clear path to get there.
 - A player holds one piece at a time, and keeps it between visits and from one sculpture to the next.
   Whoever puts a piece down becomes its builder.
-- A new server's cart has one of each kind of junk. After that, each delivery is of a random kind.
+- A new server's cart has one of each kind of junk. After that, each piece has the next number and
+  is of a random kind, whatever brought it. A refused pick brings nothing.
 - A sculpture has one place at most among the best, and needs a score above 0. A tie goes to
   whichever reached that score first.
 - An empty yard can't be bowed for.

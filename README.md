@@ -47,6 +47,7 @@ that you use anywhere else.
 `help` lists every command. Anyone may watch, and only building needs `signup` or `login`.
 
 - **Get junk.** The `cart` holds ten pieces, and brings another every three seconds if it has room.
+  It never has fewer than three, since a pick that would leave two brings another at once.
   `pick` one, and then `turn`, `tip` or `roll` it, or `toss` it away.
 - **Stack it.** Spots run from a to i going east, and 1 to 9 going north, on levels 1 to 12. `plan`
   shows the yard from above, and marks where a cube would help. `put e5` lowers your piece until it
@@ -78,6 +79,8 @@ mostly tell you what other players did.
   tested.
 - **One place for each piece.** A piece is never in two places among the cart, the yard and all the
   players' hands, and one that has left the cart never returns to it.
+- **The cart.** No change takes it below three pieces. A pick brings the next piece exactly when it
+  would leave fewer. That the kinds are random is only tested.
 - **Shape.** A piece goes into the yard cube for cube as it was held, and is lifted out just as it
   went in. A lowered piece passes through nothing, and goes as far down as it can. A piece turns by
   as many quarters as you ask, and each is rigid and never mirrors it. Which way a quarter goes, and

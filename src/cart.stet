@@ -4,6 +4,7 @@ import ./junk { Junk, Kind, PieceId }
 import ./refusal { Refusal }
 
 const capacity = 10
+const min_load = 3
 
 pub type Cart { pub readonly load: List<Junk> = [], next_id: PieceId = 1 }
   // No number is in the cart twice, or is still to be given out.
@@ -26,6 +27,11 @@ pub fn Cart.new() -> Cart {
 
 pub fn Cart.has_room(self) -> Bool { @load.size < capacity }
 
+pub fn Cart.is_low(self) -> Bool { @load.size < min_load }
+
+// The next piece to come, if it's of this kind.
+pub spec fn Cart.next_piece(self, kind: Kind) -> Junk { Junk(@next_id, kind) }
+
 // Whether the piece with this number has come and gone.
 pub spec fn Cart.has_given_out(self, id: PieceId) -> Bool {
   id < @next_id and every piece in @load { piece.id != id }
@@ -39,6 +45,10 @@ pub fn Cart.deliver(edit self, kind: Kind) {
   if not @has_room() { return }
   @load.push(Junk(@next_id, kind))
   @next_id += 1
+}
+
+pub fn Cart.deliver_if_low(edit self, kind: Kind) {
+  if @is_low() { @deliver(kind) }
 }
 
 pub fn Cart.hand_out(edit self, id: PieceId) -> Junk {

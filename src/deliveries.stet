@@ -5,10 +5,12 @@ import ./state { database }
 
 const interval = 3s
 
+pub fn random_kind() -> Kind { Kind.all[Random.below(Kind.all.size)] }
+
 pub fn run() {
   while tasks.sleep(interval) is :woke {
     if not database.state().cart.has_room() { continue }
-    kind = Kind.all[Random.below(Kind.all.size)]
+    kind = random_kind()
     state.change((game, _) => game.cart.deliver(kind)) catch e {
       Log.line("a delivery wasn't saved: {e}")
     }

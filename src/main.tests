@@ -293,6 +293,33 @@ test "a pick that would leave two pieces brings a third, and a refused one bring
   })
 }
 
+test "two names that toss all they can get never leave fewer than three pieces, of mixed kinds" {
+  with_server(() => {
+    for name in ["ann", "bo"] { join(name) }
+    connect("visitor")
+    var kinds = Set<Text>()
+    for id in 1..=40 {
+      name = if id % 2 == 0 { "ann" } else { "bo" }
+      reply = ask(name, "pick {id}")
+      expect reply.starts_with("ok you hold") and ask(name, "toss").starts_with("ok")
+      expect cart_ids("visitor").first_items(3) == [id + 1, id + 2, id + 3]
+      if id > 10 { kinds.add(reply.words().list()[3]) }
+    }
+
+    expect kinds.size >= 7
+  })
+}
+
+test "a pick that can't be saved brings nothing" {
+  with_server(() => {
+    join("ann")
+    for id in 1..=7 { pick_and_toss("ann", id) }
+    set_disk_fault(:full)
+    expect ask("ann", "pick 8") == "no that couldn't be saved, so try again later"
+    expect cart_ids("ann") == [8, 9, 10]
+  })
+}
+
 test "of three who pick one piece at once, only one gets it" {
   with_server(() => {
     names = ["ann", "bo", "cy"]

@@ -1,14 +1,14 @@
 // The commands that change the game. Each edits a draft of the State, which is discarded if the
 // command is refused.
-import ./junk { PieceId, Rotation }
+import ./junk { Kind, PieceId, Rotation }
 import ./pictures
 import ./players { Name }
 import ./protocol { Move, QuarterTurns, Target }
 import ./state { State, wrongs_nobody }
 import ./views
 
-// Returns the reply.
-pub fn play(edit game: State, player: Name, move: Move, now: Moment) -> Text {
+// Returns the reply. If a pick leaves the cart low, it brings a piece of `spare_kind`.
+pub fn play(edit game: State, player: Name, move: Move, now: Moment, spare_kind: Kind) -> Text {
   // Everyone else keeps what they hold, and their pieces in the yard if they're still building.
   claim if succeeds { wrongs_nobody(old game, game, player, now) }
 
@@ -51,6 +51,13 @@ pub fn play(edit game: State, player: Name, move: Move, now: Moment) -> Text {
         and game.hand_of(player) == piece.as_junk()
       :bow => game.hand_of(player) == held and not game.stage.is_building(player, now)
     }
+  }
+
+  // A pick leaves the rest of the cart alone, and brings a piece only if fewer than three are left.
+  claim if succeeds and move is :pick(_) and game.hand_of(player) is some(in_hand) {
+    rest = (old game.cart.load).filter(piece => piece.id != in_hand.id)
+    game.cart.load
+      == if rest.size < 3 { rest + [(old game.cart).next_piece(spare_kind)] } else { rest }
   }
 
   // Only a pick takes from the cart, and only a bow ends a sculpture.
@@ -99,7 +106,7 @@ pub fn play(edit game: State, player: Name, move: Move, now: Moment) -> Text {
   }
 
   match move {
-    :pick(id) => pick(edit game, player, id)
+    :pick(id) => pick(edit game, player, id, spare_kind)
     :rotate(rotation, times) => rotate(edit game, player, rotation, times)
     :toss => views.reply([], "you toss {game.let_go(player).label()} over the fence")
     :put(target) => put(edit game, player, target, now)
@@ -108,11 +115,12 @@ pub fn play(edit game: State, player: Name, move: Move, now: Moment) -> Text {
   }
 }
 
-fn pick(edit game: State, player: Name, id: PieceId) -> Text {
+fn pick(edit game: State, player: Name, id: PieceId, spare_kind: Kind) -> Text {
   claim if succeeds and (old game).has_each_piece_once() { game.has_each_piece_once() }
 
   piece = game.cart.hand_out(id)
   game.pick_up(player, piece)
+  game.cart.deliver_if_low(spare_kind)
   views.holding(piece)
 }
 

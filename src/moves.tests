@@ -43,7 +43,7 @@ type Trial {
 // Makes a move as the store does, on a draft. Returns whether it was allowed.
 fn Trial.attempt(edit self, player: Player, move: Move) -> Bool {
   var draft = copy @game
-  _ = play(edit draft, player.name, move, @now) catch _ { return false }
+  _ = play(edit draft, player.name, move, @now, :tin) catch _ { return false }
   for other in Player.all {
     if other != player { expect hand_of(draft, other) == hand_of(@game, other) }
   }

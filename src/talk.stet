@@ -7,6 +7,7 @@ import server/listener
 import server/rate
 import server/rules
 import server/saved_state
+import ./deliveries
 import ./moves
 import ./players { Name }
 import ./protocol { Move, Request }
@@ -18,7 +19,7 @@ import ./views
 
 const max_line_size = 256
 
-// These are for each name. One name can't pick as fast as the cart delivers, though two can.
+// These are for each name and not each address, since a class may share one.
 const all_moves = rate.Rate { name: "moves", n: 120, per: 1m }
 const picks = rate.Rate { name: "picks", n: 15, per: 1m, burst: 20 }
 
@@ -171,11 +172,13 @@ fn play(player: Name, move: Move, seen: Int) -> Played {
 
   if not rate.spend(all_moves, player, 1) { fail Refusal.too_fast }
   if move is :pick(_) and not rate.spend(picks, player, 1) { fail Refusal.too_fast }
+
+  spare_kind = deliveries.random_kind()
   database.change(rules.no_caller(), (game, tx) => {
     claim if succeeds { state.wrongs_nobody(old game, game, player, (old tx).now) }
 
     earlier_news = game.news.lines_after(seen, player)
-    reply = moves.play(edit game, player, move, tx.now)
+    reply = moves.play(edit game, player, move, tx.now, spare_kind)
     Played { earlier_news, reply, last_notice: game.news.latest() }
   })
 }
