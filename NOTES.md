@@ -40,6 +40,8 @@
   Whoever puts a piece down becomes its builder.
 - A new server's cart has one of each kind of junk. After that, each piece has the next number and
   is of a random kind, whatever brought it. A refused pick brings nothing.
+- A saved game whose cart has fewer than three pieces is topped up to three before the server listens.
+  If that can't be saved, the server exits with an error.
 - A sculpture has one place at most among the best, and needs a score above 0. A tie goes to
   whichever reached that score first.
 - An empty yard can't be bowed for.

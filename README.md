@@ -79,8 +79,9 @@ mostly tell you what other players did.
   tested.
 - **One place for each piece.** A piece is never in two places among the cart, the yard and all the
   players' hands, and one that has left the cart never returns to it.
-- **The cart.** No change takes it below three pieces. A pick brings the next piece exactly when it
-  would leave fewer. That the kinds are random is only tested.
+- **The cart.** It has three pieces or more before the server listens, and no change takes it below
+  three. A pick brings the next piece exactly when it would leave fewer. That the kinds are random is
+  only tested.
 - **Shape.** A piece goes into the yard cube for cube as it was held, and is lifted out just as it
   went in. A lowered piece passes through nothing, and goes as far down as it can. A piece turns by
   as many quarters as you ask, and each is rigid and never mirrors it. Which way a quarter goes, and

@@ -32,6 +32,10 @@ data Options is cli.Cli {
 }
 
 fn serve(address: net.Address) {
+  // Nobody sees the cart until it has three pieces, and `State.rules` then keeps it so.
+  claim before listener.serve { deliveries.top_up returned _ }
+
+  deliveries.top_up()
   has_listened = listener.serve(
     address.host,
     address.port,

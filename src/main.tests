@@ -6,7 +6,9 @@ import server/scenarios {
   Checkpoint, checkpoint, close, move_clock, count_writes_containing, power_loss, run_command,
   send_sigterm, set_disk_fault, start, wait, write_bytes, write_bytes_until,
 }
+import ./moves
 import ./players { Account }
+import ./protocol
 import ./refusal { Refusal }
 import ./state { State }
 
@@ -61,7 +63,9 @@ fn ask(client: Str, line: Str) -> Text {
 
 fn listen(client: Str) -> Text { write_bytes(client, "", 1s).bytes().utf8_lossy() }
 
-fn connect(client: Str) { expect ask(client, "") == "ok type help for the commands" }
+fn connect(client: Str) {
+  expect listen(client).ends_with("\nok type help for the commands\n")
+}
 
 // Opens a connection with the player's name, and signs them up on it.
 fn join(name: Str) {
@@ -209,6 +213,13 @@ test "a first line that isn't a command closes the connection, and a later one d
   })
 }
 
+test "a blank line gets no reply, even as the first" {
+  with_server(() => {
+    connect("visitor")
+    expect write_bytes("visitor", "\n \r\nquit\n", 1s).bytes() == "ok goodbye\n"
+  })
+}
+
 test "a shutdown doesn't wait for an idle player" {
   with_server(() => {
     join("ann")
@@ -339,6 +350,57 @@ test "a player who picks too fast has to wait, and others don't" {
     wait(5s)
     expect ask("ann", "pick 1") == "ok you hold tin 1"
   })
+}
+
+// Saves a game whose cart has only its last `left` pieces. ann has put down 3, and holds 4.
+fn save_low_cart(left: Int) {
+  password_hash = account.hash("ann-password")
+  now = Clock.now()
+  save_game(game => {
+    game.add_account("ann", Account { password_hash })
+    for line in ["pick 3", "put g5", "pick 4"] {
+      :move(move) = protocol.parse(line.bytes) else panic("that isn't a move")
+      _ = moves.play(edit game, "ann", move, now, :tin)
+    }
+
+    while game.cart.load.size > left { _ = game.cart.hand_out(game.cart.load[0].id) }
+  })
+}
+
+test "a saved cart is topped up to three before anyone sees it, and the rest is as it was" {
+  (left, ids) = each((0, [11, 12, 13]), (1, [10, 11, 12]), (2, [9, 10, 11]), (3, [8, 9, 10]))
+  after_old_version(
+    () => save_low_cart(left),
+    () => {
+      start_server()
+      connect("visitor")
+      expect cart_ids("visitor") == ids
+      load = send("visitor", "cart")
+
+      power_loss()
+      start([])
+      log_in("ann", "ann")
+      expect send("ann", "cart") == load
+      expect_ann_has_her_work()
+      expect send("ann", "best").contains("12  sculpture 1, 2027-03-01, by ann")
+    },
+  )
+}
+
+test "the server doesn't listen until a low cart's new pieces are saved" {
+  after_old_version(
+    () => save_low_cart(0),
+    () => {
+      set_disk_fault(:full)
+      attempt = run_command("--listen 127.0.0.1:8090")
+      expect attempt.exit_code == 1 and attempt.stdout == ""
+
+      set_disk_fault(:ok)
+      start_server()
+      connect("visitor")
+      expect cart_ids("visitor") == [11, 12, 13]
+    },
+  )
 }
 
 // ## Building
