@@ -27,6 +27,8 @@
 8. Nothing but my own move changes what I hold, or takes my piece while I'm building.
 9. No new account has its own name as its password.
 10. The cart always holds at least three pieces.
+11. If my hands are empty and I'm within my own limits, `pick` gives me a piece, whatever other
+    players do, provided that it can be saved.
 
 ## Other rules
 - Support ignores weight and balance. Touching at the side or hanging underneath isn't support, and

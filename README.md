@@ -48,7 +48,8 @@ that you use anywhere else.
 
 - **Get junk.** The `cart` holds ten pieces, and brings another every three seconds if it has room.
   It never has fewer than three, since a pick that would leave two brings another at once.
-  `pick` one, and then `turn`, `tip` or `roll` it, or `toss` it away.
+  `pick 4` takes piece 4, and plain `pick` takes the lowest-numbered piece that's there at that
+  moment, so nobody can snatch it first. Then `turn`, `tip` or `roll` it, or `toss` it away.
 - **Stack it.** Spots run from a to i going east, and 1 to 9 going north, on levels 1 to 12. `plan`
   shows the yard from above, and marks where a cube would help. `put e5` lowers your piece until it
   lands, `put e5 3` fits it in at level 3, and `preview` tries either. One cube on the ground, or on
@@ -91,13 +92,14 @@ mostly tell you what other players did.
   they're away, and only pieces with no support fall.
 - **Builders who leave.** Half an hour after any put, lift or bow, everyone who hasn't moved since
   is away, even if the clock was set back before it. Nobody else's move makes you a builder again.
-- **Fair moves are accepted.** The game refuses a pick only if your hands are full or the piece isn't
-  in the cart, and a turn or a toss only if your hands are empty. It refuses a put only if you hold
-  nothing, or the piece would stick out, overlap or float. It refuses a lift only if your hands are
-  full, there's no such piece, its builder is someone else who is still building, or there's no way
-  for everyone else's pieces to stand. It refuses a bow only in an empty yard, and sweeps exactly when
-  nobody else with a piece there is still building. The server can still refuse a move that comes too
-  fast or can't be saved.
+- **Fair moves are accepted.** The game refuses a pick only if your hands are full or you name a
+  piece that isn't in the cart, and a plain `pick` gets the lowest number there. It refuses a turn
+  or a toss only if your hands are empty. It refuses a put only if you hold nothing, or the piece
+  would stick out, overlap or float. It refuses a lift only if your hands are full, there's no such
+  piece, its builder is someone else who is still building, or there's no way for everyone else's
+  pieces to stand. It refuses a bow only in an empty yard, and sweeps exactly when nobody else with
+  a piece there is still building. The server can still refuse a move that comes too fast or can't
+  be saved.
 - **The best.** The dances come in turn, and each preserved performance is under its own dance, with
   the score that its shadows earn. Whenever the sculpture earns a place, it gets it, and a preserved
   performance only gives way to a higher score. Its date, and the order of a tie, are only tested.

@@ -51,6 +51,8 @@ pub fn Cart.deliver_if_low(edit self, kind: Kind) {
   if @is_low() { @deliver(kind) }
 }
 
+pub fn Cart.lowest_id(self) -> PieceId { @load.first()?.id else panic("the cart is never empty") }
+
 pub fn Cart.hand_out(edit self, id: PieceId) -> Junk {
   claim succeeds == (old @load).any(piece => piece.id == id)
 

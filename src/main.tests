@@ -341,6 +341,55 @@ test "of three who pick one piece at once, only one gets it" {
   })
 }
 
+test "a pick with no number takes the lowest, and is answered and refused like any other" {
+  with_server(() => {
+    connect("visitor")
+    expect ask("visitor", "pick") == "no signup or login first"
+    expect send("visitor", "help").contains("\n  pick [NUMBER] ")
+
+    for name in ["ann", "bo"] { join(name) }
+    expect send("ann", each("pick", "pick 1")) == """
+      bottom     1 up
+      @          #
+      Layers from above, north at the top. @ is the cube that you hold it by.
+      ok you hold tin 1
+
+      """
+    expect ask("bo", "PICK") == "ok you hold pipe 2"
+    expect ask("ann", "pick") == hands_full
+    expect cart_ids("ann") == [3, 4, 5, 6, 7, 8, 9, 10]
+  })
+}
+
+test "five who pick from a cart of three at once all get a piece" {
+  with_server(() => {
+    since = checkpoint()
+    names = ["ann", "bo", "cy", "di", "ed"]
+    for name in names { join(name) }
+
+    // The cart has been full so far, so this leaves three seconds until its first delivery.
+    wait_until(since, 3s)
+    for id in 1..=7 { pick_and_toss("ann", id) }
+    replies = simulate(only: [], () => tasks.map(names, name => ask(name, "pick")))
+    expect cart_ids("ann") == [13, 14, 15]
+    expect replies.filter_map(reply => reply.words().last()?.to_int()).sorted()
+      == [8, 9, 10, 11, 12]
+    expect names.map(name => ask(name, "hand")) == replies
+  })
+}
+
+test "picks with and without a number share one limit" {
+  with_server(() => {
+    join("ann")
+    _ = write_bytes("ann", "pick\ntoss\npick 99\n".repeat(10), 1s)
+    for line in ["pick", "pick 11"] { expect ask("ann", line) == too_fast }
+    expect cart_ids("ann") == [11, 12, 13]
+
+    wait(4s)
+    expect ask("ann", "pick").starts_with("ok you hold")
+  })
+}
+
 test "a player who picks too fast has to wait, and others don't" {
   with_server(() => {
     for name in ["ann", "bo"] { join(name) }

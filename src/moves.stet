@@ -17,7 +17,9 @@ pub fn play(edit game: State, player: Name, move: Move, now: Moment, spare_kind:
 
   // A move is refused only by the rules of the game.
   claim match move {
-    :pick(id) => succeeds == (held is none and (old game.cart.load).any(piece => piece.id == id))
+    :pick(none) => succeeds == (held is none)
+    :pick(some(id)) =>
+      succeeds == (held is none and (old game.cart.load).any(piece => piece.id == id))
     :rotate(_, _) | :toss => succeeds == (held is not none)
     :put(target) => if held is some(in_hand) {
       if was.heap.position(in_hand, player, target.spot, target.level) returns piece {
@@ -33,9 +35,12 @@ pub fn play(edit game: State, player: Name, move: Move, now: Moment, spare_kind:
   // It does what was asked.
   claim if succeeds {
     match move {
-      :pick(id) => game.hand_of(player) is some(in_hand)
-        and in_hand.id == id
+      :pick(wanted) => game.hand_of(player) is some(in_hand)
         and (old game.cart.load).has(in_hand)
+        and match wanted {
+          some(id) => in_hand.id == id
+          none => every piece in old game.cart.load { in_hand.id <= piece.id }
+        }
       :rotate(rotation, times) => held is some(in_hand)
         and game.hand_of(player) == match times {
           1 => in_hand.rotated(rotation)
@@ -106,7 +111,7 @@ pub fn play(edit game: State, player: Name, move: Move, now: Moment, spare_kind:
   }
 
   match move {
-    :pick(id) => pick(edit game, player, id, spare_kind)
+    :pick(wanted) => pick(edit game, player, wanted else game.cart.lowest_id(), spare_kind)
     :rotate(rotation, times) => rotate(edit game, player, rotation, times)
     :toss => views.reply([], "you toss {game.let_go(player).label()} over the fence")
     :put(target) => put(edit game, player, target, now)

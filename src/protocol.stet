@@ -14,7 +14,7 @@ pub type View = look | why(Square) | plan(Level?) | cart | hand | preview(Target
 pub type QuarterTurns = Int where 1 <= it <= 3
 
 pub type Move =
-  | pick(PieceId)
+  | pick(PieceId?)  // With no number, it's the lowest in the cart when the move is made.
   | rotate(Rotation, QuarterTurns)
   | toss
   | put(Target)
@@ -39,7 +39,7 @@ table Verb | arguments: Str  | purpose: Str {
   why      | "COLUMN LEVEL"  | "find what casts a wall square, as in: why e 3"
   plan     | "[LEVEL]"       | "see the yard from above, and where a cube would help"
   cart     | ""              | "see what the cart has brought"
-  pick     | "NUMBER"        | "pick a piece from the cart"
+  pick     | "[NUMBER]"      | "pick that piece from the cart, or the lowest-numbered"
   hand     | ""              | "see the piece that you hold"
   turn     | "[1-3]"         | "turn it clockwise, by that many quarters"
   tip      | "[1-3]"         | "tip its top to the north"
@@ -87,6 +87,7 @@ fn parse_arguments(verb: Verb, arguments: [Str]) -> Request? {
     (:plan, []) => :view(:plan(none))
     (:plan, [level]) => :view(:plan(try grid.parse_level(level)))
     (:cart, []) => :view(:cart)
+    (:pick, []) => :move(:pick(none))
     (:pick, [number]) => :move(:pick(try parse_id(number)))
     (:hand, []) => :view(:hand)
     (:turn, _) => :move(:rotate(:turn, try parse_turns(arguments)))

@@ -16,6 +16,8 @@ test "arguments that are out of range are refused with the command's form" {
     "put é5",
     "put e5 -9223372036854775808",
     "pick 0",
+    "pick tin",
+    "pick 1 2",
     "pick 9223372036854775808",
     "lift -1",
     "replay 0",

@@ -1,6 +1,6 @@
 #!/usr/bin/env python3
-# Runs the built server on real sockets: a crowd watches four players build, and their sculpture
-# survives a kill. The test runner sets PROGRAM and PORT.
+# Runs the built server on real sockets: a crowd watches four players build, eight more can't empty
+# the cart, and the sculpture survives a kill. The test runner sets PROGRAM and PORT.
 import os
 import socket
 import subprocess
@@ -67,6 +67,22 @@ def check_crowd():
         assert len(visitor.notices) == 4 * 21 and visitor.notices == crowd[0].notices
 
 
+def check_greed():
+    players = [Client() for _ in range(8)]
+    for i, player in enumerate(players):
+        player.do(f"signup greedy{i} rusty-kettle")
+
+    def grab(player):
+        number = int(player.do("pick")[-1].split()[-1])
+        player.do("toss")
+        assert int(player.do("cart")[-1].split()[-2]) >= 3
+        return number
+
+    with ThreadPoolExecutor(len(players)) as pool:
+        hauls = pool.map(lambda player: [grab(player) for _ in range(20)], players)
+    assert len({number for haul in hauls for number in haul}) == 8 * 20
+
+
 def check_strangers():
     assert Client().ask("why " + "e" * 10_000) == ["no that line is too long"]
 
@@ -88,6 +104,7 @@ def saved_views():
 try:
     server = start_server()
     check_crowd()
+    check_greed()
     check_strangers()
 
     before = saved_views()
