@@ -1,19 +1,7 @@
 # Notes
 
 ## Open questions about the spec
-- **Who may remove a piece?** The spec only says when a removal is refused. Here it's the piece's
-  builder, or anyone once that builder is away, so that an abandoned piece can't block the yard.
-- **What if a removal leaves only your own pieces unsupported?** It's allowed, and they fall and are
-  scrapped, since every piece must have support.
-- **When does a sculpture end?** The spec doesn't say. Here the yard is swept for the next dance when
-  someone bows and each of its builders has bowed or is away.
-- **What makes a performance the best?** Here it's how closely the shadows match the outlines.
-- **What becomes of the best if a dance is redrawn?** Here they keep the scores that they earned under
-  the old outlines, which may then be unbeatable. They could be scored again, or cleared.
-- **Should one person be able to spoil the game?** Here they can. With two names they can toss junk
-  as fast as the cart brings it. And a builder who keeps moving and never bows keeps the sculpture
-  open for as long as they like. A limit on picks for each address would also slow a group that
-  shares one, and ending a sculpture would take a vote, a deadline or a moderator.
+None.
 
 ## Rules that must always hold
 1. A wall square is dark exactly when some piece blocks its lamp, and asking what casts it names
@@ -31,6 +19,12 @@
     players do, provided that it can be saved.
 
 ## Other rules
+- A piece may be lifted by its builder, or by anyone once that builder is away.
+- A lift may leave the lifter's own pieces unsupported. They fall, and are scrapped.
+- A sculpture ends when someone bows and each of its builders has bowed or is away. A builder who
+  keeps moving keeps it open, and there's no vote or deadline.
+- The best performances are those whose shadows match the outlines most closely.
+- A dance's outlines are never redrawn. Different outlines would be a new dance with its own list.
 - Support ignores weight and balance. Touching at the side or hanging underneath isn't support, and
   nor are two pieces that rest only on each other.
 - The yard is the 61 spots that all three lamps shine across, so the square's north-west and
@@ -59,9 +53,9 @@
 - After five wrong passwords for a name, an address has to wait between tries at it. Meanwhile even
   the right password is told that the server is busy.
 - There's room for 100,000 players, and an address may try 60 sign-ups an hour, not counting those
-  whose name is taken or isn't allowed.
+  whose name is taken or isn't allowed. One whose password is refused counts.
 - A player may make 120 moves in any minute, and 15 picks a minute after a burst of 20. Moves that
-  the game refuses count too.
+  the game refuses count too. An address has no such limit, since a class may share one.
 - Everyone is told of puts, lifts and bows in the order that they were made. A player gets no news of
   their own, even on a second connection.
 - A client that falls over 100 moves behind is told that it missed some.

@@ -61,7 +61,8 @@ that you use anywhere else.
   left unsupported. Your own unsupported pieces fall, and are scrapped.
 - **Finish.** You count as building for 30 minutes after you put or lift a piece, or until you `bow`.
   After that, others may lift your pieces. A bow sweeps the yard for the next of three dances, if
-  nobody with a piece in it is still building.
+  nobody with a piece in it is still building. The 30 minutes go by the server's clock, so when
+  that jumps forward, even to correct it, builders may count as away early.
 - **Be remembered.** Each sculpture's best moment is recorded as it's built. `best` lists the top ten
   for each dance, and `replay` plays one.
 

@@ -14,6 +14,7 @@ pub table Dance | title: Str {
 
 // A drawing has a pose for each wall, side by side. A cube darkens a square on all three walls, so
 // few drawings can be cast exactly: give a new one its own perfect sculpture in the tests.
+// Never redraw one, since saved scores were earned against it. Add a new dance instead.
 const disco_poses = """
   ...###.#. .#.###... .#.###.#.
   ...###.#. .#.###... .#.###.#.

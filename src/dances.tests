@@ -1,3 +1,5 @@
+import codec
+import sha256
 import ./helpers { cells_at, stacked }
 import ./junk { Junk, Kind, Offset, Rotation }
 import ./yard { Yard }
@@ -16,6 +18,12 @@ test "each dance has three different poses" {
   })
 
   expect poses[0] != poses[1] and poses[1] != poses[2] and poses[0] != poses[2]
+}
+
+test "the outlines that saved scores were earned against are never redrawn" {
+  drawings = [disco_poses, ballet_poses, sand_poses].join("\n")
+  expect codec.hex(sha256.sha256(drawings))
+    == "5f206a678d24220efd3a31d00f1dfa6ca6c277a95c891c99ccbf1984bc86980d"
 }
 
 fn can_be_rotated_to(kind: Kind, cubes: List<Offset>) -> Bool {

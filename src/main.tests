@@ -701,6 +701,16 @@ test "a move that was made while the clock was a year fast doesn't block the yar
   })
 }
 
+test "a builder counts as away early when a slow clock is put right" {
+  with_server(() => {
+    for name in ["ann", "bo"] { join(name) }
+    move_clock(-1h)
+    build("ann", 3, "g5")
+    move_clock(1h)
+    expect ask("bo", "lift 3").starts_with("ok you lifted drainpipe 3")
+  })
+}
+
 test "of three who bow at once, one ends the sculpture, and no dance is skipped" {
   with_server(() => {
     names = ["ann", "bo", "cy"]
