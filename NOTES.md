@@ -4,6 +4,8 @@
 None.
 
 ## Rules that must always hold
+These hold in the common yard and in every hosted one.
+
 1. A wall square is dark exactly when some piece blocks its lamp, and asking what casts it names
    exactly those pieces.
 2. No two pieces ever overlap.
@@ -17,9 +19,29 @@ None.
 10. The cart always holds at least three pieces.
 11. If my hands are empty and I'm within my own limits, `pick` gives me a piece, whatever other
     players do, provided that it can be saved.
+12. Nobody changes my yard unless they're me or, at that moment, my guest.
+13. A move in one yard changes no other, and a piece is never in two places among the cart, all hands
+    and all yards.
+14. No two sculptures ever share a number.
 
 ## Other rules
-- A piece may be lifted by its builder, or by anyone once that builder is away.
+- A piece may be lifted by its builder, or once that builder is away, by anyone who may build in its
+  yard. A host has no other power over it.
+- Building, being away and bowing count in each yard separately. Someone who's uninvited keeps their
+  pieces there and the rest of their 30 minutes, but can't lift them or bow.
+- Someone who may not build in a yard is told so ahead of the game's other refusals, but after a
+  badly written command, a missing sign-in or too many moves. They may still `preview` there.
+- `open`, `invite` and `uninvite` are moves. An `open` that doesn't name just one dance, and a name
+  that no player could have, are refused as badly written: before the sign-in is checked, and without
+  counting as a move.
+- `invite` and `uninvite` are refused for having no yard, then for an unknown player, and then for a
+  51st guest. Naming yourself, or asking for what's already so, succeeds and changes nothing. Nobody
+  is told of either, and neither moves a yard up in `yards`.
+- A hosted yard is never closed. `yards` goes by the order that moves were made in, whatever the clock
+  said.
+- Each new sculpture takes the server's next number. A sweep brings the dance after that yard's last.
+- A game that was saved before there were hosted yards opens with its yard as the common one, and its
+  numbers go on from that sculpture's.
 - A lift may leave the lifter's own pieces unsupported. They fall, and are scrapped.
 - A sculpture ends when someone bows and each of its builders has bowed or is away. A builder who
   keeps moving keeps it open, and there's no vote or deadline.
@@ -33,16 +55,16 @@ None.
 - A piece is placed by its handle, which is its lowest cube: of several, the southernmost and then
   the westernmost. A piece that's put at a level needs no clear path to get there.
 - A player holds one piece at a time, and keeps it between visits and from one sculpture to the next.
-  Whoever puts a piece down becomes its builder.
+  They carry it between yards, and whoever puts a piece down becomes its builder.
 - A new server's cart has one of each kind of junk. After that, each piece has the next number and
   is of a random kind, whatever brought it. A refused pick brings nothing.
 - A saved game whose cart has fewer than three pieces is topped up to three before the server listens.
   If that can't be saved, the server exits with an error.
 - A sculpture has one place at most among the best, and needs a score above 0. A tie goes to
-  whichever reached that score first.
+  whichever reached that score first, in any yard.
 - An empty yard can't be bowed for.
 - If the server's clock is set back to before a builder's last move, their 30 minutes run from the
-  next time that anyone puts, lifts or bows.
+  next time that anyone puts, lifts or bows in that yard.
 - Names and commands ignore case. A name is 1 to 16 letters or digits, beginning with a letter, and a
   password is one word of 8 characters or more that isn't a common one. A lost password can't be reset.
 - A sign-up whose password is its name, ignoring case, is refused for that only if there's no other
@@ -56,6 +78,8 @@ None.
   whose name is taken or isn't allowed. One whose password is refused counts.
 - A player may make 120 moves in any minute, and 15 picks a minute after a burst of 20. Moves that
   the game refuses count too. An address has no such limit, since a class may share one.
-- Everyone is told of puts, lifts and bows in the order that they were made. A player gets no news of
-  their own, even on a second connection.
-- A client that falls over 100 moves behind is told that it missed some.
+- A connection is told of the opens, puts, lifts and bows in the yard that it's in, from when it
+  arrived, in the order that they were made. Any that it's owed as it leaves come before the reply to
+  its `visit` or `open`. A player gets no news of their own, even on a second connection.
+- A refused `visit` or `open` leaves a connection where it was.
+- A client that falls over 100 of its yard's moves behind is told that it missed some.
