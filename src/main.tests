@@ -2,15 +2,22 @@
 import error
 import tasks
 import server/rules
+import server/store
 import server/scenarios {
   Checkpoint, checkpoint, close, move_clock, count_writes_containing, power_loss, run_command,
   send_sigterm, set_disk_fault, start, wait, write_bytes, write_bytes_until,
 }
+import ./cart { Cart }
+import ./dances { Dance }
+import ./grid { Spot }
+import ./hall { Hall, Performance }
+import ./junk { Junk }
 import ./moves
-import ./players { Account }
+import ./players { Account, Name }
 import ./protocol
 import ./refusal { Refusal }
 import ./state { State }
+import ./yard { Yard }
 
 with scenarios
 
@@ -864,6 +871,73 @@ test "a shutdown promptly answers whatever is lined up behind a dance, and says 
     heard = listen("ann")
     expect heard.lines().count(each_line => is_last_line(each_line)) == 11
     expect heard.ends_with("* the yard is closing\n")
+  })
+}
+
+// ## A game from when there was one yard
+// These types are its layout, so they mustn't follow the program's.
+
+data OldStage { id: Int, dance: Dance, heap: Yard, last_moves: Map<Name, Moment> }
+data OldNotice { actor: Name, deed: Text }
+
+type OldNews { notices: store.Table<Int, OldNotice> = store.Table() }
+
+OldNews is store.Tables
+
+type OldState {
+  accounts: store.Table<Name, Account> = store.Table(),
+  hands: store.Table<Name, Junk> = store.Table(),
+  cart: Cart = Cart(),
+  stage: OldStage = OldStage { id: 1, dance: :disco, heap: Yard(), last_moves: Map() },
+  news: OldNews = OldNews {},
+  halls: store.Table<Text, Hall> = store.Table(),
+}
+
+OldState is store.Tables
+
+OldState is saved_state.Stored {
+  fn rules(_before: OldState, _after: OldState, edit _tx: saved_state.Tx) {}
+}
+
+const old_database = saved_state.Database<OldState>.new()
+
+// It's at sculpture 5, where ann put tin 1 at e5 a minute ago. cy holds pipe 2.
+fn save_one_yard_game() {
+  names: List<Name> = ["ann", "bo", "cy"]
+  hashes = names.map(name => account.hash("{name}-password"))
+  at = Clock.now() - 1m
+  with saved_state.Store = old_database.open_in("data") {
+    old_database.upkeep().run(() => old_database.change(rules.no_caller(), (game, _) => {
+      for i, name in names {
+        game.accounts.put(name, Account { password_hash: hashes[i] })
+      }
+
+      game.hands.put("cy", game.cart.hand_out(2))
+
+      var heap = Yard(), best = Hall()
+      heap.place(heap.position(game.cart.hand_out(1), "ann", Spot { x: 0, y: 0 }, none))
+      game.stage = OldStage { id: 5, dance: :ballet, heap, last_moves: Map.of_pairs([("ann", at)]) }
+      _ = best.offer(Performance { sculpture: 5, score: 6, at, heap })
+      game.halls.put("ballet", best)
+      for i in 21..=120 {
+        game.news.notices.put(i, OldNotice { actor: "ann", deed: "did {i}" })
+      }
+    }))
+  }
+}
+
+test "a game from when there was one yard opens with nothing lost, and its news goes on" {
+  after_old_version(save_one_yard_game, () => {
+    start_server()
+    for name in ["ann", "bo", "cy"] { log_in(name, name) }
+    expect ask("bo", "look") == "ok sculpture 5, Swan Landfill: 6 of 120 points"
+    expect send("bo", "best").contains("Swan Landfill, out of 120 points\n    6  sculpture 5, ")
+    expect ask("cy", "hand") == "ok you hold pipe 2"
+    expect ask("bo", "lift 1") == "no that's ann's piece, and ann is still building"
+
+    expect ask("ann", "bow").starts_with("ok")
+    expect listen("cy")
+      == "* ann bowed, and the curtain fell on sculpture 5. Next is The Scrapyard Sand Dance\n"
   })
 }
 

@@ -172,7 +172,7 @@ fn lift(edit game: State, player: Name, id: PieceId, now: Moment) -> Text {
 fn conclude(edit game: State, player: Name, deed: Str, score_before: Int, now: Moment) -> Text {
   game.preserve_if_best(now)
   outcome = "{deed}: {views.signed(game.stage.score() - score_before)}, {views.points(game.stage)}"
-  game.news.post(player, outcome)
+  game.news.post(:common, player, outcome)
   views.reply(pictures.walls(game.stage.dance, game.stage.heap.pieces), "you {outcome}")
 }
 
@@ -186,6 +186,6 @@ fn bow(edit game: State, player: Name, now: Moment) -> Text {
     "bowed. Still building: {game.stage.active_builders(now).join(", ")}"
   }
 
-  if was_building or has_ended { game.news.post(player, deed) }
+  if was_building or has_ended { game.news.post(:common, player, deed) }
   views.reply([], "you {deed}")
 }

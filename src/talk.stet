@@ -52,7 +52,7 @@ pub fn handle_connection(edit connection: listener.Connection) {
   }
 
   connection.send("{greeting}\n")
-  var session = Session { last_notice: database.state().news.latest() }
+  var session = Session { last_notice: database.state().news.latest(:common) }
   while not session.is_over {
     line = session.next_line(edit connection)
     if line.trim().is_empty() { continue }
@@ -76,7 +76,7 @@ fn Session.next_line(edit self, edit connection: listener.Connection) -> List<u8
   loop {
     connection.send(@take_news())
     seen = @last_notice
-    watch = database.watch(game => game.news.latest() > seen) catch _ {
+    watch = database.watch(game => game.news.latest(:common) > seen) catch _ {
       fail listener.EndReason.aborted
     }
 
@@ -87,8 +87,8 @@ fn Session.next_line(edit self, edit connection: listener.Connection) -> List<u8
 
 fn Session.take_news(edit self) -> Text {
   game = database.state()
-  lines = game.news.lines_after(@last_notice, @player)
-  @last_notice = game.news.latest()
+  lines = game.news.lines_after(:common, @last_notice, @player)
+  @last_notice = game.news.latest(:common)
   lines
 }
 
@@ -177,9 +177,9 @@ fn play(player: Name, move: Move, seen: Int) -> Played {
   database.change(rules.no_caller(), (game, tx) => {
     claim if succeeds { state.wrongs_nobody(old game, game, player, (old tx).now) }
 
-    earlier_news = game.news.lines_after(seen, player)
+    earlier_news = game.news.lines_after(:common, seen, player)
     reply = moves.play(edit game, player, move, tx.now, spare_kind)
-    Played { earlier_news, reply, last_notice: game.news.latest() }
+    Played { earlier_news, reply, last_notice: game.news.latest(:common) }
   })
 }
 
