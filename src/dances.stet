@@ -5,7 +5,7 @@ import ./grid
 import ./shadows { Square, Wall }
 import ./yard { Piece }
 
-// Each sculpture gets the next dance in this list.
+// A sweep brings the next dance in this list.
 pub table Dance | title: Str {
   disco         | "The Dustbin Disco"
   ballet        | "Swan Landfill"

@@ -416,7 +416,7 @@ fn save_low_cart(left: Int) {
     game.add_account("ann", Account { password_hash })
     for line in ["pick 3", "put g5", "pick 4"] {
       :move(move) = protocol.parse(line.bytes) else panic("that isn't a move")
-      _ = moves.play(edit game, "ann", move, now, :tin)
+      _ = moves.play(edit game, "ann", :common, move, now, :tin)
     }
 
     while game.cart.load.size > left { _ = game.cart.hand_out(game.cart.load[0].id) }
@@ -874,6 +874,63 @@ test "a shutdown promptly answers whatever is lined up behind a dance, and says 
   })
 }
 
+// ## Hosted yards
+
+const anns_ballet = "ok ann's yard, sculpture 2, Swan Landfill"
+
+test "a player opens a yard, and builds and looks there" {
+  with_server(() => {
+    join("ann")
+    build("ann", 3, "g5")
+    opened = send("ann", "open ballet")
+    expect opened.ends_with("{anns_ballet}: 0 of 120 points\n") and opened == send("ann", "look")
+    expect ask("ann", "lift 3") == "no piece 3 isn't in the yard"
+
+    _ = ask("ann", "pick 1")
+    expect ask("ann", "preview e5") == "ok at e5 1 it would score +6"
+    expect ask("ann", "put e5") == "ok you put tin 1 at e5 1: +6, 6 of 120 points"
+    expect ask("ann", "dance") == "{anns_ballet}: 6 of 120 points"
+    expect ask("ann", "why e 1").ends_with("is dark") and ask("ann", "why g 1").ends_with("is lit")
+    expect ask("ann", "plan") == "ok the yard has 1 piece"
+    expect send("ann", "plan 1").contains("ann's tin 1, at e5")
+
+    expect ask("ann", "open tango") == "no the dances are disco, ballet and sand"
+    connect("visitor")
+    expect ask("visitor", "open sand") == "no signup or login first"
+    expect ask("visitor", "look") == "ok sculpture 1, The Dustbin Disco: 12 of 123 points"
+  })
+}
+
+test "signing in doesn't move a connection, and nor does an open that's refused" {
+  with_server(() => {
+    join("ann")
+    _ = ask("ann", "open ballet")
+    build("ann", 1, "e5")
+    log_in("ann-again", "ann")
+    expect ask("ann-again", "open sand") == "no your yard isn't empty"
+    expect ask("ann-again", "look") == "ok sculpture 1, The Dustbin Disco: 0 of 123 points"
+
+    expect ask("ann", "signup bo bo-password") == "ok welcome, bo"
+    set_disk_fault(:full)
+    expect ask("ann", "open sand") == "no that couldn't be saved, so try again later"
+    expect ask("ann", "look") == "{anns_ballet}: 6 of 120 points"
+  })
+}
+
+test "of several who open a yard or sweep one at once, each gets a number of their own" {
+  with_server(() => {
+    lines = [("ann", "bow"), ("bo", "open sand"), ("cy", "open sand"), ("di", "open disco")]
+    for (name, _) in lines { join(name) }
+    build("ann", 3, "g5")
+    _ = simulate(only: [], () => tasks.map(lines, ((name, line)) => ask(name, line)))
+    numbers = lines.map(((name, _)) => {
+      ask(name, "look").replace(",", "").words().filter_map(word => word.to_int())[0]
+    })
+
+    expect numbers.sorted() == [2, 3, 4, 5]
+  })
+}
+
 // ## A game from when there was one yard
 // These types are its layout, so they mustn't follow the program's.
 
@@ -926,7 +983,7 @@ fn save_one_yard_game() {
   }
 }
 
-test "a game from when there was one yard opens with nothing lost, and its news goes on" {
+test "a game from when there was one yard opens with nothing lost, and its numbers and news go on" {
   after_old_version(save_one_yard_game, () => {
     start_server()
     for name in ["ann", "bo", "cy"] { log_in(name, name) }
@@ -935,7 +992,9 @@ test "a game from when there was one yard opens with nothing lost, and its news 
     expect ask("cy", "hand") == "ok you hold pipe 2"
     expect ask("bo", "lift 1") == "no that's ann's piece, and ann is still building"
 
+    expect ask("bo", "open disco").starts_with("ok bo's yard, sculpture 6, ")
     expect ask("ann", "bow").starts_with("ok")
+    expect ask("ann", "look") == "ok sculpture 7, The Scrapyard Sand Dance: 0 of 122 points"
     expect listen("cy")
       == "* ann bowed, and the curtain fell on sculpture 5. Next is The Scrapyard Sand Dance\n"
   })

@@ -1,18 +1,31 @@
 // The commands that change the game. Each edits a draft of the State, which is discarded if the
 // command is refused.
+import ./dances { Dance }
 import ./junk { Kind, PieceId, Rotation }
 import ./pictures
 import ./players { Name }
 import ./protocol { Move, QuarterTurns, Target }
+import ./refusal { Refusal }
+import ./stage { Stage }
 import ./state { State, wrongs_nobody }
+import ./venues { Venue }
 import ./views
 
-// Returns the reply. If a pick leaves the cart low, it brings a piece of `spare_kind`.
-pub fn play(edit game: State, player: Name, move: Move, now: Moment, spare_kind: Kind) -> Text {
+// Makes the move for a player who is in `venue`, and returns the reply. If a pick leaves the cart
+// low, it brings a piece of `spare_kind`.
+pub fn play(
+  edit game: State,
+  player: Name,
+  venue: Venue,
+  move: Move,
+  now: Moment,
+  spare_kind: Kind,
+) -> Text {
   // Everyone else keeps what they hold, and their pieces in the yard if they're still building.
   claim if succeeds { wrongs_nobody(old game, game, player, now) }
 
-  spec was = (old game).stage
+  spec was = (old game).stage_of(venue)
+  spec may_build = (old game).has_yard(venue)
   spec held = (old game).hand_of(player)
 
   // A move is refused only by the rules of the game.
@@ -23,13 +36,14 @@ pub fn play(edit game: State, player: Name, move: Move, now: Moment, spare_kind:
     :rotate(_, _) | :toss => succeeds == (held is not none)
     :put(target) => if held is some(in_hand) {
       if was.heap.position(in_hand, player, target.spot, target.level) returns piece {
-        succeeds == was.heap.can_take(piece)
+        succeeds == (may_build and was.heap.can_take(piece))
       }
     } else {
       fails
     }
-    :lift(id) => succeeds == (held is none and was.allows_lift(id, player, now))
-    :bow => succeeds == not was.heap.pieces.is_empty()
+    :lift(id) => succeeds == (may_build and held is none and was.allows_lift(id, player, now))
+    :bow => succeeds == (may_build and not was.heap.pieces.is_empty())
+    :open(_) => succeeds == (old game).pieces_in(:hosted(player)).is_empty()
   }
 
   // It does what was asked.
@@ -50,11 +64,14 @@ pub fn play(edit game: State, player: Name, move: Move, now: Moment, spare_kind:
       :toss => game.hand_of(player) is none
       :put(target) => game.hand_of(player) is none
         and held is some(in_hand)
-        and game.stage.heap.pieces
+        and game.pieces_in(venue)
           == was.heap.pieces + [was.heap.position(in_hand, player, target.spot, target.level)]
       :lift(id) => was.heap.pieces.first_where(piece => piece.id == id) is some(piece)
         and game.hand_of(player) == piece.as_junk()
-      :bow => game.hand_of(player) == held and not game.stage.is_building(player, now)
+      :bow => game.hand_of(player) == held and not game.stage_of(venue).is_building(player, now)
+      :open(dance) => game.hand_of(player) == held
+        and game.has_yard(:hosted(player))
+        and game.stage_of(:hosted(player)) == stage.begin((old game).next_sculpture(), dance)
     }
   }
 
@@ -65,14 +82,14 @@ pub fn play(edit game: State, player: Name, move: Move, now: Moment, spare_kind:
       == if rest.size < 3 { rest + [(old game.cart).next_piece(spare_kind)] } else { rest }
   }
 
-  // Only a pick takes from the cart, and only a bow ends a sculpture.
+  // Only a pick takes from the cart, and only a bow or an open ends a sculpture.
   claim if move is not :pick(_) { identical(game.cart, old game.cart) }
-  claim if move is :pick(_) | :rotate(_, _) | :toss { identical(game.stage, was) }
-  claim if move is not :bow { game.stage.id == was.id }
+  claim if move is :pick(_) | :rotate(_, _) | :toss { identical(game.stage_of(venue), was) }
+  claim if move is not (:bow | :open(_)) { game.stage_of(venue).id == was.id }
 
   // A bow sweeps the yard whenever nobody else in it is still building.
   claim if succeeds and move is :bow {
-    game.stage.heap.pieces.is_empty() == every piece in was.heap.pieces {
+    game.pieces_in(venue).is_empty() == every piece in was.heap.pieces {
       piece.builder == player or not was.is_building(piece.builder, now)
     }
   }
@@ -80,43 +97,48 @@ pub fn play(edit game: State, player: Name, move: Move, now: Moment, spare_kind:
   // A lift brings down nobody else's piece, even if they're away.
   claim if succeeds and move is :lift(id) {
     every piece in was.heap.pieces {
-      piece.id == id or piece.builder == player or game.stage.heap.pieces.has(piece)
+      piece.id == id or piece.builder == player or game.pieces_in(venue).has(piece)
     }
   }
 
   // Even the player's own pieces only fall if they couldn't stay, and a bow takes all or nothing.
   claim if succeeds and move is :lift(id) {
     every piece in was.heap.pieces {
-      piece.id == id or game.stage.heap.pieces.has(piece) or not game.stage.heap.can_take(piece)
+      piece.id == id
+        or game.pieces_in(venue).has(piece)
+        or not game.stage_of(venue).heap.can_take(piece)
     }
   }
 
   claim if move is :bow {
-    game.stage.heap.pieces.is_empty() or game.stage.heap == was.heap
+    game.pieces_in(venue).is_empty() or game.stage_of(venue).heap == was.heap
   }
 
   // Putting or lifting a piece counts as building.
-  claim if succeeds and move is :put(_) | :lift(_) { game.stage.is_building(player, now) }
+  claim if succeeds and move is :put(_) | :lift(_) { game.stage_of(venue).is_building(player, now) }
 
   // Nobody else's move makes a player who is away count as building again.
   claim if succeeds {
-    every other: Name {
-      if other != player and game.stage.is_building(other, now) { was.is_building(other, now) }
+    every other: Name, anywhere: Venue {
+      if other != player and game.stage_of(anywhere).is_building(other, now) {
+        (old game).stage_of(anywhere).is_building(other, now)
+      }
     }
   }
 
   // Nobody who has left can block the yard for long.
   claim if succeeds and move is :put(_) | :lift(_) | :bow {
-    game.stage.is_free_in_half_an_hour(now)
+    game.stage_of(venue).is_free_in_half_an_hour(now)
   }
 
   match move {
     :pick(wanted) => pick(edit game, player, wanted else game.cart.lowest_id(), spare_kind)
     :rotate(rotation, times) => rotate(edit game, player, rotation, times)
     :toss => views.reply([], "you toss {game.let_go(player).label()} over the fence")
-    :put(target) => put(edit game, player, target, now)
-    :lift(id) => lift(edit game, player, id, now)
-    :bow => bow(edit game, player, now)
+    :put(target) => put(edit game, player, venue, target, now)
+    :lift(id) => lift(edit game, player, venue, id, now)
+    :bow => bow(edit game, player, venue, now)
+    :open(dance) => open(edit game, player, dance)
   }
 }
 
@@ -138,25 +160,28 @@ fn rotate(edit game: State, player: Name, rotation: Rotation, times: QuarterTurn
   views.holding(piece)
 }
 
-fn put(edit game: State, player: Name, target: Target, now: Moment) -> Text {
+fn put(edit game: State, player: Name, venue: Venue, target: Target, now: Moment) -> Text {
   claim if succeeds and (old game).has_each_piece_once() { game.has_each_piece_once() }
 
-  score_before = game.stage.score()
+  var current = game.stage_in(venue)
+  score_before = current.score()
   held = game.let_go(player)
-  piece = game.stage.heap.position(held, player, target.spot, target.level)
-  game.stage.put(piece, now)
-  conclude(edit game, player, "put {held.label()} at {piece.place_name()}", score_before, now)
+  piece = current.heap.position(held, player, target.spot, target.level)
+  current.put(piece, now)
+  deed = "put {held.label()} at {piece.place_name()}"
+  conclude(edit game, player, venue, current, deed, score_before, now)
 }
 
-fn lift(edit game: State, player: Name, id: PieceId, now: Moment) -> Text {
+fn lift(edit game: State, player: Name, venue: Venue, id: PieceId, now: Moment) -> Text {
   claim if succeeds and (old game).has_each_piece_once() { game.has_each_piece_once() }
   claim if succeeds {
-    (old game).stage.heap.pieces.first_where(piece => piece.id == id) is some(piece)
+    (old game).pieces_in(venue).first_where(piece => piece.id == id) is some(piece)
       and game.hand_of(player) == piece.as_junk()
   }
 
-  score_before = game.stage.score()
-  lifted = game.stage.lift(id, player, now)
+  var current = game.stage_in(venue)
+  score_before = current.score()
+  lifted = current.lift(id, player, now)
   held = lifted.piece.as_junk()
   game.pick_up(player, held)
 
@@ -165,27 +190,49 @@ fn lift(edit game: State, player: Name, id: PieceId, now: Moment) -> Text {
     deed.add(", and lost {views.count_of_pieces(lifted.fallen.size)} that it held up")
   }
 
-  conclude(edit game, player, deed, score_before, now)
+  conclude(edit game, player, venue, current, deed, score_before, now)
 }
 
-// Finishes a move that changed the sculpture, and returns its reply.
-fn conclude(edit game: State, player: Name, deed: Str, score_before: Int, now: Moment) -> Text {
-  game.preserve_if_best(now)
-  outcome = "{deed}: {views.signed(game.stage.score() - score_before)}, {views.points(game.stage)}"
-  game.news.post(:common, player, outcome)
-  views.reply(pictures.walls(game.stage.dance, game.stage.heap.pieces), "you {outcome}")
+// Finishes a move that changed the yard's sculpture to `current`, and returns its reply.
+fn conclude(
+  edit game: State,
+  player: Name,
+  venue: Venue,
+  take current: Stage,
+  deed: Str,
+  score_before: Int,
+  now: Moment,
+) -> Text {
+  game.preserve_if_best(current, now)
+  outcome = "{deed}: {views.signed(current.score() - score_before)}, {views.points(current)}"
+  game.news.post(venue, player, outcome)
+  walls = pictures.walls(current.dance, current.heap.pieces)
+  game.set_stage(venue, current)
+  views.reply(walls, "you {outcome}")
 }
 
-fn bow(edit game: State, player: Name, now: Moment) -> Text {
-  sculpture = game.stage.id
-  was_building = game.stage.is_building(player, now)
-  has_ended = game.stage.bow(player, now)
+fn bow(edit game: State, player: Name, venue: Venue, now: Moment) -> Text {
+  var current = game.stage_in(venue)
+  sculpture = current.id
+  was_building = current.is_building(player, now)
+  has_ended = current.bow(player, now, game.next_sculpture())
   deed = if has_ended {
-    "bowed, and the curtain fell on sculpture {sculpture}. Next is {game.stage.dance.title}"
+    "bowed, and the curtain fell on sculpture {sculpture}. Next is {current.dance.title}"
   } else {
-    "bowed. Still building: {game.stage.active_builders(now).join(", ")}"
+    "bowed. Still building: {current.active_builders(now).join(", ")}"
   }
 
-  if was_building or has_ended { game.news.post(:common, player, deed) }
+  game.set_stage(venue, current)
+  if was_building or has_ended { game.news.post(venue, player, deed) }
   views.reply([], "you {deed}")
+}
+
+fn open(edit game: State, host: Name, dance: Dance) -> Text {
+  venue = Venue.hosted(host)
+  if game.has_pieces_in_yard(host) { fail Refusal.yard_not_empty }
+
+  fresh = stage.begin(game.next_sculpture(), dance)
+  game.set_stage(venue, fresh)
+  game.news.post(venue, host, "began sculpture {fresh.id}, {dance.title}")
+  views.look(venue, fresh)
 }

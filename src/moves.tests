@@ -43,7 +43,7 @@ type Trial {
 // Makes a move as the store does, on a draft. Returns whether it was allowed.
 fn Trial.attempt(edit self, player: Player, move: Move) -> Bool {
   var draft = copy @game
-  _ = play(edit draft, player.name, move, @now, :tin) catch _ { return false }
+  _ = play(edit draft, player.name, :common, move, @now, :tin) catch _ { return false }
   for other in Player.all {
     if other != player { expect hand_of(draft, other) == hand_of(@game, other) }
   }
@@ -51,6 +51,8 @@ fn Trial.attempt(edit self, player: Player, move: Move) -> Bool {
   @game = draft
   true
 }
+
+fn Trial.pieces(self) -> List<Piece> { @game.stage_in(:common).heap.pieces }
 
 fn hand_of(game: State, player: Player) -> Junk? {
   some(game.held_by(player.name) catch _ { return none })
@@ -130,9 +132,9 @@ fn Trial.is_building(self, name: Str) -> Bool {
 
 // Reads the walls from the reply to `look`, and returns the score that they show.
 fn Trial.check_look(self) -> Int {
-  reply = views.show(@game, none, :look)
+  reply = views.show(@game, none, :common, :look)
   lines = reply.lines()
-  filled = Set.of(points_of(@game.stage.heap.pieces))
+  filled = Set.of(points_of(@pieces()))
   var score = 0
   for z in 0..12 {
     for wall in Wall.all {
@@ -165,7 +167,7 @@ fn Trial.check_halls(self) {
 fn Trial.check_no_piece_is_doubled(self) {
   ids = @game.cart.load.map(piece => piece.id)
     + Player.all.filter_map(player => hand_of(@game, player)?.id)
-    + @game.stage.heap.pieces.map(piece => piece.id)
+    + @pieces().map(piece => piece.id)
   expect Set.of(ids).size == ids.size
 }
 
@@ -173,13 +175,13 @@ fn Trial.check_no_piece_is_doubled(self) {
 
 fn Trial.check_put(edit self, player: Player, target: Target, points: List<Point>) {
   held = hand_of(@game, player)
-  filled = points_of(@game.stage.heap.pieces)
+  filled = points_of(@pieces())
   is_allowed = points.all(is_in_yard) and is_free(points, filled) and has_footing(points, filled)
   expect @attempt(player, :put(target)) == is_allowed
-  expect points_of(@game.stage.heap.pieces) == if is_allowed { filled + points } else { filled }
+  expect points_of(@pieces()) == if is_allowed { filled + points } else { filled }
   if not is_allowed { return }
 
-  placed = @game.stage.heap.pieces.last()
+  placed = @pieces().last()
   expect placed?.builder == player.name and placed?.as_junk() == held
   expect hand_of(@game, player) is none
   @building_until[player.name] = @now + 30m
@@ -187,14 +189,14 @@ fn Trial.check_put(edit self, player: Player, target: Target, points: List<Point
 
 fn Trial.check_lift(edit self, player: Player, piece: Piece) {
   _ = @attempt(player, :toss)
-  rest = @game.stage.heap.pieces.filter(other => other.id != piece.id)
+  rest = @pieces().filter(other => other.id != piece.id)
   standing = supported(rest)
   is_allowed = (piece.builder == player.name or not @is_building(piece.builder))
     and rest.all(other => other.builder == player.name or standing.has(other.id))
   expect @attempt(player, :lift(piece.id)) == is_allowed
   if not is_allowed { return }
 
-  expect @game.stage.heap.pieces.map(other => other.id).sorted() == standing
+  expect @pieces().map(other => other.id).sorted() == standing
   handle = piece.cells[0]
   expect moved(@game.held_by(player.name), handle.x, handle.y, handle.z) == points_of([piece])
   @building_until[player.name] = @now + 30m
@@ -202,7 +204,7 @@ fn Trial.check_lift(edit self, player: Player, piece: Piece) {
 }
 
 fn Trial.check_bow(edit self, player: Player) {
-  pieces = copy @game.stage.heap.pieces
+  pieces = @pieces()
   held = hand_of(@game, player)
   expect @attempt(player, :bow) == not pieces.is_empty()
   if pieces.is_empty() { return }
@@ -210,7 +212,7 @@ fn Trial.check_bow(edit self, player: Player) {
   @building_until.swap_remove(player.name)
   is_swept = not pieces.any(piece => @is_building(piece.builder))
   if is_swept { @sculpture += 1 }
-  expect @game.stage.heap.pieces == if is_swept { [] } else { pieces }
+  expect @pieces() == if is_swept { [] } else { pieces }
   expect hand_of(@game, player) == held
 }
 
@@ -218,7 +220,7 @@ fn Trial.check_step(edit self, step: Step) {
   match step {
     :lower(player, kind, rotations, x, y) => {
       held = @fetch(player, kind, rotations)
-      filled = points_of(@game.stage.heap.pieces)
+      filled = points_of(@pieces())
       var z = 20
       while is_free(moved(held, x, y, z - 1), filled) { z -= 1 }
       @check_put(player, Target { spot: Spot { x, y }, level: none }, moved(held, x, y, z))
@@ -227,21 +229,14 @@ fn Trial.check_step(edit self, step: Step) {
       held = @fetch(player, kind, rotations)
       @check_put(player, Target { spot: Spot { x, y }, level }, moved(held, x, y, level))
     }
-    :lift(player, nth) => if @game.stage.heap.pieces.get(nth) is some(piece) {
-      @check_lift(player, piece)
-    }
+    :lift(player, nth) => if @pieces().get(nth) is some(piece) { @check_lift(player, piece) }
     :bow(player) => @check_bow(player)
     :pause(pause) => @now = @now + pause.length
   }
 
   score = @check_look()
   if score > (@peaks.get(@sculpture)?.score else 0) {
-    @peaks[@sculpture] = Peak {
-      sculpture: @sculpture,
-      score,
-      at: @now,
-      pieces: @game.stage.heap.pieces,
-    }
+    @peaks[@sculpture] = Peak { sculpture: @sculpture, score, at: @now, pieces: @pieces() }
   }
 
   @check_halls()
@@ -268,7 +263,7 @@ fn any_of<T: Copy>(edit rng: random.Rng, choices: [T]) -> T { choices[rng.below(
 // A sculpture is begun where an upright piece scores in its dance, so that the halls fill up.
 fn next_step(edit rng: random.Rng, trial: Trial) -> Step {
   player = any_of(edit rng, Player.all)
-  if trial.game.stage.heap.pieces.is_empty() {
+  if trial.pieces().is_empty() {
     (x, y) = [(2, 0), (0, 0), (1, 2)][(trial.sculpture - 1) % 3]
     return :lower(player, any_of(edit rng, [Kind.tin, :drainpipe, :boot]), [], x, y)
   }
@@ -306,9 +301,9 @@ test "a yard that's packed with the smallest junk can be viewed, and a column li
     }
   }
 
-  expect trial.game.stage.heap.pieces.size == 366
+  expect trial.pieces().size == 366
   _ = trial.check_look()
-  expect views.show(trial.game, none, :plan(none)).ends_with("ok the yard has 366 pieces")
-  expect trial.attempt(:ann, :lift(trial.game.stage.heap.pieces[0].id))
-  expect trial.game.stage.heap.pieces.size == 360
+  expect views.show(trial.game, none, :common, :plan(none)).ends_with("ok the yard has 366 pieces")
+  expect trial.attempt(:ann, :lift(trial.pieces()[0].id))
+  expect trial.pieces().size == 360
 }

@@ -1,16 +1,38 @@
 // What's true of the whole saved game. `State.rules` has it proved of every change.
 part of state
 
-// A piece is in one place at most: the cart, the yard or one player's hands.
+pub spec fn State.has_yard(self, venue: Venue) -> Bool {
+  match venue {
+    :common => true
+    :hosted(host) => @hosted.row(host) is not none
+  }
+}
+
+// A yard that hasn't been opened counts as empty.
+pub spec fn State.stage_of(self, venue: Venue) -> Stage {
+  match venue {
+    :common => @stage
+    :hosted(host) => @hosted.row(host)?.stage else Stage()
+  }
+}
+
+pub spec fn State.pieces_in(self, venue: Venue) -> [Piece] { @stage_of(venue).heap.pieces }
+
+// A piece is in one place at most: the cart, one yard or one player's hands.
 pub spec fn State.has_each_piece_once(self) -> Bool {
-  in_yard = @stage.heap.pieces
-  in_yard.all_distinct(piece => piece.id)
-    and every piece in in_yard { @cart.has_given_out(piece.id) }
+  (every venue: Venue {
+    @pieces_in(venue).all_distinct(piece => piece.id) and every piece in @pieces_in(venue) {
+      @cart.has_given_out(piece.id)
+        and (every holder: Name { @hand_of(holder)?.id != piece.id })
+        and every elsewhere: Venue {
+          elsewhere == venue or every other in @pieces_in(elsewhere) { other.id != piece.id }
+        }
+    }
+  })
     and every holder: Name {
-      if @hands.row(holder) is some(held) {
+      if @hand_of(holder) is some(held) {
         @cart.has_given_out(held.id)
-          and every piece in in_yard { piece.id != held.id }
-          and every other: Name { other == holder or @hands.row(other)?.id != held.id }
+          and every other: Name { other == holder or @hand_of(other)?.id != held.id }
       }
     }
 }
@@ -25,29 +47,45 @@ pub spec fn State.best_of(self, dance: Dance) -> [Performance] {
 // Each preserved performance is under the dance that it was built for, with the score that its
 // shadows earn in that dance.
 pub spec fn State.has_true_records(self) -> Bool {
-  @stage.dance == stage.dance_of(@stage.id) and every dance: Dance {
+  every dance: Dance {
     every kept in @best_of(dance) {
-      kept.sculpture <= @stage.id
-        and stage.dance_of(kept.sculpture) == dance
+      kept.sculpture <= @latest_sculpture()
         and kept.score > 0
         and kept.score == dances.points(dance.outline(), kept.heap.pieces)
+        and (every venue: Venue {
+          if @has_yard(venue) and @stage_of(venue).id == kept.sculpture {
+            @stage_of(venue).dance == dance
+          }
+        })
+        and every other: Dance {
+          other == dance or every rival in @best_of(other) { rival.sculpture != kept.sculpture }
+        }
     }
   }
 }
 
 // The sculpture as it stands is preserved, if it has earned that.
-pub spec fn State.has_judged_the_stage(self) -> Bool {
-  score = dances.points(@stage.dance.outline(), @stage.heap.pieces)
-  score <= 0 or hall.does_justice(@best_of(@stage.dance), @stage.id, score)
+pub spec fn State.has_judged(self, current: Stage) -> Bool {
+  score = dances.points(current.dance.outline(), current.heap.pieces)
+  score <= 0 or hall.does_justice(@best_of(current.dance), current.id, score)
 }
 
-// A preserved performance only gives way to a better one, and a new one is the sculpture on stage.
+pub spec fn State.has_judged_every_stage(self) -> Bool {
+  every venue: Venue {
+    if @has_yard(venue) { @has_judged(@stage_of(venue)) }
+  }
+}
+
+// A preserved performance only gives way to a better one, and a new one is a sculpture on stage.
 pub spec fn keeps_the_best(before: State, after: State) -> Bool {
   every dance: Dance {
     hall.only_improves(before.best_of(dance), after.best_of(dance))
       and every kept in after.best_of(dance) {
-        before.best_of(dance).has(kept)
-          or (kept.sculpture == after.stage.id and kept.heap == after.stage.heap)
+        before.best_of(dance).has(kept) or any venue: Venue {
+          after.has_yard(venue)
+            and kept.sculpture == after.stage_of(venue).id
+            and kept.heap == after.stage_of(venue).heap
+        }
       }
   }
 }
@@ -63,9 +101,12 @@ pub spec fn State.holds_junk_by_handles(self) -> Bool {
 
 // Whether a change left alone everyone but `mover`, the player whose move it was, if anyone's.
 pub spec fn wrongs_nobody(before: State, after: State, mover: Name?, now: Moment) -> Bool {
-  stage.spares_others(before.stage, after.stage, mover, now) and every other: Name {
-    other == mover or after.hand_of(other) == before.hand_of(other)
-  }
+  (every venue: Venue {
+    stage.spares_others(before.stage_of(venue), after.stage_of(venue), mover, now)
+  })
+    and every other: Name {
+      other == mover or after.hand_of(other) == before.hand_of(other)
+    }
 }
 
 pub proof fn a_new_game_keeps_its_promises() {
@@ -73,5 +114,5 @@ pub proof fn a_new_game_keeps_its_promises() {
   claim State.new().has_junk_to_pick()
   claim State.new().holds_junk_by_handles()
   claim State.new().has_true_records()
-  claim State.new().has_judged_the_stage()
+  claim State.new().has_judged_every_stage()
 }

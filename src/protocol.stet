@@ -1,4 +1,5 @@
 // Turns a line into a request.
+import ./dances { Dance }
 import ./grid { Level, Spot }
 import ./junk { PieceId, Rotation }
 import ./players { Name }
@@ -20,6 +21,7 @@ pub type Move =
   | put(Target)
   | lift(PieceId)
   | bow
+  | open(Dance)
 
 pub type Request =
   | view(View)
@@ -49,6 +51,7 @@ table Verb | arguments: Str  | purpose: Str {
   put      | "SPOT [LEVEL]"  | "lower it onto a spot, or fit it in at a level"
   lift     | "NUMBER"        | "take a piece back out of the yard"
   bow      | ""              | "finish; when all builders have, the next dance begins"
+  open     | "DANCE"         | "go and begin disco, ballet or sand in your own yard"
   best     | ""              | "list the best performances of each dance"
   replay   | "NUMBER"        | "watch one of them"
   help     | ""              | "show this list"
@@ -98,6 +101,7 @@ fn parse_arguments(verb: Verb, arguments: [Str]) -> Request? {
     (:put, _) => :move(:put(try parse_target(arguments)))
     (:lift, [number]) => :move(:lift(try parse_id(number)))
     (:bow, []) => :move(:bow)
+    (:open, _) => :move(:open(parse_dance(arguments) else fail Refusal.no_such_dance))
     (:best, []) => :view(:best)
     (:dance, []) => :dance
     (:replay, [number]) => :replay(try SculptureId.of(try number.to_int()))
@@ -110,6 +114,11 @@ fn parse_arguments(verb: Verb, arguments: [Str]) -> Request? {
 fn parse_name(word: Str) -> Name { Name.of(word.lower_ascii()) else fail Refusal.bad_name }
 
 fn parse_id(word: Str) -> PieceId? { PieceId.of(try word.to_int()) }
+
+fn parse_dance(arguments: [Str]) -> Dance? {
+  [word] = arguments else return none
+  Dance.from_name(word.lower_ascii())
+}
 
 fn parse_turns(arguments: [Str]) -> QuarterTurns? {
   match arguments {

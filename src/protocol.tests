@@ -31,6 +31,11 @@ test "arguments that are out of range are refused with the command's form" {
   expect parsed(line) fails :usage(_)
 }
 
+test "open names just one dance" {
+  expect parsed("Open BALLET") == :move(:open(:ballet))
+  expect parsed(each("open", "open tango", "open disco sand")) fails :no_such_dance
+}
+
 test "a line that isn't text isn't a command" { expect parse([0xff, 0xfe]) is none }
 
 test "no arguments crash the parser" (verb: Verb, words: List<Text>) {

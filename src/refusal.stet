@@ -23,6 +23,9 @@ pub type Refusal =
   | hands_full
   | hands_empty
   | not_preserved(sculpture: Int)
+  | no_such_dance
+  | no_yard(host: Text)
+  | yard_not_empty
 
 // Returns the words that the player sees.
 pub fn Refusal.message(self) -> Text {
@@ -48,5 +51,8 @@ pub fn Refusal.message(self) -> Text {
     :hands_full => "your hands are full, so put or toss what you have"
     :hands_empty => "your hands are empty, so pick something from the cart"
     :not_preserved(sculpture) => "sculpture {sculpture} isn't among the best"
+    :no_such_dance => "the dances are disco, ballet and sand"
+    :no_yard(host) => "{host} has no yard"
+    :yard_not_empty => "your yard isn't empty"
   }
 }

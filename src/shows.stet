@@ -6,6 +6,7 @@ import ./pictures
 import ./shadows { Wall }
 import ./stage { SculptureId }
 import ./state { State }
+import ./venues { Venue }
 import ./views
 import ./yard { Yard }
 
@@ -18,8 +19,9 @@ fn frames_of(heap: Yard) -> List<Text> {
   Wall.all.map(wall => "{pictures.frame(wall, heap.pieces).join("\n")}\n")
 }
 
-pub fn of_stage(game: State) -> Show {
-  Show { frames: frames_of(game.stage.heap), last_line: views.reply([], views.status(game.stage)) }
+pub fn of_stage(game: State, venue: Venue) -> Show {
+  current = game.stage_in(venue)
+  Show { frames: frames_of(current.heap), last_line: views.reply([], views.status(venue, current)) }
 }
 
 pub fn of_preserved(game: State, sculpture: SculptureId) -> Show {

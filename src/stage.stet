@@ -1,4 +1,4 @@
-// The sculpture that's being built, and who may undo whose work on it.
+// The sculpture that's being built in one yard, and who may undo whose work on it.
 import server/store
 import ./dances { Dance }
 import ./junk { PieceId }
@@ -10,15 +10,6 @@ const away_after = 30m
 
 pub type SculptureId = Int where it >= 1
 
-// The dances come in turn.
-pub spec fn dance_of(sculpture: Int) -> Dance {
-  match (sculpture - 1) % 3 {
-    0 => :disco
-    1 => :ballet
-    else => :sand
-  }
-}
-
 pub type Stage {
   pub readonly id: SculptureId = 1,
   pub readonly dance: Dance = :disco,
@@ -29,6 +20,8 @@ pub type Stage {
 pub Stage is store.Row
 
 pub fn Stage.new() -> Stage { Stage {} }
+
+pub fn begin(id: SculptureId, dance: Dance) -> Stage { Stage { id, dance } }
 
 pub fn Stage.score(self) -> Int { @dance.score(@heap.pieces) }
 
@@ -163,9 +156,9 @@ pub fn Stage.lift(edit self, id: PieceId, player: Name, now: Moment) -> Lifted {
   Lifted { piece, fallen }
 }
 
-// The player stops building. If nobody else is, the yard is swept for the next dance, and this
-// returns true.
-pub fn Stage.bow(edit self, player: Name, now: Moment) -> Bool {
+// The player stops building. If nobody else is, the yard is swept for the next dance, whose
+// sculpture is `next_id`, and this returns true.
+pub fn Stage.bow(edit self, player: Name, now: Moment, next_id: SculptureId) -> Bool {
   claim spares_others(old self, self, player, now)
   claim if succeeds { @is_free_in_half_an_hour(now) }
 
@@ -180,7 +173,7 @@ pub fn Stage.bow(edit self, player: Name, now: Moment) -> Bool {
   }
 
   claim if succeeds and result {
-    @heap.pieces.is_empty() and @id == old @id + 1 and @dance == (old @dance).next()
+    @heap.pieces.is_empty() and @id == next_id and @dance == (old @dance).next()
   } else {
     identical(@heap, old @heap) and @id == old @id and @dance == old @dance
   }
@@ -191,6 +184,6 @@ pub fn Stage.bow(edit self, player: Name, now: Moment) -> Bool {
   bring_up_to_date(edit @last_moves, now)
   @last_moves.swap_remove(player)
   if @heap.pieces.any(piece => @is_building(piece.builder, now)) { return false }
-  self = Stage { id: @id + 1, dance: @dance.next() }
+  self = begin(next_id, @dance.next())
   true
 }

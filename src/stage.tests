@@ -28,17 +28,17 @@ test "a piece isn't brought down, even if its builder is long gone" {
 
 test "the yard is swept when its last builder bows" {
   var built = built_at(noon)
-  expect not built.bow("visitor", noon) and not built.bow("ann", noon)
+  expect not built.bow("visitor", noon, 2) and not built.bow("ann", noon, 2)
   expect built.active_builders(noon) == ["bo"]
-  expect built.bow("bo", noon)
+  expect built.bow("bo", noon, 2)
   expect built.id == 2 and built.dance == :ballet and built.heap.pieces.is_empty()
-  expect built.bow("ann", noon) fails :empty_yard
+  expect built.bow("ann", noon, 2) fails :empty_yard
 }
 
 test "building again takes back a bow, and a builder who is away needn't bow" {
   var built = built_at(noon)
-  expect not built.bow("ann", noon)
+  expect not built.bow("ann", noon, 2)
   _ = built.lift(3, "ann", noon + 10m)
-  expect not built.bow("bo", noon + 39m)
-  expect built.bow("bo", noon + 40m)
+  expect not built.bow("bo", noon + 39m, 2)
+  expect built.bow("bo", noon + 40m, 2)
 }

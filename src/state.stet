@@ -12,6 +12,8 @@ import ./news { News }
 import ./players { Account, Name }
 import ./refusal { Refusal }
 import ./stage { SculptureId, Stage }
+import ./venues { HostedYard, Venue }
+import ./yard { Piece }
 
 const max_players = 100_000
 
@@ -19,7 +21,9 @@ pub type State {
   accounts: store.Table<Name, Account> = store.Table(max_rows: max_players),
   hands: store.Table<Name, Junk> = store.Table(max_rows: max_players),
   pub cart: Cart = Cart(),
-  pub stage: Stage = Stage(),
+  stage: Stage = Stage(),  // The common yard's.
+  hosted: store.Table<Name, HostedYard> = store.Table(max_rows: max_players),
+  highest_id: SculptureId = 1,  // Read it through `latest_sculpture`.
   pub news: News = News(),
   halls: store.Table<Text, Hall> = store.Table(),  // By the name of the dance.
 }
@@ -40,7 +44,7 @@ pub State is saved_state.Stored {
       proved require if before.has_junk_to_pick() { after.has_junk_to_pick() }
       proved require if before.holds_junk_by_handles() { after.holds_junk_by_handles() }
       proved require if before.has_true_records() { after.has_true_records() }
-      proved require if before.has_judged_the_stage() { after.has_judged_the_stage() }
+      proved require if before.has_judged_every_stage() { after.has_judged_every_stage() }
       proved require keeps_the_best(before, after)
       proved require every id: PieceId {
         if before.cart.has_given_out(id) { after.cart.has_given_out(id) }
@@ -96,6 +100,37 @@ pub fn State.let_go(edit self, player: Name) -> Junk {
   piece
 }
 
+// ## Yards
+
+pub fn State.stage_in(self, venue: Venue) -> Stage {
+  claim succeeds == @has_yard(venue)
+  claim if succeeds { identical(result, @stage_of(venue)) }
+
+  match venue {
+    :common => @stage
+    :hosted(host) => @hosted.get(host)?.stage else fail Refusal.no_yard(host)
+  }
+}
+
+pub fn State.has_pieces_in_yard(self, host: Name) -> Bool {
+  @hosted.get(host) is some(found) and not found.stage.heap.pieces.is_empty()
+}
+
+// A game that was saved when there was one yard has no `highest_id`, and counted in that yard.
+fn State.latest_sculpture(self) -> SculptureId { max(@highest_id, @stage.id) }
+
+pub fn State.next_sculpture(self) -> SculptureId { @latest_sculpture() + 1 }
+
+// Saves what an open, a put, a lift or a bow has made of a yard. This creates a host's yard, if
+// they had none.
+pub fn State.set_stage(edit self, venue: Venue, take current: Stage) {
+  @highest_id = max(@latest_sculpture(), current.id)
+  match venue {
+    :common => @stage = current
+    :hosted(host) => @hosted.put(host, HostedYard { stage: current })
+  }
+}
+
 // ## Performances
 
 pub fn State.hall_of(self, dance: Dance) -> Hall {
@@ -114,18 +149,17 @@ pub fn State.performance_of(self, sculpture: SculptureId) -> (Dance, Performance
   fail Refusal.not_preserved(sculpture)
 }
 
-// Call this whenever the sculpture changes, so that its best moment is kept whatever is done to it
+// Call this whenever a sculpture changes, so that its best moment is kept whatever is done to it
 // afterward.
-pub fn State.preserve_if_best(edit self, now: Moment) {
+pub fn State.preserve_if_best(edit self, current: Stage, now: Moment) {
   claim identical(self, State { ..old self, halls: @halls })
-  claim @has_judged_the_stage() and keeps_the_best(old self, self)
-  claim if (old self).has_true_records() { @has_true_records() }
+  claim @has_judged(current)
 
-  score = @stage.score()
+  score = current.score()
   if score <= 0 { return }  // An empty yard does as well.
 
-  var updated = @hall_of(@stage.dance)
-  if updated.offer(Performance { sculpture: @stage.id, score, at: now, heap: @stage.heap }) {
-    @halls.put(@stage.dance.name, updated)
+  var updated = @hall_of(current.dance)
+  if updated.offer(Performance { sculpture: current.id, score, at: now, heap: current.heap }) {
+    @halls.put(current.dance.name, updated)
   }
 }

@@ -15,6 +15,7 @@ import ./refusal { Refusal }
 import ./shows
 import ./sign_in
 import ./state { database }
+import ./venues { Venue }
 import ./views
 
 const max_line_size = 256
@@ -42,12 +43,13 @@ type Session {
   player: Name? = none,
   has_sent_command: Bool = false,
   is_over: Bool = false,
-  last_notice: Int,
+  venue: Venue = :common,
+  last_notice: Int,  // Of that yard's news.
 }
 
 pub fn handle_connection(edit connection: listener.Connection) {
   // Nobody moves in a name unless this connection created its account or gave its password.
-  claim before play(mover, _, _) {
+  claim before play(mover, _, _, _) {
     sign_in.sign_up(_, mover, _) returned _ or sign_in.is_right_password(_, mover, _) returned true
   }
 
@@ -75,8 +77,8 @@ pub fn handle_connection(edit connection: listener.Connection) {
 fn Session.next_line(edit self, edit connection: listener.Connection) -> List<u8> {
   loop {
     connection.send(@take_news())
-    seen = @last_notice
-    watch = database.watch(game => game.news.latest(:common) > seen) catch _ {
+    (venue, seen) = (@venue, @last_notice)
+    watch = database.watch(game => game.news.latest(venue) > seen) catch _ {
       fail listener.EndReason.aborted
     }
 
@@ -87,8 +89,8 @@ fn Session.next_line(edit self, edit connection: listener.Connection) -> List<u8
 
 fn Session.take_news(edit self) -> Text {
   game = database.state()
-  lines = game.news.lines_after(:common, @last_notice, @player)
-  @last_notice = game.news.latest(:common)
+  lines = game.news.lines_after(@venue, @last_notice, @player)
+  @last_notice = game.news.latest(@venue)
   lines
 }
 
@@ -116,8 +118,11 @@ fn Session.respond(edit self, edit connection: listener.Connection, line: [u8]) 
 }
 
 fn Session.run(edit self, edit connection: listener.Connection, request: Request) -> Text {
-  // A move is the one that was asked for, in the name that this connection has signed in with.
-  claim before play(mover, move, _) { mover == old @player and request == :move(move) }
+  // A move is the one that was asked for, in the name that this connection has signed in with, and
+  // from the yard that it's in.
+  claim before play(mover, venue, move, _) {
+    mover == old @player and venue == old @venue and request == :move(move)
+  }
 
   // A connection only takes a name by creating its account, or by giving its password.
   claim @player == old @player or match request {
@@ -128,14 +133,15 @@ fn Session.run(edit self, edit connection: listener.Connection, request: Request
   }
 
   match request {
-    :view(view) => views.show(database.state(), @player, view)
+    :view(view) => views.show(database.state(), @player, @venue, view)
     :move(move) => {
-      played = play(@player else fail Refusal.not_signed_in, move, @last_notice)
+      played = play(@player else fail Refusal.not_signed_in, @venue, move, @last_notice)
       connection.send(played.earlier_news)
+      @venue = played.venue
       @last_notice = played.last_notice
       played.reply
     }
-    :dance => shows.of_stage(database.state()).play(edit connection)
+    :dance => shows.of_stage(database.state(), @venue).play(edit connection)
     :replay(sculpture) => shows.of_preserved(database.state(), sculpture).play(edit connection)
     :sign_up(name, password) => {
       sign_in.sign_up(connection.source(), name, password)
@@ -160,10 +166,10 @@ fn Session.run(edit self, edit connection: listener.Connection, request: Request
 }
 
 // Other players' moves may be saved just ahead of this one. Their news goes before its reply, so
-// that everyone hears of the moves in the same order.
-data Played { earlier_news: Text, reply: Text, last_notice: Int }
+// that everyone hears of the moves in the same order. `venue` is where the move leaves the player.
+data Played { earlier_news: Text, reply: Text, venue: Venue, last_notice: Int }
 
-fn play(player: Name, move: Move, seen: Int) -> Played {
+fn play(player: Name, venue: Venue, move: Move, seen: Int) -> Played {
   // A move is only confirmed once the store has said that it's on disk.
   claim if succeeds { saved_state.Database.change returned _ }
 
@@ -177,9 +183,10 @@ fn play(player: Name, move: Move, seen: Int) -> Played {
   database.change(rules.no_caller(), (game, tx) => {
     claim if succeeds { state.wrongs_nobody(old game, game, player, (old tx).now) }
 
-    earlier_news = game.news.lines_after(:common, seen, player)
-    reply = moves.play(edit game, player, move, tx.now, spare_kind)
-    Played { earlier_news, reply, last_notice: game.news.latest(:common) }
+    earlier_news = game.news.lines_after(venue, seen, player)
+    reply = moves.play(edit game, player, venue, move, tx.now, spare_kind)
+    destination = if move is :open(_) { Venue.hosted(player) } else { venue }
+    Played { earlier_news, reply, venue: destination, last_notice: game.news.latest(destination) }
   })
 }
 

@@ -1,5 +1,6 @@
-// Which yard is which.
+// Which yard is which, and what's kept for one that a player hosts.
 import ./players { Name }
+import ./stage { Stage }
 
 // The yard that's open to all, or one player's own.
 pub type Venue = common | hosted(Name)
@@ -11,3 +12,5 @@ pub fn Venue.key(self) -> Text {
     :hosted(host) => host
   }
 }
+
+pub data HostedYard { stage: Stage }

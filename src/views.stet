@@ -11,20 +11,21 @@ import ./refusal { Refusal }
 import ./shadows { Square }
 import ./stage { Stage }
 import ./state { State }
+import ./venues { Venue }
 import ./yard
 
-pub fn show(game: State, player: Name?, view: View) -> Text {
+pub fn show(game: State, player: Name?, venue: Venue, view: View) -> Text {
   match view {
-    :look => look(game.stage)
-    :why(square) => why(game.stage, square)
-    :plan(none) => whole_plan(game.stage)
-    :plan(some(level)) => level_plan(game.stage, level)
+    :look => look(venue, game.stage_in(venue))
+    :why(square) => why(game.stage_in(venue), square)
+    :plan(none) => whole_plan(game.stage_in(venue))
+    :plan(some(level)) => level_plan(game.stage_in(venue), level)
     :cart => reply(
       pictures.cart_load(game.cart.load),
       "the cart has {count_of_pieces(game.cart.load.size)}",
     )
     :hand => holding(game.held_by(player else fail Refusal.not_signed_in))
-    :preview(target) => preview(game, player else fail Refusal.not_signed_in, target)
+    :preview(target) => preview(game, player else fail Refusal.not_signed_in, venue, target)
     :best => best(game)
   }
 }
@@ -38,12 +39,13 @@ pub fn points(current: Stage) -> Text {
 
 pub fn holding(piece: Junk) -> Text { reply(pictures.in_hand(piece), "you hold {piece.label()}") }
 
-pub fn status(current: Stage) -> Text {
-  "sculpture {current.id}, {current.dance.title}: {points(current)}"
+pub fn status(venue: Venue, current: Stage) -> Text {
+  whose = if venue is :hosted(host) { "{host}'s yard, " } else { "" }
+  "{whose}sculpture {current.id}, {current.dance.title}: {points(current)}"
 }
 
-fn look(current: Stage) -> Text {
-  reply(pictures.walls(current.dance, current.heap.pieces), status(current))
+pub fn look(venue: Venue, current: Stage) -> Text {
+  reply(pictures.walls(current.dance, current.heap.pieces), status(venue, current))
 }
 
 fn whole_plan(current: Stage) -> Text {
@@ -67,13 +69,14 @@ fn level_plan(current: Stage, level: Level) -> Text {
 
 pub fn count_of_pieces(count: Int) -> Text { count.with_noun("piece", "pieces") }
 
-fn preview(game: State, player: Name, target: Target) -> Text {
-  var heap = copy game.stage.heap
+fn preview(game: State, player: Name, venue: Venue, target: Target) -> Text {
+  current = game.stage_in(venue)
+  var heap = copy current.heap
   piece = heap.position(game.held_by(player), player, target.spot, target.level)
   heap.place(piece)
 
-  dance = game.stage.dance
-  gain = dance.score(heap.pieces) - game.stage.score()
+  dance = current.dance
+  gain = dance.score(heap.pieces) - current.score()
   reply(pictures.walls(dance, heap.pieces), "at {piece.place_name()} it would score {signed(gain)}")
 }
 

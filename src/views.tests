@@ -2,22 +2,28 @@ import ./helpers { cells_at }
 import ./refusal
 import ./yard { Piece }
 
-fn sample() -> State {
+fn game_with(built: Stage) -> State {
   var game = State.new()
-  game.stage.put(
+  game.set_stage(:common, built)
+  game
+}
+
+fn sample() -> State {
+  var built = Stage()
+  built.put(
     Piece { id: 1, kind: :pipe, builder: "ann", cells: cells_at("g5 1, g5 2, g5 3") },
     Moment.epoch(),
   )
-  game.stage.put(
+  built.put(
     Piece { id: 2, kind: :boot, builder: "bo", cells: cells_at("g3 1, g4 1, g3 2") },
     Moment.epoch(),
   )
-  game
+  game_with(built)
 }
 
 fn shown(line: Str) -> Text {
   :view(view) = protocol.parse(line.bytes) else panic("that isn't a view")
-  show(sample(), "ann", view)
+  show(sample(), "ann", :common, view)
 }
 
 test "look shows each shadow over its outline" {
@@ -80,14 +86,14 @@ test "the pictures and the help fit in 80 columns" {
 }
 
 test "a cell is harmless if its three squares are dark already" {
-  var game = State.new()
+  var built = Stage()
   for i, cells in ["e6 1, e7 1", "f5 1, g5 1", "c3 1, d4 1"] {
-    game.stage.put(
+    built.put(
       Piece { id: i + 1, kind: :tin, builder: "ann", cells: cells_at(cells) },
       Moment.epoch(),
     )
   }
 
-  row = show(game, none, :plan(0)).lines()[5]
+  row = show(game_with(built), none, :common, :plan(0)).lines()[5]
   expect row.words().list()[5] == "o"  // This is e5.
 }
