@@ -901,6 +901,129 @@ test "a player opens a yard, and builds and looks there" {
   })
 }
 
+// ann has drainpipe 3 in the common yard, and tin 1 in her own, where she is.
+fn open_anns_yard() {
+  build("ann", 3, "g5")
+  expect ask("ann", "open ballet") == "{anns_ballet}: 0 of 120 points"
+  build("ann", 1, "e5")
+}
+
+test "anyone may visit a yard, which answers as look does" {
+  with_server(() => {
+    for name in ["ann", "bo"] { join(name) }
+    open_anns_yard()
+    expect ask("ann", "visit") == "ok sculpture 1, The Dustbin Disco: 12 of 123 points"
+    expect ask("ann", "lift 1") == "no piece 1 isn't in the yard"
+    expect ask("ann", "visit bo") == "no bo has no yard"
+
+    connect("visitor")
+    arrival = send("visitor", "visit ANN")
+    expect arrival.ends_with("{anns_ballet}: 6 of 120 points\n")
+    expect ask("visitor", "visit zed") == "no zed has no yard"
+    expect ask("visitor", "visit a*b").starts_with("no a name is")
+    expect send("visitor", "look") == arrival
+  })
+}
+
+const not_a_guest = "no only ann and ann's guests may build here"
+
+test "a stranger may handle junk in my yard, but is told first of all that they can't build" {
+  with_server(() => {
+    for name in ["ann", "bo"] { join(name) }
+    open_anns_yard()
+    _ = ask("bo", "visit ANN")
+    for line in ["put e5", "lift 99", "bow"] { expect ask("bo", line) == not_a_guest }
+
+    expect ask("bo", "pick 2") == "ok you hold pipe 2"
+    for line in ["put e5", "put a9", "lift 1", "bow"] { expect ask("bo", line) == not_a_guest }
+    expect ask("bo", "preview e5") == "ok at e5 3 it would score -1"
+    for line in ["turn", "toss"] { expect ask("bo", line).starts_with("ok") }
+
+    move_clock(30m)
+    for line in ["lift 1", "bow"] { expect ask("bo", line) == not_a_guest }
+    expect ask("ann", "look") == "{anns_ballet}: 6 of 120 points"
+  })
+}
+
+test "a piece is carried between yards, which compete for the same places" {
+  with_server(() => {
+    join("ann")
+    for line in ["open disco", "pick 3", "put g5", "lift 3", "visit", "put g5"] {
+      expect ask("ann", line).starts_with("ok")
+    }
+
+    best = send("ann", "best")
+    expect best.starts_with("""
+      The Dustbin Disco, out of 123 points
+         12  sculpture 2, 2027-03-01, by ann
+         12  sculpture 1, 2027-03-01, by ann
+      Swan Landfill
+      """)
+    expect ask("ann", "open ballet").starts_with("ok ann's yard, sculpture 3, ")
+    expect ask("ann", "replay 2").starts_with("ok The Dustbin Disco, 12 points: sculpture 2,")
+    expect send("ann", "best") == best
+  })
+}
+
+test "a connection hears all of its own yard's news, and none of another's" {
+  with_server(() => {
+    for name in ["ann", "bo"] { join(name) }
+    for line in ["open disco", "pick 1"] { _ = ask("ann", line) }
+    for client in ["stayer", "follower"] { connect(client) }
+    _ = ask("follower", "visit ann")
+    for _ in 0..55 {
+      expect ask("ann", "put g5").starts_with("ok") and ask("ann", "lift 1").starts_with("ok")
+    }
+
+    build("bo", 3, "g5")
+    expect listen("stayer") == "* bo put drainpipe 3 at g5 1: +12, 12 of 123 points\n"
+    expect listen("follower")
+      == """
+        * ann put tin 1 at g5 1: +6, 6 of 123 points
+        * ann lifted tin 1: -6, 0 of 123 points
+
+        """.repeat(55)
+
+    // Neither is told what happened before they came, or after they left.
+    expect not send("stayer", "visit ann").contains("* ")
+    expect not send("follower", "visit").contains("* ")
+    _ = ask("ann", "open ballet")
+    expect listen("stayer") == "* ann began sculpture 3, Swan Landfill\n"
+    expect listen("follower") == ""
+  })
+}
+
+test "the news that a connection is owed comes before it leaves, or visits where it is" {
+  line = each("visit", "visit ann", "open sand")
+  with_server(() => {
+    for name in ["ann", "bo"] { join(name) }
+    open_anns_yard()
+    _ = ask("bo", "visit ann")
+    _ = write_bytes("bo", "dance\n{line}\n", 1s)
+    _ = ask("ann", "lift 1")
+    wait(10s)
+    heard = listen("bo").lines().filter(said => said.starts_with("* ") or is_last_line(said))
+    expect heard.size == 3 and heard[1] == "* ann lifted tin 1: -6, 0 of 120 points"
+  })
+}
+
+test "whenever a visitor arrives, they hear just the moves that came after what they saw" {
+  with_server(() => {
+    join("ann")
+    for line in ["open disco", "pick 1"] { _ = ask("ann", line) }
+    connect("visitor")
+    simulate(only: [], () => {
+      _ = tasks.all(
+        () => write_bytes("ann", "put g5\n", 0s),
+        () => write_bytes("visitor", "visit ann\n", 0s),
+      )
+      wait(1s)
+    })
+
+    expect listen("visitor").count("6 of 123 points\n") == 1
+  })
+}
+
 test "signing in doesn't move a connection, and nor does an open that's refused" {
   with_server(() => {
     join("ann")

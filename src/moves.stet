@@ -25,7 +25,7 @@ pub fn play(
   claim if succeeds { wrongs_nobody(old game, game, player, now) }
 
   spec was = (old game).stage_of(venue)
-  spec may_build = (old game).has_yard(venue)
+  spec may_build = (old game).lets_build(venue, player)
   spec held = (old game).hand_of(player)
 
   // A move is refused only by the rules of the game.
@@ -163,7 +163,7 @@ fn rotate(edit game: State, player: Name, rotation: Rotation, times: QuarterTurn
 fn put(edit game: State, player: Name, venue: Venue, target: Target, now: Moment) -> Text {
   claim if succeeds and (old game).has_each_piece_once() { game.has_each_piece_once() }
 
-  var current = game.stage_in(venue)
+  var current = game.stage_for_builder(venue, player)
   score_before = current.score()
   held = game.let_go(player)
   piece = current.heap.position(held, player, target.spot, target.level)
@@ -179,7 +179,7 @@ fn lift(edit game: State, player: Name, venue: Venue, id: PieceId, now: Moment) 
       and game.hand_of(player) == piece.as_junk()
   }
 
-  var current = game.stage_in(venue)
+  var current = game.stage_for_builder(venue, player)
   score_before = current.score()
   lifted = current.lift(id, player, now)
   held = lifted.piece.as_junk()
@@ -212,7 +212,7 @@ fn conclude(
 }
 
 fn bow(edit game: State, player: Name, venue: Venue, now: Moment) -> Text {
-  var current = game.stage_in(venue)
+  var current = game.stage_for_builder(venue, player)
   sculpture = current.id
   was_building = current.is_building(player, now)
   has_ended = current.bow(player, now, game.next_sculpture())

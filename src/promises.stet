@@ -16,6 +16,13 @@ pub spec fn State.stage_of(self, venue: Venue) -> Stage {
   }
 }
 
+pub spec fn State.lets_build(self, venue: Venue, player: Name) -> Bool {
+  match venue {
+    :common => true
+    :hosted(host) => @has_yard(venue) and player == host
+  }
+}
+
 pub spec fn State.pieces_in(self, venue: Venue) -> [Piece] { @stage_of(venue).heap.pieces }
 
 // A piece is in one place at most: the cart, one yard or one player's hands.

@@ -6,6 +6,7 @@ import ./players { Name }
 import ./refusal { Refusal }
 import ./shadows { Square }
 import ./stage { SculptureId }
+import ./venues { Venue }
 
 // Where a piece's handle goes. With no level, the piece is lowered from above.
 pub data Target { spot: Spot, level: Level? }
@@ -26,6 +27,7 @@ pub type Move =
 pub type Request =
   | view(View)
   | move(Move)
+  | visit(Venue)
   | dance
   | replay(SculptureId)
   | sign_up(name: Name, password: Text)
@@ -51,6 +53,7 @@ table Verb | arguments: Str  | purpose: Str {
   put      | "SPOT [LEVEL]"  | "lower it onto a spot, or fit it in at a level"
   lift     | "NUMBER"        | "take a piece back out of the yard"
   bow      | ""              | "finish; when all builders have, the next dance begins"
+  visit    | "[NAME]"        | "go to that player's yard, or to the common one"
   open     | "DANCE"         | "go and begin disco, ballet or sand in your own yard"
   best     | ""              | "list the best performances of each dance"
   replay   | "NUMBER"        | "watch one of them"
@@ -101,6 +104,8 @@ fn parse_arguments(verb: Verb, arguments: [Str]) -> Request? {
     (:put, _) => :move(:put(try parse_target(arguments)))
     (:lift, [number]) => :move(:lift(try parse_id(number)))
     (:bow, []) => :move(:bow)
+    (:visit, []) => :visit(:common)
+    (:visit, [name]) => :visit(:hosted(parse_name(name)))
     (:open, _) => :move(:open(parse_dance(arguments) else fail Refusal.no_such_dance))
     (:best, []) => :view(:best)
     (:dance, []) => :dance

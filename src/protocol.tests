@@ -27,6 +27,7 @@ test "arguments that are out of range are refused with the command's form" {
     "why e",
     "plan 13",
     "look around",
+    "visit ann bo",
   )
   expect parsed(line) fails :usage(_)
 }

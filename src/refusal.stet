@@ -26,6 +26,7 @@ pub type Refusal =
   | no_such_dance
   | no_yard(host: Text)
   | yard_not_empty
+  | not_a_guest(host: Text)
 
 // Returns the words that the player sees.
 pub fn Refusal.message(self) -> Text {
@@ -54,5 +55,6 @@ pub fn Refusal.message(self) -> Text {
     :no_such_dance => "the dances are disco, ballet and sand"
     :no_yard(host) => "{host} has no yard"
     :yard_not_empty => "your yard isn't empty"
+    :not_a_guest(host) => "only {host} and {host}'s guests may build here"
   }
 }

@@ -112,6 +112,17 @@ pub fn State.stage_in(self, venue: Venue) -> Stage {
   }
 }
 
+// Returns the stage, for a player who wants to change it.
+pub fn State.stage_for_builder(self, venue: Venue, player: Name) -> Stage {
+  claim succeeds == @lets_build(venue, player)
+  claim if succeeds { identical(result, @stage_of(venue)) }
+
+  :hosted(host) = venue else return @stage
+  found = @hosted.get(host) else fail Refusal.no_yard(host)
+  if player != host { fail Refusal.not_a_guest(host) }
+  found.stage
+}
+
 pub fn State.has_pieces_in_yard(self, host: Name) -> Bool {
   @hosted.get(host) is some(found) and not found.stage.heap.pieces.is_empty()
 }

@@ -141,6 +141,7 @@ fn Session.run(edit self, edit connection: listener.Connection, request: Request
       @last_notice = played.last_notice
       played.reply
     }
+    :visit(venue) => @visit(edit connection, venue)
     :dance => shows.of_stage(database.state(), @venue).play(edit connection)
     :replay(sculpture) => shows.of_preserved(database.state(), sculpture).play(edit connection)
     :sign_up(name, password) => {
@@ -163,6 +164,17 @@ fn Session.run(edit self, edit connection: listener.Connection, request: Request
       "ok goodbye"
     }
   }
+}
+
+fn Session.visit(edit self, edit connection: listener.Connection, venue: Venue) -> Text {
+  // This reads the game just once, so the news goes on from exactly what the reply shows.
+  game = database.state()
+  reply = views.look(venue, game.stage_in(venue))
+  earlier_news = game.news.lines_after(@venue, @last_notice, @player)
+  @venue = venue
+  @last_notice = game.news.latest(venue)
+  connection.send(earlier_news)
+  reply
 }
 
 // Other players' moves may be saved just ahead of this one. Their news goes before its reply, so
