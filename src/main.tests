@@ -945,6 +945,143 @@ test "a stranger may handle junk in my yard, but is told first of all that they 
   })
 }
 
+test "a guest may build, and once uninvited keeps their piece for the rest of their half hour there" {
+  with_server(() => {
+    for name in ["ann", "bo", "cy"] { join(name) }
+    open_anns_yard()
+    for line in ["visit ann", "pick 2"] { _ = ask("bo", line) }
+    for line in ["invite bo", "invite zed", "uninvite zed"] {
+      expect ask("bo", line) == "no open a yard first"
+    }
+
+    _ = ask("ann", "visit")
+    for line in ["invite zed", "uninvite zed"] {
+      expect ask("ann", line) == "no there's no such player"
+    }
+
+    expect ask("ann", "uninvite cy") == "ok your guests: nobody"
+    expect ask("ann", "invite cy") == "ok your guests: cy"
+    for line in ["invite BO", "invite ann", "invite bo", "uninvite ann"] {
+      expect ask("ann", line) == "ok your guests: bo, cy"
+    }
+
+    expect listen("bo") == ""
+    expect ask("bo", "put e5") == "ok you put pipe 2 at e5 3: -1, 5 of 120 points"
+
+    since = checkpoint()
+    expect ask("ann", "uninvite bo") == "ok your guests: cy"
+    expect ask("bo", "lift 2") == not_a_guest
+    _ = ask("ann", "visit ann")
+    expect ask("ann", "lift 2") == "no that's bo's piece, and bo is still building"
+    expect ask("ann", "lift 1") == "no that would bring down piece 2, which is bo's"
+
+    wait_until(since, 20m)
+    _ = ask("bo", "visit")
+    build("bo", 5, "c5")
+    expect ask("ann", "lift 2") == "no that's bo's piece, and bo is still building"
+    wait(11m)
+    expect ask("ann", "lift 2") == "ok you lifted pipe 2: +1, 6 of 120 points"
+  })
+}
+
+fn save_many_players() {
+  save_game(game => {
+    for i in 10..=60 { game.add_account("p{i}", Account { password_hash: "" }) }
+  })
+}
+
+test "a yard has room for 50 guests" {
+  after_old_version(save_many_players, () => {
+    start_server()
+    join("ann")
+    _ = ask("ann", "open sand")
+    for i in reverse 10..60 { expect ask("ann", "invite p{i}").starts_with("ok") }
+    expect ask("ann", "invite p60") == "no a yard has room for 50 guests"
+    expect ask("ann", "invite zed") == "no there's no such player"
+
+    everyone = List.filled_by(50, i => "p{10 + i}").join(", ")
+    for line in ["invite p10", "invite ann", "uninvite p60"] {
+      expect ask("ann", line) == "ok your guests: {everyone}"
+    }
+
+    _ = ask("ann", "uninvite p10")
+    expect ask("ann", "invite p60").ends_with("p59, p60")
+  })
+}
+
+test "guests outlast a sweep and an open, and a guest's invitations are to their own yard" {
+  with_server(() => {
+    for name in ["ann", "bo", "cy"] { join(name) }
+    for line in ["open sand", "invite bo", "open ballet"] { _ = ask("ann", line) }
+    for line in ["open disco", "visit ann"] { _ = ask("bo", line) }
+    expect ask("bo", "invite cy") == "ok your guests: cy"
+    build("bo", 1, "e5")
+    expect ask("bo", "bow").ends_with("fell on sculpture 3. Next is The Scrapyard Sand Dance")
+    build("bo", 2, "e5")
+
+    _ = ask("cy", "visit ann")
+    expect ask("cy", "bow") == not_a_guest
+  })
+}
+
+test "a put that races an uninvite is either in before its reply, or refused" {
+  with_server(() => {
+    for name in ["ann", "bo"] { join(name) }
+    for line in ["open disco", "invite bo"] { _ = ask("ann", line) }
+    for line in ["visit ann", "pick 3"] { _ = ask("bo", line) }
+    (heard, put) = simulate(only: [], () => {
+      tasks.all(() => send("ann", "uninvite bo"), () => ask("bo", "put g5"))
+    })
+
+    news = "* bo put drainpipe 3 at g5 1: +12, 12 of 123 points\n"
+    expect heard + listen("ann")
+      == "{if put == not_a_guest { "" } else { news }}ok your guests: nobody\n"
+  })
+}
+
+test "a piece that's put in two yards at once goes into one, and it all outlasts a crash" {
+  with_server(() => {
+    for name in ["ann", "bo"] { join(name) }
+    for line in ["open disco", "invite bo", "pick 3"] { _ = ask("ann", line) }
+    log_in("ann-again", "ann")
+    replies =
+      simulate(only: [], () => tasks.map(["ann", "ann-again"], client => ask(client, "put g5")))
+    expect replies.sorted() == [
+      "no your hands are empty, so pick something from the cart",
+      "ok you put drainpipe 3 at g5 1: +12, 12 of 123 points",
+    ]
+
+    power_loss()
+    start([])
+    log_in("bo-again", "bo")
+    for i, line in ["visit ann", "visit"] {
+      points = if replies[i].starts_with("ok") { 12 } else { 0 }
+      expect ask("bo-again", line).ends_with(": {points} of 123 points")
+    }
+
+    _ = ask("bo-again", "visit ann")
+    build("bo-again", 1, "c5")
+    expect ask("bo-again", "open sand").starts_with("ok bo's yard, sculpture 3, ")
+  })
+}
+
+test "whatever fails, a confirmed open or uninvite is kept, and no number is used again" {
+  line = each("open ballet", "uninvite bo")
+  with_server(() => {
+    for name in ["ann", "bo"] { join(name) }
+    for earlier in ["open disco", "invite bo"] { _ = ask("ann", earlier) }
+    reply = simulate(() => ask("ann", line))
+
+    log_in("bo-again", "bo")
+    has_opened = ask("bo-again", "visit ann").starts_with("ok ann's yard, sculpture 3, Swan")
+    is_shut_out = ask("bo-again", "bow") == not_a_guest
+    is_done = if line == "open ballet" { has_opened } else { is_shut_out }
+    if reply.starts_with("ok") { expect is_done }
+    if reply.starts_with("no that couldn't be saved") { expect not is_done }
+    expect ask("bo-again", "open sand").contains("sculpture {if has_opened { 4 } else { 3 }},")
+  })
+}
+
 test "a piece is carried between yards, which compete for the same places" {
   with_server(() => {
     join("ann")
@@ -1150,6 +1287,23 @@ test "a player may make 120 moves in any minute, on however many connections" {
     expect ask("ann-again", "toss") == too_fast
     wait(2s)  // A move can count for up to a second longer, since they're counted in batches.
     expect ask("ann", "toss") == "ok you toss tin 1 over the fence"
+  })
+}
+
+test "opening, inviting and uninviting count as moves, and visiting doesn't" {
+  with_server(() => {
+    join("ann")
+    lines = ["open sand", "invite ann", "uninvite ann"]
+    for _ in 0..40 {
+      for line in lines { expect ask("ann", line).starts_with("ok") }
+      _ = ask("ann", "visit")
+    }
+
+    for line in lines { expect ask("ann", line) == too_fast }
+    expect ask("ann", "visit ann").starts_with("ok ann's yard, sculpture 41, ")
+
+    connect("visitor")
+    for line in lines { expect ask("visitor", line) == "no signup or login first" }
   })
 }
 

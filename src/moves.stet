@@ -44,6 +44,14 @@ pub fn play(
     :lift(id) => succeeds == (may_build and held is none and was.allows_lift(id, player, now))
     :bow => succeeds == (may_build and not was.heap.pieces.is_empty())
     :open(_) => succeeds == (old game).pieces_in(:hosted(player)).is_empty()
+    :invite(guest) => succeeds
+      == ((old game).has_yard(:hosted(player))
+        and (old game).has_account(guest)
+        and (guest == player
+          or (old game).is_guest(player, guest)
+          or (old game).guest_count(player) < 50))
+    :uninvite(guest) =>
+      succeeds == ((old game).has_yard(:hosted(player)) and (old game).has_account(guest))
   }
 
   // It does what was asked.
@@ -72,6 +80,8 @@ pub fn play(
       :open(dance) => game.hand_of(player) == held
         and game.has_yard(:hosted(player))
         and game.stage_of(:hosted(player)) == stage.begin((old game).next_sculpture(), dance)
+      :invite(guest) => guest == player or game.is_guest(player, guest)
+      :uninvite(guest) => guest == player or not game.is_guest(player, guest)
     }
   }
 
@@ -139,6 +149,8 @@ pub fn play(
     :lift(id) => lift(edit game, player, venue, id, now)
     :bow => bow(edit game, player, venue, now)
     :open(dance) => open(edit game, player, dance)
+    :invite(guest) => set_guest(edit game, player, guest, is_invited: true)
+    :uninvite(guest) => set_guest(edit game, player, guest, is_invited: false)
   }
 }
 
@@ -235,4 +247,9 @@ fn open(edit game: State, host: Name, dance: Dance) -> Text {
   game.set_stage(venue, fresh)
   game.news.post(venue, host, "began sculpture {fresh.id}, {dance.title}")
   views.look(venue, fresh)
+}
+
+fn set_guest(edit game: State, host: Name, guest: Name, is_invited: Bool) -> Text {
+  game.set_guest(host, guest, is_invited)
+  views.guest_list(game.guests_of(host))
 }

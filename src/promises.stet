@@ -16,10 +16,16 @@ pub spec fn State.stage_of(self, venue: Venue) -> Stage {
   }
 }
 
+pub spec fn State.is_guest(self, host: Name, player: Name) -> Bool {
+  @hosted.row(host) is some(found) and found.guests.has(player)
+}
+
+pub spec fn State.guest_count(self, host: Name) -> Int { @hosted.row(host)?.guests.size else 0 }
+
 pub spec fn State.lets_build(self, venue: Venue, player: Name) -> Bool {
   match venue {
     :common => true
-    :hosted(host) => @has_yard(venue) and player == host
+    :hosted(host) => @has_yard(venue) and (player == host or @is_guest(host, player))
   }
 }
 

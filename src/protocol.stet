@@ -23,6 +23,8 @@ pub type Move =
   | lift(PieceId)
   | bow
   | open(Dance)
+  | invite(Name)
+  | uninvite(Name)
 
 pub type Request =
   | view(View)
@@ -55,6 +57,8 @@ table Verb | arguments: Str  | purpose: Str {
   bow      | ""              | "finish; when all builders have, the next dance begins"
   visit    | "[NAME]"        | "go to that player's yard, or to the common one"
   open     | "DANCE"         | "go and begin disco, ballet or sand in your own yard"
+  invite   | "NAME"          | "let that player build in your yard"
+  uninvite | "NAME"          | "stop letting them"
   best     | ""              | "list the best performances of each dance"
   replay   | "NUMBER"        | "watch one of them"
   help     | ""              | "show this list"
@@ -107,6 +111,8 @@ fn parse_arguments(verb: Verb, arguments: [Str]) -> Request? {
     (:visit, []) => :visit(:common)
     (:visit, [name]) => :visit(:hosted(parse_name(name)))
     (:open, _) => :move(:open(parse_dance(arguments) else fail Refusal.no_such_dance))
+    (:invite, [name]) => :move(:invite(parse_name(name)))
+    (:uninvite, [name]) => :move(:uninvite(parse_name(name)))
     (:best, []) => :view(:best)
     (:dance, []) => :dance
     (:replay, [number]) => :replay(try SculptureId.of(try number.to_int()))

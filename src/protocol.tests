@@ -28,6 +28,8 @@ test "arguments that are out of range are refused with the command's form" {
     "plan 13",
     "look around",
     "visit ann bo",
+    "invite",
+    "uninvite ann bo",
   )
   expect parsed(line) fails :usage(_)
 }

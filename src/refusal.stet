@@ -27,6 +27,9 @@ pub type Refusal =
   | no_yard(host: Text)
   | yard_not_empty
   | not_a_guest(host: Text)
+  | not_a_host
+  | no_such_player
+  | too_many_guests
 
 // Returns the words that the player sees.
 pub fn Refusal.message(self) -> Text {
@@ -56,5 +59,8 @@ pub fn Refusal.message(self) -> Text {
     :no_yard(host) => "{host} has no yard"
     :yard_not_empty => "your yard isn't empty"
     :not_a_guest(host) => "only {host} and {host}'s guests may build here"
+    :not_a_host => "open a yard first"
+    :no_such_player => "there's no such player"
+    :too_many_guests => "a yard has room for 50 guests"
   }
 }

@@ -16,6 +16,7 @@ import ./venues { HostedYard, Venue }
 import ./yard { Piece }
 
 const max_players = 100_000
+const max_guests = 50
 
 pub type State {
   accounts: store.Table<Name, Account> = store.Table(max_rows: max_players),
@@ -119,7 +120,7 @@ pub fn State.stage_for_builder(self, venue: Venue, player: Name) -> Stage {
 
   :hosted(host) = venue else return @stage
   found = @hosted.get(host) else fail Refusal.no_yard(host)
-  if player != host { fail Refusal.not_a_guest(host) }
+  if player != host and not found.guests.has(player) { fail Refusal.not_a_guest(host) }
   found.stage
 }
 
@@ -138,8 +139,27 @@ pub fn State.set_stage(edit self, venue: Venue, take current: Stage) {
   @highest_id = max(@latest_sculpture(), current.id)
   match venue {
     :common => @stage = current
-    :hosted(host) => @hosted.put(host, HostedYard { stage: current })
+    :hosted(host) => @hosted.put(host, HostedYard { stage: current, guests: @guests_of(host) })
   }
+}
+
+// ## Guests
+
+pub fn State.guests_of(self, host: Name) -> Set<Name> { @hosted.get(host)?.guests else Set() }
+
+pub fn State.set_guest(edit self, host: Name, guest: Name, is_invited: Bool) {
+  var own = @hosted.get(host) else fail Refusal.not_a_host
+  if not @accounts.has(guest) { fail Refusal.no_such_player }
+  if guest == host or own.guests.has(guest) == is_invited { return }
+
+  if is_invited {
+    if own.guests.size >= max_guests { fail Refusal.too_many_guests }
+    own.guests.add(guest)
+  } else {
+    own.guests.swap_remove(guest)
+  }
+
+  @hosted.put(host, own)
 }
 
 // ## Performances

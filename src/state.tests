@@ -14,9 +14,10 @@ test "an account can be added, but never replaced or removed" {
   expect not is_allowed(game => game.accounts.remove("ann"))
 }
 
-test "there's room for 100,000 players, who can all hold a piece" {
+test "there's room for 100,000 players, who can all hold a piece and host a yard" {
   var game = State.new()
   for i in 1..=100_000 { game.add_account("p{i}", Account { password_hash: "" }) }
   expect game.add_account("late", Account { password_hash: "" }) fails :too_many_players
   expect game.hands.max_rows >= game.accounts.size()
+  expect game.hosted.max_rows >= game.accounts.size()
 }

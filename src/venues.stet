@@ -13,4 +13,4 @@ pub fn Venue.key(self) -> Text {
   }
 }
 
-pub data HostedYard { stage: Stage }
+pub data HostedYard { stage: Stage, guests: Set<Name> = Set() }

@@ -93,6 +93,11 @@ fn why(current: Stage, square: Square) -> Text {
   reply(["From the {square.wall.lamp} lamp, the beam meets:"] + lines, "{subject} is dark")
 }
 
+pub fn guest_list(guests: Set<Name>) -> Text {
+  names = if guests.is_empty() { "nobody" } else { guests.keys().sorted().join(", ") }
+  reply([], "your guests: {names}")
+}
+
 fn best(game: State) -> Text {
   var lines = List<Text>()
   for dance in Dance.all {
