@@ -1082,6 +1082,60 @@ test "whatever fails, a confirmed open or uninvite is kept, and no number is use
   })
 }
 
+test "opens and sweeps share the server's numbers, and yards lists what each yard is on" {
+  with_server(() => {
+    connect("visitor")
+    expect ask("visitor", "yards") == "ok 1 yard in all"
+
+    for name in ["ann", "bo", "cy"] { join(name) }
+    expect ask("ann", "open sand").starts_with("ok ann's yard, sculpture 2, ")
+    expect ask("bo", "open sand").starts_with("ok bo's yard, sculpture 3, ")
+    build("cy", 3, "g5")
+    _ = ask("cy", "bow")
+    build("ann", 1, "d5")
+    expect ask("ann", "open disco") == "no your yard isn't empty"
+    _ = ask("ann", "bow")
+    expect ask("ann", "look") == "ok ann's yard, sculpture 5, The Dustbin Disco: 0 of 123 points"
+    _ = ask("ann", "open ballet")
+    expect send("ann", "yards") == """
+        the common yard, sculpture 4, Swan Landfill: 0 of 120 points
+        ann's yard, sculpture 6, Swan Landfill: 0 of 120 points
+        bo's yard, sculpture 3, The Scrapyard Sand Dance: 0 of 122 points
+      ok 3 yards in all
+
+      """
+  })
+}
+
+test "only an open, a put, a lift or a bow that succeeds moves a yard up, whatever the clock says" {
+  with_server(() => {
+    for name in ["ann", "bo"] { join(name) }
+    for (line, goes_first) in [
+      ("open sand", true),
+      ("bow", false),
+      ("pick 1", false),
+      ("put e5", true),
+      ("open sand", false),
+      ("invite bo", false),
+      ("uninvite bo", false),
+      ("lift 1", true),
+      ("put e5", true),
+      ("bow", true),
+    ] {
+      _ = ask("bo", "open disco")
+      move_clock(-1h)
+      _ = ask("ann", line)
+      expect send("bo", "yards").lines()[1].starts_with("  ann's") == goes_first
+    }
+
+    listing = send("bo", "yards")
+    power_loss()
+    start([])
+    connect("visitor")
+    expect send("visitor", "yards") == listing
+  })
+}
+
 test "a piece is carried between yards, which compete for the same places" {
   with_server(() => {
     join("ann")

@@ -11,7 +11,7 @@ import ./venues { Venue }
 // Where a piece's handle goes. With no level, the piece is lowered from above.
 pub data Target { spot: Spot, level: Level? }
 
-pub type View = look | why(Square) | plan(Level?) | cart | hand | preview(Target) | best
+pub type View = look | why(Square) | plan(Level?) | cart | hand | preview(Target) | best | yards
 
 pub type QuarterTurns = Int where 1 <= it <= 3
 
@@ -55,6 +55,7 @@ table Verb | arguments: Str  | purpose: Str {
   put      | "SPOT [LEVEL]"  | "lower it onto a spot, or fit it in at a level"
   lift     | "NUMBER"        | "take a piece back out of the yard"
   bow      | ""              | "finish; when all builders have, the next dance begins"
+  yards    | ""              | "list the common yard, and those that were used last"
   visit    | "[NAME]"        | "go to that player's yard, or to the common one"
   open     | "DANCE"         | "go and begin disco, ballet or sand in your own yard"
   invite   | "NAME"          | "let that player build in your yard"
@@ -108,6 +109,7 @@ fn parse_arguments(verb: Verb, arguments: [Str]) -> Request? {
     (:put, _) => :move(:put(try parse_target(arguments)))
     (:lift, [number]) => :move(:lift(try parse_id(number)))
     (:bow, []) => :move(:bow)
+    (:yards, []) => :view(:yards)
     (:visit, []) => :visit(:common)
     (:visit, [name]) => :visit(:hosted(parse_name(name)))
     (:open, _) => :move(:open(parse_dance(arguments) else fail Refusal.no_such_dance))

@@ -12,7 +12,7 @@ import ./news { News }
 import ./players { Account, Name }
 import ./refusal { Refusal }
 import ./stage { SculptureId, Stage }
-import ./venues { HostedYard, Venue }
+import ./venues { HostedYard, Venue, YardIndexes }
 import ./yard { Piece }
 
 const max_players = 100_000
@@ -23,7 +23,8 @@ pub type State {
   hands: store.Table<Name, Junk> = store.Table(max_rows: max_players),
   pub cart: Cart = Cart(),
   stage: Stage = Stage(),  // The common yard's.
-  hosted: store.Table<Name, HostedYard> = store.Table(max_rows: max_players),
+  hosted: store.Table<Name, HostedYard, store.InMemory, YardIndexes> =
+    store.Table(max_rows: max_players),
   highest_id: SculptureId = 1,  // Read it through `latest_sculpture`.
   pub news: News = News(),
   halls: store.Table<Text, Hall> = store.Table(),  // By the name of the dance.
@@ -128,6 +129,13 @@ pub fn State.has_pieces_in_yard(self, host: Name) -> Bool {
   @hosted.get(host) is some(found) and not found.stage.heap.pieces.is_empty()
 }
 
+pub fn State.yard_count(self) -> Int { @hosted.size() + 1 }
+
+// Returns the hosted yards with the latest open, put, lift or bow, latest first.
+pub fn State.latest_yards(self, count: Size) -> List<(Name, HostedYard)> {
+  @hosted.all_by(it => it.recency).reversed().limit(count).to_list()
+}
+
 // A game that was saved when there was one yard has no `highest_id`, and counted in that yard.
 fn State.latest_sculpture(self) -> SculptureId { max(@highest_id, @stage.id) }
 
@@ -139,7 +147,10 @@ pub fn State.set_stage(edit self, venue: Venue, take current: Stage) {
   @highest_id = max(@latest_sculpture(), current.id)
   match venue {
     :common => @stage = current
-    :hosted(host) => @hosted.put(host, HostedYard { stage: current, guests: @guests_of(host) })
+    :hosted(host) => {
+      recency = (@latest_yards(1).first()?.1.recency else 0) + 1
+      @hosted.put(host, HostedYard { stage: current, guests: @guests_of(host), recency })
+    }
   }
 }
 

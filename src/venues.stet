@@ -1,4 +1,5 @@
 // Which yard is which, and what's kept for one that a player hosts.
+import server/store
 import ./players { Name }
 import ./stage { Stage }
 
@@ -13,4 +14,14 @@ pub fn Venue.key(self) -> Text {
   }
 }
 
-pub data HostedYard { stage: Stage, guests: Set<Name> = Set() }
+pub data HostedYard {
+  stage: Stage,
+  guests: Set<Name>,
+  recency: Int,  // The yard with the latest open, put, lift or bow has the highest.
+}
+
+pub data YardIndexes { recency: store.Index<Int> }
+
+pub YardIndexes is store.Indexes<Name, HostedYard> {
+  fn add_keys(edit self, _host: Name, hosted: HostedYard) { @recency.add(hosted.recency) }
+}

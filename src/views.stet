@@ -14,6 +14,8 @@ import ./state { State }
 import ./venues { Venue }
 import ./yard
 
+const listed_yards = 20
+
 pub fn show(game: State, player: Name?, venue: Venue, view: View) -> Text {
   match view {
     :look => look(venue, game.stage_in(venue))
@@ -27,6 +29,7 @@ pub fn show(game: State, player: Name?, venue: Venue, view: View) -> Text {
     :hand => holding(game.held_by(player else fail Refusal.not_signed_in))
     :preview(target) => preview(game, player else fail Refusal.not_signed_in, venue, target)
     :best => best(game)
+    :yards => yards(game)
   }
 }
 
@@ -91,6 +94,16 @@ fn why(current: Stage, square: Square) -> Text {
   subject = "{square.name()} on the {square.wall.name} wall, {place} the outline,"
   if casters.is_empty() { return reply([], "{subject} is lit") }
   reply(["From the {square.wall.lamp} lamp, the beam meets:"] + lines, "{subject} is dark")
+}
+
+fn yards(game: State) -> Text {
+  var lines: List<Text> = ["  the common yard, {status(:common, game.stage_in(:common))}"]
+  for (host, hosted) in game.latest_yards(listed_yards) {
+    lines.push("  {status(:hosted(host), hosted.stage)}")
+  }
+
+  count = game.yard_count()  // Clients read this, so it has no commas.
+  reply(lines, "{count} {if count == 1 { "yard" } else { "yards" }} in all")
 }
 
 pub fn guest_list(guests: Set<Name>) -> Text {

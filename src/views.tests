@@ -97,3 +97,14 @@ test "a cell is harmless if its three squares are dark already" {
   row = show(game_with(built), none, :common, :plan(0)).lines()[5]
   expect row.words().list()[5] == "o"  // This is e5.
 }
+
+test "yards lists the common one and the latest twenty, and counts them all" {
+  var game = State.new()
+  for i in 1..=1_000 { game.set_stage(:hosted("p{i}"), stage.begin(i + 1, :ballet)) }
+
+  reply = show(game, none, :common, :yards)
+  lines = reply.lines()
+  expect lines.size == 22 and lines[21] == "ok 1001 yards in all"
+  expect lines[1] == "  p1000's yard, sculpture 1001, Swan Landfill: 0 of 120 points"
+  expect lines[20] == "  p981's yard, sculpture 982, Swan Landfill: 0 of 120 points"
+}
