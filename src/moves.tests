@@ -3,6 +3,7 @@ import random
 import ./dances { Dance }
 import ./grid { Spot }
 import ./junk { Junk, Kind, Rotation }
+import ./players { Account }
 import ./shadows { Wall }
 import ./yard { Piece }
 
@@ -24,35 +25,68 @@ type Step =
   | lift(Player, oldest_but: Low)
   | bow(Player)
   | pause(Pause)
+  | visit(host: Player?)
+  | open(Player, Dance)
+  | invite(host: Player, guest: Player)
+  | uninvite(host: Player, guest: Player)
 
 type Steps = List<Step> where it.size <= 30
 
-// A sculpture's best moment so far.
-data Peak { sculpture: Int, score: Int, at: Moment, pieces: List<Piece> }
+// A sculpture's best moment so far, which came at the game's `step`th step.
+data Peak { dance: Dance, step: Int, sculpture: Int, score: Int, at: Moment, pieces: List<Piece> }
 
-// The real game, and what the model remembers beside it.
+// What the model remembers of one yard. `nth` is its dance's place in the program.
+data Lot { sculpture: Int, nth: Int, building_until: Map<Text, Moment> = Map() }
+
+// The real game, and what the model remembers beside it. Every player is in the yard `venue`.
 type Trial {
-  game: State = State.new(),
+  game: State = game_with_players(),
   now: Moment = Moment.epoch(),
-  building_until: Map<Text, Moment> = Map(),
-  sculpture: Int = 1,
+  step: Int = 0,
+  venue: Venue = :common,
+  lots: Map<Venue, Lot> = Map.of_pairs([(Venue.common, Lot { sculpture: 1, nth: 0 })]),
+  invitations: Set<(Text, Text)> = Set(),
+  latest_first: List<Venue> = [],
+  sculpture: Int = 1,  // The latest in any yard.
   peaks: Map<Int, Peak> = Map(),
   lifts_for_others: Int = 0,
+  moves_by_guests: Int = 0,
+  moves_by_strangers: Int = 0,
+}
+
+fn game_with_players() -> State {
+  var game = State.new()
+  for player in Player.all {
+    game.add_account(player.name, Account { password_hash: "" }) catch _ {
+      panic("a name is taken")
+    }
+  }
+
+  game
 }
 
 // Makes a move as the store does, on a draft. Returns whether it was allowed.
 fn Trial.attempt(edit self, player: Player, move: Move) -> Bool {
   var draft = copy @game
-  _ = play(edit draft, player.name, :common, move, @now, :tin) catch _ { return false }
+  _ = play(edit draft, player.name, @venue, move, @now, :tin) catch _ { return false }
   for other in Player.all {
     if other != player { expect hand_of(draft, other) == hand_of(@game, other) }
+  }
+
+  changed = if move is :open(_) { Venue.hosted(player.name) } else { @venue }
+  for other, _ in @lots {
+    if other != changed { expect draft.stage_in(other) == @game.stage_in(other) }
+  }
+
+  if move is :open(_) | :put(_) | :lift(_) | :bow and changed != :common {
+    @latest_first = [changed] + @latest_first.filter(other => other != changed)
   }
 
   @game = draft
   true
 }
 
-fn Trial.pieces(self) -> List<Piece> { @game.stage_in(:common).heap.pieces }
+fn Trial.pieces(self) -> List<Piece> { @game.stage_in(@venue).heap.pieces }
 
 fn hand_of(game: State, player: Player) -> Junk? {
   some(game.held_by(player.name) catch _ { return none })
@@ -126,13 +160,33 @@ const program: List<(Dance, Text, Int)> = [
   (:sand, "The Scrapyard Sand Dance", 122),
 ]
 
+fn Trial.lot(self) -> edit Lot {
+  @lots.get(@venue) else panic("they only go to yards that exist")
+}
+
+fn Trial.may_build(edit self, player: Player) -> Bool {
+  :hosted(host) = @venue else return true
+  if host == player.name { return true }
+  is_guest = @invitations.has((host, player.name))
+  if is_guest { @moves_by_guests += 1 } else { @moves_by_strangers += 1 }
+  is_guest
+}
+
+fn Trial.status(self, venue: Venue) -> Text {
+  lot = @lots.get(venue) else panic("there's no such yard")
+  (dance, title, perfect) = program[lot.nth]
+  score = dance.score(@game.stage_in(venue).heap.pieces)
+  whose = if venue is :hosted(host) { "{host}'s yard, " } else { "" }
+  "{whose}sculpture {lot.sculpture}, {title}: {score} of {perfect} points"
+}
+
 fn Trial.is_building(self, name: Str) -> Bool {
-  @building_until.get(name) is some(end) and @now < end
+  @lot().building_until.get(name) is some(end) and @now < end
 }
 
 // Reads the walls from the reply to `look`, and returns the score that they show.
 fn Trial.check_look(self) -> Int {
-  reply = views.show(@game, none, :common, :look)
+  reply = views.show(@game, none, @venue, :look)
   lines = reply.lines()
   filled = Set.of(points_of(@pieces()))
   var score = 0
@@ -147,27 +201,31 @@ fn Trial.check_look(self) -> Int {
     }
   }
 
-  (_, title, perfect) = program[(@sculpture - 1) % 3]
-  expect reply.ends_with("ok sculpture {@sculpture}, {title}: {score} of {perfect} points")
+  expect reply.ends_with("\nok {@status(@venue)}") and reply.contains(": {score} of ")
   score
 }
 
 // Each dance's hall has the ten highest peaks of its sculptures, and the earlier ones of a tie.
 fn Trial.check_halls(self) {
-  for nth, (dance, _, _) in program {
-    peaks = @peaks.values().filter(peak => (peak.sculpture - 1) % 3 == nth)
-    preserved = @game.hall_of(dance).best.map(kept => {
-      Peak { sculpture: kept.sculpture, score: kept.score, at: kept.at, pieces: kept.heap.pieces }
-    })
-
-    expect preserved == peaks.sorted_by(peak => (-peak.score, peak.sculpture)).first_items(10)
+  for dance in Dance.all {
+    peaks = @peaks.values().filter(peak => peak.dance == dance)
+    best = peaks.sorted_by(peak => (-peak.score, peak.step)).first_items(10)
+    expect @game.hall_of(dance).best
+        .map(kept => (Int(kept.sculpture), kept.score, kept.at, kept.heap.pieces))
+      == best.map(peak => (peak.sculpture, peak.score, peak.at, peak.pieces))
   }
+}
+
+fn Trial.check_yards(self) {
+  hosted = @latest_first.map(venue => "  {@status(venue)}\n").join("")
+  expect views.show(@game, none, @venue, :yards)
+    .starts_with("  the common yard, {@status(:common)}\n{hosted}ok {@lots.size} yard")
 }
 
 fn Trial.check_no_piece_is_doubled(self) {
   ids = @game.cart.load.map(piece => piece.id)
     + Player.all.filter_map(player => hand_of(@game, player)?.id)
-    + @pieces().map(piece => piece.id)
+    + @lots.keys().flat_map(venue => @game.stage_in(venue).heap.pieces).map(piece => piece.id)
   expect Set.of(ids).size == ids.size
 }
 
@@ -176,7 +234,10 @@ fn Trial.check_no_piece_is_doubled(self) {
 fn Trial.check_put(edit self, player: Player, target: Target, points: List<Point>) {
   held = hand_of(@game, player)
   filled = points_of(@pieces())
-  is_allowed = points.all(is_in_yard) and is_free(points, filled) and has_footing(points, filled)
+  is_allowed = @may_build(player)
+    and points.all(is_in_yard)
+    and is_free(points, filled)
+    and has_footing(points, filled)
   expect @attempt(player, :put(target)) == is_allowed
   expect points_of(@pieces()) == if is_allowed { filled + points } else { filled }
   if not is_allowed { return }
@@ -184,14 +245,15 @@ fn Trial.check_put(edit self, player: Player, target: Target, points: List<Point
   placed = @pieces().last()
   expect placed?.builder == player.name and placed?.as_junk() == held
   expect hand_of(@game, player) is none
-  @building_until[player.name] = @now + 30m
+  @lot().building_until[player.name] = @now + 30m
 }
 
 fn Trial.check_lift(edit self, player: Player, piece: Piece) {
   _ = @attempt(player, :toss)
   rest = @pieces().filter(other => other.id != piece.id)
   standing = supported(rest)
-  is_allowed = (piece.builder == player.name or not @is_building(piece.builder))
+  is_allowed = @may_build(player)
+    and (piece.builder == player.name or not @is_building(piece.builder))
     and rest.all(other => other.builder == player.name or standing.has(other.id))
   expect @attempt(player, :lift(piece.id)) == is_allowed
   if not is_allowed { return }
@@ -199,19 +261,43 @@ fn Trial.check_lift(edit self, player: Player, piece: Piece) {
   expect @pieces().map(other => other.id).sorted() == standing
   handle = piece.cells[0]
   expect moved(@game.held_by(player.name), handle.x, handle.y, handle.z) == points_of([piece])
-  @building_until[player.name] = @now + 30m
+  @lot().building_until[player.name] = @now + 30m
   if piece.builder != player.name { @lifts_for_others += 1 }
+}
+
+fn Trial.begin(edit self, nth: Int) {
+  @sculpture += 1
+  @lots[@venue] = Lot { sculpture: @sculpture, nth }
+}
+
+fn Trial.check_open(edit self, host: Player, dance: Dance) {
+  own = Venue.hosted(host.name)
+  is_allowed = not @lots.has(own) or @game.stage_in(own).heap.pieces.is_empty()
+  expect @attempt(host, :open(dance)) == is_allowed
+  if not is_allowed { return }
+
+  @venue = own
+  @begin(program.find_where(entry => entry.0 == dance) else panic("an unknown dance"))
+}
+
+fn Trial.check_invite(edit self, host: Player, guest: Player, is_invited: Bool) {
+  has_yard = @lots.has(:hosted(host.name))
+  move: Move = if is_invited { :invite(guest.name) } else { :uninvite(guest.name) }
+  expect @attempt(host, move) == has_yard
+  @invitations.swap_remove((host.name, guest.name))
+  if has_yard and is_invited { @invitations.add((host.name, guest.name)) }
 }
 
 fn Trial.check_bow(edit self, player: Player) {
   pieces = @pieces()
   held = hand_of(@game, player)
-  expect @attempt(player, :bow) == not pieces.is_empty()
-  if pieces.is_empty() { return }
+  is_allowed = @may_build(player) and not pieces.is_empty()
+  expect @attempt(player, :bow) == is_allowed
+  if not is_allowed { return }
 
-  @building_until.swap_remove(player.name)
+  @lot().building_until.swap_remove(player.name)
   is_swept = not pieces.any(piece => @is_building(piece.builder))
-  if is_swept { @sculpture += 1 }
+  if is_swept { @begin((@lot().nth + 1) % 3) }
   expect @pieces() == if is_swept { [] } else { pieces }
   expect hand_of(@game, player) == held
 }
@@ -232,14 +318,23 @@ fn Trial.check_step(edit self, step: Step) {
     :lift(player, nth) => if @pieces().get(nth) is some(piece) { @check_lift(player, piece) }
     :bow(player) => @check_bow(player)
     :pause(pause) => @now = @now + pause.length
+    :visit(none) => @venue = :common
+    :visit(some(host)) => if @lots.has(:hosted(host.name)) { @venue = :hosted(host.name) }
+    :open(host, dance) => @check_open(host, dance)
+    :invite(host, guest) => @check_invite(host, guest, true)
+    :uninvite(host, guest) => @check_invite(host, guest, false)
   }
 
+  @step += 1
   score = @check_look()
-  if score > (@peaks.get(@sculpture)?.score else 0) {
-    @peaks[@sculpture] = Peak { sculpture: @sculpture, score, at: @now, pieces: @pieces() }
+  sculpture = @lot().sculpture
+  if score > (@peaks.get(sculpture)?.score else 0) {
+    dance = program[@lot().nth].0
+    @peaks[sculpture] = Peak { dance, step: @step, sculpture, score, at: @now, pieces: @pieces() }
   }
 
   @check_halls()
+  @check_yards()
   @check_no_piece_is_doubled()
 }
 
@@ -264,7 +359,7 @@ fn any_of<T: Copy>(edit rng: random.Rng, choices: [T]) -> T { choices[rng.below(
 fn next_step(edit rng: random.Rng, trial: Trial) -> Step {
   player = any_of(edit rng, Player.all)
   if trial.pieces().is_empty() {
-    (x, y) = [(2, 0), (0, 0), (1, 2)][(trial.sculpture - 1) % 3]
+    (x, y) = [(2, 0), (0, 0), (1, 2)][trial.lot().nth]
     return :lower(player, any_of(edit rng, [Kind.tin, :drainpipe, :boot]), [], x, y)
   }
 
@@ -287,6 +382,31 @@ test "a long game agrees with the model, until every hall has turned sculptures 
   expect trial.lifts_for_others >= 10
   for nth in 0..3 {
     expect trial.peaks.count((sculpture, _) => sculpture % 3 == nth) > 12
+  }
+}
+
+fn next_hosting_step(edit rng: random.Rng) -> Step {
+  (host, guest) = (any_of(edit rng, Player.all), any_of(edit rng, Player.all))
+  match rng.below(8) {
+    0 => :visit(none)
+    1..=3 => :visit(host)
+    4 => :open(host, any_of(edit rng, Dance.all))
+    5..=6 => :invite(host, guest)
+    else => :uninvite(host, guest)
+  }
+}
+
+test "a long game in four yards agrees with the model, as they compete for the same halls" {
+  var rng = random.new(each(1, 2)), trial = Trial {}
+  while trial.sculpture <= 60 {
+    trial.check_step(
+      if rng.below(4) == 0 { next_hosting_step(edit rng) } else { next_step(edit rng, trial) }
+    )
+  }
+
+  expect trial.lots.size == 4 and trial.moves_by_guests >= 20 and trial.moves_by_strangers >= 20
+  for dance in Dance.all {
+    expect trial.peaks.count((_, peak) => peak.dance == dance) > 12
   }
 }
 
