@@ -3,6 +3,7 @@
 import exec
 import net
 import settings
+import tasks
 import server/account
 import server/rules
 import server/saved_state
@@ -19,24 +20,30 @@ const commands: List<Text> = [
   "open sand", "put e5", "look", "yards", "lift", "invite p2", "visit p2", "best",
 ]
 
+fn add_player(name: Name, password_hash: Str) {
+  state.change((game, _) => game.add_account(name, Account { password_hash }))
+}
+
+fn add_host(host: Name, password_hash: Str) {
+  add_player(host, password_hash)
+  middle = Target { spot: Spot { x: 0, y: 0 }, level: none }
+  for move in [Move.open(:ballet), :pick(none), :put(middle)] {
+    _ = database.change(rules.no_caller(), (game, tx) => {
+      moves.play(edit game, host, :hosted(host), move, tx.now, :tin)
+    })
+  }
+}
+
 fn save_game(folder: Path, yard_count: Int) {
   password_hash = account.hash(password)
-  setup: List<Move> = [
-    :open(:ballet),
-    :pick(none),
-    :put(Target { spot: Spot { x: 0, y: 0 }, level: none }),
-  ]
+  hosts = List.filled_by(yard_count, i => Name.of("p{i}") else panic("a bad name"))
   with saved_state.Store = database.open_in(folder) {
-    database.upkeep().run(() => database.change(rules.no_caller(), (game, tx) => {
-      game.add_account("ann", Account { password_hash })
-      for i in 1..=yard_count {
-        host = Name.of("p{i}") else panic("a bad name")
-        game.add_account(host, Account { password_hash })
-        for move in setup {
-          _ = moves.play(edit game, host, :hosted(host), move, tx.now, :tin)
-        }
-      }
-    }))
+    database.upkeep().run(() => {
+      add_player("ann", password_hash)
+
+      // Changes that overlap share a write to the disk.
+      _ = tasks.map(hosts, max_tasks: 200, host => add_host(host, password_hash))
+    })
   }
 }
 
