@@ -91,7 +91,16 @@ pub fn Dance.outline(self) -> read Set<Square> {
   }
 }
 
-pub fn Dance.next(self) -> Dance { Dance.all[(Int(self) + 1) % Dance.all.size] }
+pub fn Dance.next(self) -> Dance {
+  // The dances come in turn.
+  claim result == match self {
+    :disco => :ballet
+    :ballet => :sand
+    :sand => :disco
+  }
+
+  Dance.all[(Int(self) + 1) % Dance.all.size]
+}
 
 pub fn Dance.perfect_score(self) -> Int { @outline().size }
 

@@ -7,9 +7,14 @@ import ./players { Name }
 import ./protocol { Move, QuarterTurns, Target }
 import ./refusal { Refusal }
 import ./stage { Stage }
-import ./state { State, wrongs_nobody }
+import ./state { State, changes_no_other_yard, has_same_guests, keeps_the_records, wrongs_nobody }
 import ./venues { Venue }
 import ./views
+
+// The only yard that a move may change: the player's own, or the one that they're in.
+pub spec fn yard_concerned(move: Move, player: Name, venue: Venue) -> Venue {
+  if move is :open(_) | :invite(_) | :uninvite(_) { :hosted(player) } else { venue }
+}
 
 // Makes the move for a player who is in `venue`, and returns the reply. If a pick leaves the cart
 // low, it brings a piece of `spare_kind`.
@@ -22,7 +27,18 @@ pub fn play(
   spare_kind: Kind,
 ) -> Text {
   // Everyone else keeps what they hold, and their pieces in the yard if they're still building.
+  // Nobody's yard is changed by a stranger.
   claim if succeeds { wrongs_nobody(old game, game, player, now) }
+
+  claim if succeeds {
+    changes_no_other_yard(old game, game, yard_concerned(move, player, venue))
+  }
+
+  claim if succeeds { keeps_the_records(old game, game) } by {
+    state.same_records_are_kept(old game, game, player, now)
+  }
+
+  claim if succeeds and (old game).has_each_piece_once() { game.has_each_piece_once() }
 
   spec was = (old game).stage_of(venue)
   spec may_build = (old game).lets_build(venue, player)
@@ -79,7 +95,9 @@ pub fn play(
       :bow => game.hand_of(player) == held and not game.stage_of(venue).is_building(player, now)
       :open(dance) => game.hand_of(player) == held
         and game.has_yard(:hosted(player))
-        and game.stage_of(:hosted(player)) == stage.begin((old game).next_sculpture(), dance)
+        and game.pieces_in(:hosted(player)).is_empty()
+        and game.stage_of(:hosted(player)).id == (old game).next_sculpture()
+        and game.stage_of(:hosted(player)).dance == dance
       :invite(guest) => guest == player or game.is_guest(player, guest)
       :uninvite(guest) => guest == player or not game.is_guest(player, guest)
     }
@@ -96,6 +114,28 @@ pub fn play(
   claim if move is not :pick(_) { identical(game.cart, old game.cart) }
   claim if move is :pick(_) | :rotate(_, _) | :toss { identical(game.stage_of(venue), was) }
   claim if move is not (:bow | :open(_)) { game.stage_of(venue).id == was.id }
+
+  // An invitation changes no sculpture and nobody else's welcome, and no other move changes guests.
+  claim if move is :invite(guest) | :uninvite(guest) {
+    identical(game.stage_of(:hosted(player)), (old game).stage_of(:hosted(player)))
+      and every other: Name {
+        if other != guest or guest == player {
+          game.is_guest(player, other) == (old game).is_guest(player, other)
+        }
+      }
+  } else {
+    has_same_guests(old game, game)
+  }
+
+  // A sweep brings the server's next number, and the dance after that yard's last.
+  claim if succeeds and move is :bow {
+    (game.stage_of(venue).id, game.stage_of(venue).dance)
+      == if game.pieces_in(venue).is_empty() {
+        ((old game).next_sculpture(), was.dance.next())
+      } else {
+        (was.id, was.dance)
+      }
+  }
 
   // A bow sweeps the yard whenever nobody else in it is still building.
   claim if succeeds and move is :bow {
@@ -128,12 +168,8 @@ pub fn play(
   claim if succeeds and move is :put(_) | :lift(_) { game.stage_of(venue).is_building(player, now) }
 
   // Nobody else's move makes a player who is away count as building again.
-  claim if succeeds {
-    every other: Name, anywhere: Venue {
-      if other != player and game.stage_of(anywhere).is_building(other, now) {
-        (old game).stage_of(anywhere).is_building(other, now)
-      }
-    }
+  claim if succeeds { state.brings_nobody_back(old game, game, player, now) } by {
+    state.same_records_are_kept(old game, game, player, now)
   }
 
   // Nobody who has left can block the yard for long.
@@ -148,13 +184,21 @@ pub fn play(
     :put(target) => put(edit game, player, venue, target, now)
     :lift(id) => lift(edit game, player, venue, id, now)
     :bow => bow(edit game, player, venue, now)
-    :open(dance) => open(edit game, player, dance)
+    :open(dance) => open(edit game, player, dance, now)
     :invite(guest) => set_guest(edit game, player, guest, is_invited: true)
     :uninvite(guest) => set_guest(edit game, player, guest, is_invited: false)
   }
 }
 
 fn pick(edit game: State, player: Name, id: PieceId, spare_kind: Kind) -> Text {
+  claim state.has_same_records(old game, game)
+  claim if succeeds {
+    rest = (old game.cart.load).filter(piece => piece.id != id)
+    game.hand_of(player)?.id == id
+      and game.cart.load
+        == if rest.size < 3 { rest + [(old game.cart).next_piece(spare_kind)] } else { rest }
+  }
+
   claim if succeeds and (old game).has_each_piece_once() { game.has_each_piece_once() }
 
   piece = game.cart.hand_out(id)
@@ -164,6 +208,20 @@ fn pick(edit game: State, player: Name, id: PieceId, spare_kind: Kind) -> Text {
 }
 
 fn rotate(edit game: State, player: Name, rotation: Rotation, times: QuarterTurns) -> Text {
+  claim succeeds == ((old game).hand_of(player) is not none)
+  claim state.has_same_records(old game, game)
+  claim if (old game).hand_of(player) is some(in_hand) {
+    game.hand_of(player) == match times {
+      1 => in_hand.rotated(rotation)
+      2 => in_hand.rotated(rotation).rotated(rotation)
+      3 => in_hand.rotated(rotation).rotated(rotation).rotated(rotation)
+    }
+  }
+
+  claim every other: Name {
+    other == player or game.hand_of(other) == (old game).hand_of(other)
+  }
+
   claim if succeeds and (old game).has_each_piece_once() { game.has_each_piece_once() }
 
   var piece = game.let_go(player)
@@ -173,6 +231,18 @@ fn rotate(edit game: State, player: Name, rotation: Rotation, times: QuarterTurn
 }
 
 fn put(edit game: State, player: Name, venue: Venue, target: Target, now: Moment) -> Text {
+  claim if (old game).hand_of(player) is some(in_hand) {
+    if (old game).stage_of(venue).heap
+        .position(in_hand, player, target.spot, target.level) returns piece {
+      succeeds
+        == ((old game).lets_build(venue, player)
+          and (old game).stage_of(venue).heap.can_take(piece))
+    }
+  } else {
+    fails
+  }
+
+  claim if succeeds { state.builds_fairly(old game, game, player, venue, now) }
   claim if succeeds and (old game).has_each_piece_once() { game.has_each_piece_once() }
 
   var current = game.stage_for_builder(venue, player)
@@ -181,10 +251,22 @@ fn put(edit game: State, player: Name, venue: Venue, target: Target, now: Moment
   piece = current.heap.position(held, player, target.spot, target.level)
   current.put(piece, now)
   deed = "put {held.label()} at {piece.place_name()}"
-  conclude(edit game, player, venue, current, deed, score_before, now)
+  spec between = game
+  reply = conclude(edit game, player, venue, current, deed, score_before, now)
+  proof state.records_carry_over(old game, between, game)
+  prove if (old game).has_each_piece_once() { game.has_each_piece_once() } by {
+    state.passing_doubles_nothing(old game, game, venue, player)
+  }
+
+  reply
 }
 
 fn lift(edit game: State, player: Name, venue: Venue, id: PieceId, now: Moment) -> Text {
+  claim succeeds
+    == ((old game).lets_build(venue, player)
+      and (old game).hand_of(player) is none
+      and (old game).stage_of(venue).allows_lift(id, player, now))
+  claim if succeeds { state.builds_fairly(old game, game, player, venue, now) }
   claim if succeeds and (old game).has_each_piece_once() { game.has_each_piece_once() }
   claim if succeeds {
     (old game).pieces_in(venue).first_where(piece => piece.id == id) is some(piece)
@@ -202,7 +284,14 @@ fn lift(edit game: State, player: Name, venue: Venue, id: PieceId, now: Moment) 
     deed.add(", and lost {views.count_of_pieces(lifted.fallen.size)} that it held up")
   }
 
-  conclude(edit game, player, venue, current, deed, score_before, now)
+  spec between = game
+  reply = conclude(edit game, player, venue, current, deed, score_before, now)
+  proof state.records_carry_over(old game, between, game)
+  prove if (old game).has_each_piece_once() { game.has_each_piece_once() } by {
+    state.passing_doubles_nothing(old game, game, venue, player)
+  }
+
+  reply
 }
 
 // Finishes a move that changed the yard's sculpture to `current`, and returns its reply.
@@ -215,15 +304,29 @@ fn conclude(
   score_before: Int,
   now: Moment,
 ) -> Text {
-  game.preserve_if_best(current, now)
+  claim game.has_yard(venue) and identical(game.stage_of(venue), old current)
+  claim changes_no_other_yard(old game, game, venue) and has_same_guests(old game, game)
+  claim every other: Venue {
+    other == venue or identical(game.stage_of(other), (old game).stage_of(other))
+  }
+
+  claim identical(game.cart, old game.cart)
+    and every holder: Name { game.hand_of(holder) == (old game).hand_of(holder) }
+  claim if (old game).can_go_on_to(venue, old current) { keeps_the_records(old game, game) }
+
   outcome = "{deed}: {views.signed(current.score() - score_before)}, {views.points(current)}"
   game.news.post(venue, player, outcome)
   walls = pictures.walls(current.dance, current.heap.pieces)
-  game.set_stage(venue, current)
+  spec between = game
+  game.set_stage(venue, current, now)
+  proof state.records_carry_over(old game, between, game)
   views.reply(walls, "you {outcome}")
 }
 
 fn bow(edit game: State, player: Name, venue: Venue, now: Moment) -> Text {
+  claim if succeeds and (old game).has_each_piece_once() { game.has_each_piece_once() }
+  claim if succeeds { state.builds_fairly(old game, game, player, venue, now) }
+
   var current = game.stage_for_builder(venue, player)
   sculpture = current.id
   was_building = current.is_building(player, now)
@@ -234,22 +337,33 @@ fn bow(edit game: State, player: Name, venue: Venue, now: Moment) -> Text {
     "bowed. Still building: {current.active_builders(now).join(", ")}"
   }
 
-  game.set_stage(venue, current)
   if was_building or has_ended { game.news.post(venue, player, deed) }
+  spec between = game
+  game.set_stage(venue, current, now)
+  proof state.records_carry_over(old game, between, game)
   views.reply([], "you {deed}")
 }
 
-fn open(edit game: State, host: Name, dance: Dance) -> Text {
+fn open(edit game: State, host: Name, dance: Dance, now: Moment) -> Text {
+  claim if succeeds and (old game).has_each_piece_once() { game.has_each_piece_once() }
+  claim if succeeds {
+    state.builds_fairly(old game, game, host, :hosted(host), now)
+  }
+
   venue = Venue.hosted(host)
   if game.has_pieces_in_yard(host) { fail Refusal.yard_not_empty }
 
   fresh = stage.begin(game.next_sculpture(), dance)
-  game.set_stage(venue, fresh)
+  game.set_stage(venue, fresh, now)
   game.news.post(venue, host, "began sculpture {fresh.id}, {dance.title}")
   views.look(venue, fresh)
 }
 
 fn set_guest(edit game: State, host: Name, guest: Name, is_invited: Bool) -> Text {
+  claim every venue: Venue { identical(game.stage_of(venue), (old game).stage_of(venue)) }
+  claim keeps_the_records(old game, game)
+  claim if succeeds and (old game).has_each_piece_once() { game.has_each_piece_once() }
+
   game.set_guest(host, guest, is_invited)
   views.guest_list(game.guests_of(host))
 }

@@ -49,6 +49,13 @@ pub spec fn spares_others(was: Stage, is_now: Stage, player: Name?, now: Moment)
   }
 }
 
+// Whether everyone but `player` who is building was building already.
+pub spec fn brings_nobody_back(was: Stage, is_now: Stage, player: Name, now: Moment) -> Bool {
+  every other: Name {
+    if other != player and is_now.is_building(other, now) { was.is_building(other, now) }
+  }
+}
+
 // Whether everyone will be away in half an hour unless they move again, whatever the clock said
 // when they last did.
 pub spec fn Stage.is_free_in_half_an_hour(self, now: Moment) -> Bool {
@@ -79,6 +86,7 @@ fn note_move(edit last_moves: Map<Name, Moment>, player: Name, now: Moment) {
 
 pub fn Stage.put(edit self, piece: Piece, now: Moment) {
   claim spares_others(old self, self, piece.builder, now)
+  claim brings_nobody_back(old self, self, piece.builder, now)
   claim if succeeds { @is_free_in_half_an_hour(now) }
   claim if succeeds {
     @heap.pieces.has(piece) and @last_moves.get(piece.builder) == now
@@ -109,6 +117,7 @@ pub spec fn Stage.allows_lift(self, id: PieceId, player: Name, now: Moment) -> B
 
 pub fn Stage.lift(edit self, id: PieceId, player: Name, now: Moment) -> Lifted {
   claim spares_others(old self, self, player, now)
+  claim brings_nobody_back(old self, self, player, now)
   claim if succeeds { @is_free_in_half_an_hour(now) }
   claim if succeeds { @last_moves.get(player) == now }
 
@@ -160,6 +169,7 @@ pub fn Stage.lift(edit self, id: PieceId, player: Name, now: Moment) -> Lifted {
 // sculpture is `next_id`, and this returns true.
 pub fn Stage.bow(edit self, player: Name, now: Moment, next_id: SculptureId) -> Bool {
   claim spares_others(old self, self, player, now)
+  claim brings_nobody_back(old self, self, player, now)
   claim if succeeds { @is_free_in_half_an_hour(now) }
 
   claim succeeds == not (old @heap.pieces).is_empty()

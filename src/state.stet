@@ -1,5 +1,5 @@
 // The saved data, and how it's changed.
-part promises
+part promises, proofs/state
 
 import server/rules
 import server/saved_state
@@ -45,9 +45,7 @@ pub State is saved_state.Stored {
       proved require if before.has_each_piece_once() { after.has_each_piece_once() }
       proved require if before.has_junk_to_pick() { after.has_junk_to_pick() }
       proved require if before.holds_junk_by_handles() { after.holds_junk_by_handles() }
-      proved require if before.has_true_records() { after.has_true_records() }
-      proved require if before.has_judged_every_stage() { after.has_judged_every_stage() }
-      proved require keeps_the_best(before, after)
+      proved require keeps_the_records(before, after)
       proved require every id: PieceId {
         if before.cart.has_given_out(id) { after.cart.has_given_out(id) }
       }
@@ -97,6 +95,13 @@ pub fn State.pick_up(edit self, player: Name, piece: Junk) {
 }
 
 pub fn State.let_go(edit self, player: Name) -> Junk {
+  claim succeeds == ((old self).hand_of(player) is not none)
+  claim if succeeds { (old self).hand_of(player) == result }
+  claim identical(self, State { ..old self, hands: @hands }) and @hand_of(player) is none
+  claim every other: Name {
+    other == player or @hand_of(other) == (old self).hand_of(other)
+  }
+
   piece = @held_by(player)
   @hands.remove(player)
   piece
@@ -126,6 +131,8 @@ pub fn State.stage_for_builder(self, venue: Venue, player: Name) -> Stage {
 }
 
 pub fn State.has_pieces_in_yard(self, host: Name) -> Bool {
+  claim result == not @pieces_in(:hosted(host)).is_empty()
+
   @hosted.get(host) is some(found) and not found.stage.heap.pieces.is_empty()
 }
 
@@ -143,7 +150,23 @@ pub fn State.next_sculpture(self) -> SculptureId { @latest_sculpture() + 1 }
 
 // Saves what an open, a put, a lift or a bow has made of a yard. This creates a host's yard, if
 // they had none.
-pub fn State.set_stage(edit self, venue: Venue, take current: Stage) {
+pub fn State.set_stage(edit self, venue: Venue, take current: Stage, now: Moment) {
+  claim @has_yard(venue) and identical(@stage_of(venue), old current)
+  claim changes_no_other_yard(old self, self, venue) and has_same_guests(old self, self)
+  claim every other: Venue {
+    if other != venue {
+      @has_yard(other) == (old self).has_yard(other)
+        and identical(@stage_of(other), (old self).stage_of(other))
+    }
+  }
+
+  claim @latest_sculpture() == max((old self).latest_sculpture(), (old current).id)
+  claim identical(@hands, old @hands)
+    and identical(@cart, old @cart)
+    and identical(@accounts, old @accounts)
+  claim if (old self).can_go_on_to(venue, old current) { keeps_the_records(old self, self) }
+
+  @preserve_if_best(current, now)
   @highest_id = max(@latest_sculpture(), current.id)
   match venue {
     :common => @stage = current
@@ -191,11 +214,29 @@ pub fn State.performance_of(self, sculpture: SculptureId) -> (Dance, Performance
   fail Refusal.not_preserved(sculpture)
 }
 
-// Call this whenever a sculpture changes, so that its best moment is kept whatever is done to it
+// This runs whenever a sculpture changes, so that its best moment is kept whatever is done to it
 // afterward.
-pub fn State.preserve_if_best(edit self, current: Stage, now: Moment) {
+fn State.preserve_if_best(edit self, current: Stage, now: Moment) {
   claim identical(self, State { ..old self, halls: @halls })
   claim @has_judged(current)
+  claim every dance: Dance {
+    hall.only_improves((old self).best_of(dance), @best_of(dance))
+  }
+
+  claim every other: Stage {
+    if (old self).has_judged(other) { @has_judged(other) }
+  }
+
+  claim every dance: Dance {
+    every kept in @best_of(dance) {
+      (old self).best_of(dance).has(kept)
+        or (dance == current.dance
+          and kept.sculpture == current.id
+          and kept.heap == current.heap
+          and kept.score > 0
+          and kept.score == dances.points(dance.outline(), kept.heap.pieces))
+    }
+  }
 
   score = current.score()
   if score <= 0 { return }  // An empty yard does as well.

@@ -194,6 +194,9 @@ fn play(player: Name, venue: Venue, move: Move, seen: Int) -> Played {
   spare_kind = deliveries.random_kind()
   database.change(rules.no_caller(), (game, tx) => {
     claim if succeeds { state.wrongs_nobody(old game, game, player, (old tx).now) }
+    claim if succeeds {
+      state.changes_no_other_yard(old game, game, moves.yard_concerned(move, player, venue))
+    }
 
     earlier_news = game.news.lines_after(venue, seen, player)
     reply = moves.play(edit game, player, venue, move, tx.now, spare_kind)

@@ -4,7 +4,7 @@ import ./yard { Piece }
 
 fn game_with(built: Stage) -> State {
   var game = State.new()
-  game.set_stage(:common, built)
+  game.set_stage(:common, built, Moment.epoch())
   game
 }
 
@@ -100,7 +100,9 @@ test "a cell is harmless if its three squares are dark already" {
 
 test "yards lists the common one and the latest twenty, and counts them all" {
   var game = State.new()
-  for i in 1..=1_000 { game.set_stage(:hosted("p{i}"), stage.begin(i + 1, :ballet)) }
+  for i in 1..=1_000 {
+    game.set_stage(:hosted("p{i}"), stage.begin(i + 1, :ballet), Moment.epoch())
+  }
 
   reply = show(game, none, :common, :yards)
   lines = reply.lines()
