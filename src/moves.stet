@@ -34,10 +34,7 @@ pub fn play(
     changes_no_other_yard(old game, game, yard_concerned(move, player, venue))
   }
 
-  claim if succeeds { keeps_the_records(old game, game) } by {
-    state.same_records_are_kept(old game, game, player, now)
-  }
-
+  claim if succeeds { keeps_the_records(old game, game) }
   claim if succeeds and (old game).has_each_piece_once() { game.has_each_piece_once() }
 
   spec was = (old game).stage_of(venue)
@@ -168,9 +165,7 @@ pub fn play(
   claim if succeeds and move is :put(_) | :lift(_) { game.stage_of(venue).is_building(player, now) }
 
   // Nobody else's move makes a player who is away count as building again.
-  claim if succeeds { state.brings_nobody_back(old game, game, player, now) } by {
-    state.same_records_are_kept(old game, game, player, now)
-  }
+  claim if succeeds { state.brings_nobody_back(old game, game, player, now) }
 
   // Nobody who has left can block the yard for long.
   claim if succeeds and move is :put(_) | :lift(_) | :bow {

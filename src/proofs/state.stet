@@ -26,14 +26,6 @@ pub proof fn records_carry_over(before: State, between: State, after: State) {
   claim if keeps_the_records(between, after) { keeps_the_records(before, after) }
 }
 
-pub proof fn same_records_are_kept(before: State, after: State, player: Name, now: Moment) {
-  claim if has_same_records(before, after) {
-    keeps_the_records(before, after)
-      and brings_nobody_back(before, after, player, now)
-      and has_same_guests(before, after)
-  }
-}
-
 // Whether the piece with this number is in that yard, or in that player's hands.
 pub spec fn State.is_within_reach(self, venue: Venue, player: Name, id: PieceId) -> Bool {
   @hand_of(player)?.id == id or any piece in @pieces_in(venue) { piece.id == id }
