@@ -1,8 +1,9 @@
 # The Junk Heap Dancer
 
-A TCP server where players stack rubbish into one shared sculpture. Three lamps light it in turn,
-and its three shadows are the frames of a dance. Each wall bears the outline of a pose, and every
-cube casts on all three walls, so a piece that completes one shadow may ruin another.
+A TCP server where players stack rubbish into a shared sculpture, in the common yard or in one that
+a player hosts. Three lamps light it in turn, and its three shadows are the frames of a dance. Each
+wall bears the outline of a pose, and every cube casts on all three walls, so a piece that completes
+one shadow may ruin another.
 
 ```text
      north wall            east wall             corner wall
@@ -42,6 +43,9 @@ that you use anywhere else.
     why e 5
     dance
 
+A game that was saved before there were hosted yards opens with its yard as the common one. The older
+server can't read it after that, so keep a copy of the data folder if you may go back.
+
 ## Playing
 
 `help` lists every command. Anyone may watch, and only building needs `signup` or `login`.
@@ -64,14 +68,22 @@ that you use anywhere else.
   nobody with a piece in it is still building. The 30 minutes go by the server's clock, so when
   that jumps forward, even to correct it, builders may count as away early.
 - **Be remembered.** Each sculpture's best moment is recorded as it's built. `best` lists the top ten
-  for each dance, and `replay` plays one.
+  for each dance, and `replay` plays one. All yards compete for the same places.
+- **Host a yard.** `open disco`, `open ballet` or `open sand` opens your one yard with that dance, and
+  takes you there. If it's open already and empty, that begins a new sculpture. Only you and your
+  guests may put, lift or bow there. `invite bo` and `uninvite bo` change your guests, wherever you
+  are, and there's room for 50.
+- **Go visiting.** Each connection starts in the common yard, where every player may build. Anyone
+  may `visit ann`, and plain `visit` goes back. `yards` lists the common yard, and the twenty hosted
+  ones with the latest open, put, lift or bow. What you see and build is in the yard that you're in.
+  There's one cart, and you carry your piece with you.
 
 A reply's last line begins with `ok` or `no`. Lines that begin with `*` come between replies, and
-mostly tell you what other players did.
+mostly tell you what other players did in the yard that you're in.
 
 ## What's proved
 
-- **The yard.** No two pieces overlap, and each has support leading down to the ground. This also
+- **Every yard.** No two pieces overlap, and each has support leading down to the ground. This also
   holds for the sculptures that are preserved.
 - **Shadows.** The squares that count as dark are exactly those where a piece blocks the lamp's beam.
   The pieces found for `why` are exactly those that block it, each once, nearest the lamp first.
@@ -79,7 +91,7 @@ mostly tell you what other players did.
 - **The score.** It's a point for each dark square inside the outline, less one for each outside it,
   and only an exact match gets the perfect score. Reading the outlines from their drawings is only
   tested.
-- **One place for each piece.** A piece is never in two places among the cart, the yard and all the
+- **One place for each piece.** A piece is never in two places among the cart, all yards and all the
   players' hands, and one that has left the cart never returns to it.
 - **The cart.** It has three pieces or more before the server listens, and no change takes it below
   three. A pick brings the next piece exactly when it would leave fewer. That the kinds are random is
@@ -89,21 +101,33 @@ mostly tell you what other players did.
   as many quarters as you ask, and each is rigid and never mirrors it. Which way a quarter goes, and
   that it's a right angle, are only tested.
 - **Other people's work.** Nothing but your own move takes or changes what you hold, or takes your
-  piece from the yard while you're still building. A lift brings down nobody else's piece, even if
-  they're away, and only pieces with no support fall.
-- **Builders who leave.** Half an hour after any put, lift or bow, everyone who hasn't moved since
-  is away, even if the clock was set back before it. Nobody else's move makes you a builder again.
+  piece from a yard while you're still building there. A lift brings down nobody else's piece, even
+  if they're away, and only pieces with no support fall.
+- **Hosts and guests.** Nobody changes your yard unless they're you or, at that moment, your guest.
+  Only your own `invite` or `uninvite` changes your guests. It adds or removes just the player that it
+  names, and leaves the sculpture and its builders' 30 minutes alone.
+- **Yards are separate.** An `open`, `invite` or `uninvite` changes no yard but your own, and any other
+  move changes none but the one that your connection is in. That `visit` and `open` take you to the
+  right yard, and that you see and hear just that one, are only tested.
+- **Numbers.** No two yards' sculptures share a number, and a new sculpture gets one that's higher
+  than any before it. An `open` brings the dance that you named, and a sweep the one after that yard's
+  last.
+- **Builders who leave.** Half an hour after any put, lift or bow in a yard, everyone who hasn't moved
+  there since is away there, even if the clock was set back before it. Nobody else's move makes you a
+  builder again.
 - **Fair moves are accepted.** The game refuses a pick only if your hands are full or you name a
   piece that isn't in the cart, and a plain `pick` gets the lowest number there. It refuses a turn
-  or a toss only if your hands are empty. It refuses a put only if you hold nothing, or the piece
-  would stick out, overlap or float. It refuses a lift only if your hands are full, there's no such
-  piece, its builder is someone else who is still building, or there's no way for everyone else's
-  pieces to stand. It refuses a bow only in an empty yard, and sweeps exactly when nobody else with
-  a piece there is still building. The server can still refuse a move that comes too fast or can't
-  be saved.
-- **The best.** The dances come in turn, and each preserved performance is under its own dance, with
-  the score that its shadows earn. Whenever the sculpture earns a place, it gets it, and a preserved
-  performance only gives way to a higher score. Its date, and the order of a tie, are only tested.
+  or a toss only if your hands are empty. In a yard where you may build, it refuses a put only if you
+  hold nothing, or the piece would stick out, overlap or float. It refuses a lift there only if your
+  hands are full, there's no such piece, its builder is someone else who is still building, or
+  there's no way for everyone else's pieces to stand. It refuses a bow there only if the yard is
+  empty, and sweeps exactly when nobody else with a piece there is still building. It refuses an
+  `open` only if your yard has pieces, and an `invite` or `uninvite` only if you have no yard, there's
+  no such player or they'd be a 51st guest. The server can still refuse a move that comes too fast or
+  can't be saved. Which refusal you're told is only tested.
+- **The best.** Each preserved performance is under its own dance, with the score that its shadows
+  earn. Whenever a sculpture in any yard earns a place, it gets it, and a preserved performance only
+  gives way to a higher score. Its date, and the order of a tie, are only tested.
 - **Names.** A move is made in the name that its connection signed in with, and only if that
   connection created the name's account or passed its password check. That check says yes only when
   the account library does. Nothing else asks the saved game for a password's hash, and the check
@@ -119,6 +143,7 @@ keep its rows, and to discard the edits of a move that's refused. They cover cal
 they don't rule out a panic.
 
 That an account is never replaced or removed is checked on every change. The rest is only tested:
-reading commands, the text of replies and news, the animation, the cart's pace, the limits in
-NOTES.md, players who act at the same time, and that each dance has a perfect sculpture. Random games
-are also compared with a plain model, through pauses, sweeps and full halls.
+reading commands, the text of replies and news, what `yards` lists, the animation, the cart's pace,
+the limits in NOTES.md, players who act at the same time, opening a game from an older server, the
+speed with 10,000 yards, and that each dance has a perfect sculpture. Random games are also compared
+with a plain model, through pauses, sweeps, invitations and full halls.
