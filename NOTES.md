@@ -1,7 +1,10 @@
 # Notes
 
 ## Open questions about the spec
-None.
+Should a host be able to close their yard while someone else is still building in it? The ticket for
+`close` says that its pieces are scrapped, and makes no exception. Rules 5 and 8 say that nobody takes
+a piece from a builder who is still building, and the ticket doesn't name them. So they're kept, and
+that one `close` is refused. To allow it, both rules would need an exception.
 
 ## Rules that must always hold
 These hold in the common yard and in every hosted one.
@@ -23,22 +26,29 @@ These hold in the common yard and in every hosted one.
 13. A move in one yard changes no other, and a piece is never in two places among the cart, all hands
     and all yards.
 14. No two sculptures ever share a number.
+15. Nobody but me can close my yard.
+16. Closing a yard changes no other yard, nobody's hands, and nothing that `best` or `replay` shows.
 
 ## Other rules
 - A piece may be lifted by its builder, or once that builder is away, by anyone who may build in its
-  yard. A host has no other power over it.
+  yard. A host's only other power over it is to close the yard, which has the same wait.
 - Building, being away and bowing count in each yard separately. Someone who's uninvited keeps their
   pieces there and the rest of their 30 minutes, but can't lift them or bow.
 - Someone who may not build in a yard is told so ahead of the game's other refusals, but after a
   badly written command, a missing sign-in or too many moves. They may still `preview` there.
-- `open`, `invite` and `uninvite` are moves. An `open` that doesn't name just one dance, and a name
-  that no player could have, are refused as badly written: before the sign-in is checked, and without
-  counting as a move.
+- `open`, `close`, `invite` and `uninvite` are moves. An `open` that doesn't name just one dance, a
+  `close` with other words, and a name that no player could have, are refused as badly written: before
+  the sign-in is checked, and without counting as a move.
 - `invite` and `uninvite` are refused for having no yard, then for an unknown player, and then for a
   51st guest. Naming yourself, or asking for what's already so, succeeds and changes nothing. Nobody
   is told of either, and neither moves a yard up in `yards`.
-- A hosted yard is never closed. `yards` goes by the order that moves were made in, whatever the clock
-  said.
+- `close` is refused for having no yard, and then if anyone else has a piece there and is still
+  building, even if they've been uninvited. That refusal names them. The host's own pieces never hold
+  it up, and nor does a builder with no piece there.
+- A connection in a closed yard is told that its host has no yard ahead of the game's other refusals,
+  but after a badly written command, a missing sign-in or too many moves. The host's other connections
+  stay there like anyone's, and hear nothing of the close.
+- `yards` goes by the order that moves were made in, whatever the clock said.
 - Each new sculpture takes the server's next number. A sweep brings the dance after that yard's last.
 - A game that was saved before there were hosted yards opens with its yard as the common one, and its
   numbers go on from that sculpture's.
@@ -78,8 +88,8 @@ These hold in the common yard and in every hosted one.
   whose name is taken or isn't allowed. One whose password is refused counts.
 - A player may make 120 moves in any minute, and 15 picks a minute after a burst of 20. Moves that
   the game refuses count too. An address has no such limit, since a class may share one.
-- A connection is told of the opens, puts, lifts and bows in the yard that it's in, from when it
-  arrived, in the order that they were made. Any that it's owed as it leaves come before the reply to
-  its `visit` or `open`. A player gets no news of their own, even on a second connection.
-- A refused `visit` or `open` leaves a connection where it was.
+- A connection is told of the opens, closes, puts, lifts and bows in the yard that it's in, from when
+  it arrived, in the order that they were made. Any that it's owed as it leaves come before the reply
+  to its `visit`, `open` or `close`. A player gets no news of their own, even on a second connection.
+- A refused `visit`, `open` or `close` leaves a connection where it was.
 - A client that falls over 100 of its yard's moves behind is told that it missed some.
