@@ -1245,6 +1245,134 @@ test "of several who open a yard or sweep one at once, each gets a number of the
   })
 }
 
+// ## Closing a yard
+
+const closed = "ok you closed your yard"
+const nothing_to_close = "no you have no yard"
+const no_yard = "no ann has no yard"
+const empty_common_yard = "ok sculpture 1, The Dustbin Disco: 0 of 123 points"
+
+fn make_moves(client: Str, lines: [Str]) {
+  for line in lines { expect ask(client, line).starts_with("ok") }
+}
+
+test "a closed yard is gone, its host is back in the common one, and its best moment is kept" {
+  with_server(() => {
+    join("ann")
+    expect send("ann", "help").contains("\n  close ")
+    make_moves("ann", ["open disco", "pick 3", "put g5"])
+    (best, replay) = (send("ann", "best"), send("ann", "replay 2"))
+    expect send("ann", "close") == "{closed}\n"
+    expect ask("ann", "look") == empty_common_yard
+    expect send("ann", "yards") == """
+        the common yard, sculpture 1, The Dustbin Disco: 0 of 123 points
+      ok 1 yard in all
+
+      """
+    expect ask("ann", "visit ann") == no_yard
+    expect ask("ann", "close") == nothing_to_close
+
+    expect send("ann", "best") == best and best.contains(" 12  sculpture 2,")
+    expect send("ann", "replay 2") == replay
+    expect replay.contains("\nok The Dustbin Disco, 12 points: sculpture 2,")
+  })
+}
+
+test "a close outlasts a crash, and the host's next yard has a new number and no guests" {
+  with_server(() => {
+    for name in ["ann", "bo"] { join(name) }
+    make_moves("ann", ["open sand", "invite bo", "close"])
+    power_loss()
+    start([])
+
+    log_in("ann-again", "ann")
+    expect ask("ann-again", "invite bo") == "no open a yard first"
+    expect ask("ann-again", "open ballet")
+      == "ok ann's yard, sculpture 3, Swan Landfill: 0 of 120 points"
+
+    log_in("bo-again", "bo")
+    make_moves("bo-again", ["visit ann", "pick 1"])
+    expect ask("bo-again", "put e5") == not_a_guest
+  })
+}
+
+test "a guest hears of the close, keeps what they hold, and finds no yard until they leave" {
+  with_server(() => {
+    for name in ["ann", "bo"] { join(name) }
+    make_moves("ann", ["open disco", "invite bo", "pick 3", "put g5"])
+    make_moves("bo", ["visit ann", "pick 4", "put c5", "bow", "pick 1"])
+    expect ask("ann", "close") == closed
+    expect listen("bo") == "* ann closed the yard\n"
+
+    lines = ["look", "dance", "why e 1", "plan", "plan 1", "preview e5", "put e5", "lift 4", "bow"]
+    for line in lines { expect send("bo", line) == "{no_yard}\n" }
+    expect ask("bo", "hand") == "ok you hold tin 1"
+
+    make_moves("bo", ["visit"])
+    expect ask("bo", "put g5") == "ok you put tin 1 at g5 1: +6, 6 of 123 points"
+  })
+}
+
+test "a close in someone else's yard closes only my own, and leaves me there" {
+  with_server(() => {
+    for name in ["ann", "bo"] { join(name) }
+    make_moves("ann", ["open disco"])
+    make_moves("bo", ["open sand", "invite ann", "pick 1", "put d5"])
+    make_moves("ann", ["visit bo"])
+    expect ask("ann", "close") == closed
+    expect listen("bo") == ""
+    expect ask("ann", "close") == nothing_to_close
+    expect ask("ann", "look")
+      == "ok bo's yard, sculpture 3, The Scrapyard Sand Dance: 2 of 122 points"
+    expect ask("ann", "yards") == "ok 2 yards in all"
+
+    // She's still his guest.
+    build("ann", 2, "e5")
+  })
+}
+
+test "a visitor who stays through a close is in the host's next yard, and hears its news" {
+  with_server(() => {
+    join("ann")
+    make_moves("ann", ["open disco"])
+    connect("visitor")
+    make_moves("visitor", ["visit ann"])
+    expect ask("visitor", "close") == "no signup or login first"
+    expect ask("ann", "close ann") == "no write it as: close"
+
+    make_moves("ann", ["close", "open ballet"])
+    expect listen("visitor") == "* ann closed the yard\n* ann began sculpture 3, Swan Landfill\n"
+    expect ask("visitor", "look") == "ok ann's yard, sculpture 3, Swan Landfill: 0 of 120 points"
+  })
+}
+
+test "a yard can't close on someone else's piece until they bow, take it back or are away" {
+  with_server(() => {
+    for name in ["ann", "bo", "cy", "di"] { join(name) }
+    make_moves("ann", ["open disco", "invite bo", "invite cy", "invite di", "pick 3", "put g5"])
+    make_moves("bo", ["visit ann", "pick 4", "put c5"])
+    make_moves("cy", ["visit ann", "pick 1", "put e3"])
+    make_moves("di", ["visit ann", "pick 5", "put e7"])
+    since = checkpoint()
+    before = seen_by("di")
+
+    refusal = "no your yard can't close yet. Still building:"
+    expect ask("ann", "close") == "{refusal} bo, cy, di"
+    expect seen_by("di") == before and ask("ann", "plan") == "ok the yard has 4 pieces"
+
+    make_moves("ann", ["uninvite di"])
+    wait_until(since, 20m)
+    make_moves("bo", ["lift 4", "put c5", "bow"])
+    expect ask("ann", "close") == "{refusal} cy, di"
+    make_moves("cy", ["lift 1"])
+
+    wait_until(since, 29m)
+    expect ask("ann", "close") == "{refusal} di"
+    wait(1m)
+    expect ask("ann", "close") == closed
+  })
+}
+
 // ## A game from when there was one yard
 // These types are its layout, so they mustn't follow the program's.
 

@@ -13,7 +13,7 @@ import ./views
 
 // The only yard that a move may change: the player's own, or the one that they're in.
 pub spec fn yard_concerned(move: Move, player: Name, venue: Venue) -> Venue {
-  if move is :open(_) | :invite(_) | :uninvite(_) { :hosted(player) } else { venue }
+  if move is :open(_) | :close | :invite(_) | :uninvite(_) { :hosted(player) } else { venue }
 }
 
 // Makes the move for a player who is in `venue`, and returns the reply. If a pick leaves the cart
@@ -57,6 +57,12 @@ pub fn play(
     :lift(id) => succeeds == (may_build and held is none and was.allows_lift(id, player, now))
     :bow => succeeds == (may_build and not was.heap.pieces.is_empty())
     :open(_) => succeeds == (old game).pieces_in(:hosted(player)).is_empty()
+    :close => succeeds
+      == ((old game).has_yard(:hosted(player))
+        and every piece in (old game).pieces_in(:hosted(player)) {
+          piece.builder == player
+            or not (old game).stage_of(:hosted(player)).is_building(piece.builder, now)
+        })
     :invite(guest) => succeeds
       == ((old game).has_yard(:hosted(player))
         and (old game).has_account(guest)
@@ -95,6 +101,7 @@ pub fn play(
         and game.pieces_in(:hosted(player)).is_empty()
         and game.stage_of(:hosted(player)).id == (old game).next_sculpture()
         and game.stage_of(:hosted(player)).dance == dance
+      :close => not game.has_yard(:hosted(player))
       :invite(guest) => guest == player or game.is_guest(player, guest)
       :uninvite(guest) => guest == player or not game.is_guest(player, guest)
     }
@@ -180,6 +187,7 @@ pub fn play(
     :lift(id) => lift(edit game, player, venue, id, now)
     :bow => bow(edit game, player, venue, now)
     :open(dance) => open(edit game, player, dance, now)
+    :close => close(edit game, player, now)
     :invite(guest) => set_guest(edit game, player, guest, is_invited: true)
     :uninvite(guest) => set_guest(edit game, player, guest, is_invited: false)
   }
@@ -352,6 +360,12 @@ fn open(edit game: State, host: Name, dance: Dance, now: Moment) -> Text {
   game.set_stage(venue, fresh, now)
   game.news.post(venue, host, "began sculpture {fresh.id}, {dance.title}")
   views.look(venue, fresh)
+}
+
+fn close(edit game: State, host: Name, now: Moment) -> Text {
+  game.close_yard(host, now)
+  game.news.post(:hosted(host), host, "closed the yard")
+  views.reply([], "you closed your yard")
 }
 
 fn set_guest(edit game: State, host: Name, guest: Name, is_invited: Bool) -> Text {

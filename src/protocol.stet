@@ -23,6 +23,7 @@ pub type Move =
   | lift(PieceId)
   | bow
   | open(Dance)
+  | close
   | invite(Name)
   | uninvite(Name)
 
@@ -58,6 +59,7 @@ table Verb | arguments: Str  | purpose: Str {
   yards    | ""              | "list the common yard, and those that were used last"
   visit    | "[NAME]"        | "go to that player's yard, or to the common one"
   open     | "DANCE"         | "go and begin disco, ballet or sand in your own yard"
+  close    | ""              | "close your yard, and scrap its pieces"
   invite   | "NAME"          | "let that player build in your yard"
   uninvite | "NAME"          | "stop letting them"
   best     | ""              | "list the best performances of each dance"
@@ -113,6 +115,7 @@ fn parse_arguments(verb: Verb, arguments: [Str]) -> Request? {
     (:visit, []) => :visit(:common)
     (:visit, [name]) => :visit(:hosted(parse_name(name)))
     (:open, _) => :move(:open(parse_dance(arguments) else fail Refusal.no_such_dance))
+    (:close, []) => :move(:close)
     (:invite, [name]) => :move(:invite(parse_name(name)))
     (:uninvite, [name]) => :move(:uninvite(parse_name(name)))
     (:best, []) => :view(:best)

@@ -28,6 +28,7 @@ test "arguments that are out of range are refused with the command's form" {
     "plan 13",
     "look around",
     "visit ann bo",
+    "close ann",
     "invite",
     "uninvite ann bo",
   )

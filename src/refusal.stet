@@ -30,6 +30,8 @@ pub type Refusal =
   | not_a_host
   | no_such_player
   | too_many_guests
+  | no_yard_to_close
+  | still_building(builders: Text)
 
 // Returns the words that the player sees.
 pub fn Refusal.message(self) -> Text {
@@ -62,5 +64,7 @@ pub fn Refusal.message(self) -> Text {
     :not_a_host => "open a yard first"
     :no_such_player => "there's no such player"
     :too_many_guests => "a yard has room for 50 guests"
+    :no_yard_to_close => "you have no yard"
+    :still_building(builders) => "your yard can't close yet. Still building: {builders}"
   }
 }

@@ -177,6 +177,17 @@ pub fn State.set_stage(edit self, venue: Venue, take current: Stage, now: Moment
   }
 }
 
+// Its pieces and its guests go with it. Its news stays, for the connections that are still there.
+pub fn State.close_yard(edit self, host: Name, now: Moment) {
+  own = @hosted.get(host) else fail Refusal.no_yard_to_close
+
+  // Not even a host may take the piece of someone who is still building.
+  others = own.stage.active_builders(now).filter(builder => builder != host)
+  if not others.is_empty() { fail Refusal.still_building(others.join(", ")) }
+
+  @hosted.remove(host)
+}
+
 // ## Guests
 
 pub fn State.guests_of(self, host: Name) -> Set<Name> { @hosted.get(host)?.guests else Set() }

@@ -200,7 +200,12 @@ fn play(player: Name, venue: Venue, move: Move, seen: Int) -> Played {
 
     earlier_news = game.news.lines_after(venue, seen, player)
     reply = moves.play(edit game, player, venue, move, tx.now, spare_kind)
-    destination = if move is :open(_) { Venue.hosted(player) } else { venue }
+    destination: Venue = match move {
+      :open(_) => :hosted(player)
+      :close if venue == :hosted(player) => :common
+      else => venue
+    }
+
     Played { earlier_news, reply, venue: destination, last_notice: game.news.latest(destination) }
   })
 }
