@@ -1373,6 +1373,124 @@ test "a yard can't close on someone else's piece until they bow, take it back or
   })
 }
 
+test "a guest can't close my yard, and nobody can close the common one" {
+  with_server(() => {
+    join("ann")
+    open_anns_yard()
+    join("bo")
+    make_moves("ann", ["invite bo", "bow", "visit"])
+    listing = send("bo", "yards")
+    for line in ["visit", "visit ann"] {
+      make_moves("bo", [line])
+      expect ask("bo", "close") == nothing_to_close
+    }
+
+    expect send("bo", "yards") == listing
+  })
+}
+
+test "the host's other connection stays in the closed yard, and is told only when it asks" {
+  with_server(() => {
+    join("ann")
+    open_anns_yard()
+    connect("visitor")
+    make_moves("visitor", ["visit ann"])
+    log_in("ann-again", "ann")
+    expect ask("ann-again", "close") == closed
+    expect listen("ann") == "" and listen("visitor") == "* ann closed the yard\n"
+
+    // Her hands are empty, but that isn't what she's told.
+    expect ask("ann", "close") == nothing_to_close
+    for line in ["look", "preview e5", "put e5"] { expect ask("ann", line) == no_yard }
+    for line in ["preview e5", "put e5"] {
+      expect ask("visitor", line) == "no signup or login first"
+    }
+
+    make_moves("ann-again", ["open ballet"])
+    expect ask("ann", "look") == "ok ann's yard, sculpture 3, Swan Landfill: 0 of 120 points"
+  })
+}
+
+test "a host hears what they're owed before a close's reply, and then the common yard's news" {
+  with_server(() => {
+    for name in ["ann", "bo"] { join(name) }
+    build("bo", 3, "g5")
+    make_moves("ann", ["open disco", "invite bo"])
+    make_moves("bo", ["visit ann", "pick 1", "put g5"])
+    _ = listen("ann")
+    set_disk_fault(:slow(20ms))
+    _ = write_bytes("bo", "lift 1\n", 0s)
+    expect send("ann", "close") == "* bo lifted tin 1: -6, 0 of 123 points\n{closed}\n"
+
+    _ = listen("bo")
+    make_moves("bo", ["visit", "toss", "lift 3"])
+    expect listen("ann") == "* bo lifted drainpipe 3: -12, 0 of 123 points\n"
+  })
+}
+
+test "a piece that's put down just as the host closes is either in the yard or still held" {
+  with_server(() => {
+    for name in ["ann", "bo"] { join(name) }
+    make_moves("ann", ["open disco", "invite bo"])
+    make_moves("bo", ["visit ann", "pick 3"])
+    (reply, put) =
+      simulate(only: [], () => tasks.all(() => ask("ann", "close"), () => ask("bo", "put g5")))
+    if reply == closed {
+      expect put == no_yard and ask("bo", "hand") == "ok you hold drainpipe 3"
+    } else {
+      expect reply == "no your yard can't close yet. Still building: bo"
+      expect put.starts_with("ok you put") and ask("bo", "why g 1").ends_with("is dark")
+    }
+  })
+}
+
+test "of two closes at once, one succeeds, and only its connection leaves" {
+  with_server(() => {
+    join("ann")
+    make_moves("ann", ["open disco"])
+    log_in("ann-again", "ann")
+    connect("visitor")
+    for client in ["ann-again", "visitor"] { make_moves(client, ["visit ann"]) }
+
+    clients = ["ann", "ann-again"]
+    replies = simulate(only: [], () => tasks.map(clients, client => ask(client, "close")))
+    expect replies.sorted() == [nothing_to_close, closed]
+    for i, client in clients {
+      expect ask(client, "look") == if replies[i] == closed { empty_common_yard } else { no_yard }
+    }
+
+    expect listen("visitor") == "* ann closed the yard\n"
+  })
+}
+
+test "a close that can't be saved leaves the yard open, and its host in it" {
+  with_server(() => {
+    join("ann")
+    open_anns_yard()
+    set_disk_fault(:full)
+    expect ask("ann", "close") == "no that couldn't be saved, so try again later"
+    expect ask("ann", "look") == "{anns_ballet}: 6 of 120 points"
+  })
+}
+
+test "whatever fails, a confirmed close is kept, and its sculpture's number isn't used again" {
+  with_server(() => {
+    join("ann")
+    open_anns_yard()
+    reply = simulate(() => ask("ann", "close"))
+
+    log_in("ann-again", "ann")
+    arrival = ask("ann-again", "visit ann")
+    is_gone = arrival == no_yard
+    expect is_gone or arrival == "{anns_ballet}: 6 of 120 points"
+    if reply == closed { expect is_gone }
+    if reply.starts_with("no that couldn't be saved") { expect not is_gone }
+
+    join("bo")
+    expect ask("bo", "open sand").starts_with("ok bo's yard, sculpture 3, ")
+  })
+}
+
 // ## A game from when there was one yard
 // These types are its layout, so they mustn't follow the program's.
 
@@ -1486,6 +1604,21 @@ test "opening, inviting and uninviting count as moves, and visiting doesn't" {
 
     connect("visitor")
     for line in lines { expect ask("visitor", line) == "no signup or login first" }
+  })
+}
+
+test "a close counts as a move even if it's refused, unless it's badly written" {
+  with_server(() => {
+    join("ann")
+    for _ in 0..39 {
+      make_moves("ann", ["open sand", "close"])
+      expect ask("ann", "close") == nothing_to_close
+      expect ask("ann", "close now") == "no write it as: close"
+    }
+
+    make_moves("ann", ["open sand", "close", "open sand"])
+    expect ask("ann", "close") == too_fast
+    expect ask("ann", "look").starts_with("ok ann's yard, sculpture 42, ")
   })
 }
 
