@@ -27,6 +27,7 @@ type Step =
   | pause(Pause)
   | visit(host: Player?)
   | open(Player, Dance)
+  | close(Player)
   | invite(host: Player, guest: Player)
   | uninvite(host: Player, guest: Player)
 
@@ -52,6 +53,8 @@ type Trial {
   lifts_for_others: Int = 0,
   moves_by_guests: Int = 0,
   moves_by_strangers: Int = 0,
+  closes_with_pieces: Int = 0,
+  closes_held_up: Int = 0,
 }
 
 fn game_with_players() -> State {
@@ -73,7 +76,7 @@ fn Trial.attempt(edit self, player: Player, move: Move) -> Bool {
     if other != player { expect hand_of(draft, other) == hand_of(@game, other) }
   }
 
-  changed = if move is :open(_) { Venue.hosted(player.name) } else { @venue }
+  changed = if move is :open(_) | :close { Venue.hosted(player.name) } else { @venue }
   for other, _ in @lots {
     if other != changed { expect draft.stage_in(other) == @game.stage_in(other) }
   }
@@ -180,8 +183,8 @@ fn Trial.status(self, venue: Venue) -> Text {
   "{whose}sculpture {lot.sculpture}, {title}: {score} of {perfect} points"
 }
 
-fn Trial.is_building(self, name: Str) -> Bool {
-  @lot().building_until.get(name) is some(end) and @now < end
+fn Trial.is_building(self, name: Str, venue: Venue) -> Bool {
+  @lots.get(venue)?.building_until.get(name) is some(end) and @now < end
 }
 
 // Reads the walls from the reply to `look`, and returns the score that they show.
@@ -253,7 +256,7 @@ fn Trial.check_lift(edit self, player: Player, piece: Piece) {
   rest = @pieces().filter(other => other.id != piece.id)
   standing = supported(rest)
   is_allowed = @may_build(player)
-    and (piece.builder == player.name or not @is_building(piece.builder))
+    and (piece.builder == player.name or not @is_building(piece.builder, @venue))
     and rest.all(other => other.builder == player.name or standing.has(other.id))
   expect @attempt(player, :lift(piece.id)) == is_allowed
   if not is_allowed { return }
@@ -280,6 +283,32 @@ fn Trial.check_open(edit self, host: Player, dance: Dance) {
   @begin(program.find_where(entry => entry.0 == dance) else panic("an unknown dance"))
 }
 
+fn Trial.check_close(edit self, host: Player) {
+  own = Venue.hosted(host.name)
+  if not @lots.has(own) {
+    expect not @attempt(host, :close)
+    return
+  }
+
+  pieces = @game.stage_in(own).heap.pieces
+  is_allowed =
+    pieces.all(piece => piece.builder == host.name or not @is_building(piece.builder, own))
+  held = hand_of(@game, host)
+  expect @attempt(host, :close) == is_allowed
+  if not is_allowed {
+    @closes_held_up += 1
+    return
+  }
+
+  expect @game.stage_in(own) fails :no_yard(_)
+  expect hand_of(@game, host) == held
+  @lots.swap_remove(own)
+  @invitations.retain(((inviter, _)) => inviter != host.name)
+  @latest_first.retain(venue => venue != own)
+  if @venue == own { @venue = :common }
+  if not pieces.is_empty() { @closes_with_pieces += 1 }
+}
+
 fn Trial.check_invite(edit self, host: Player, guest: Player, is_invited: Bool) {
   has_yard = @lots.has(:hosted(host.name))
   move: Move = if is_invited { :invite(guest.name) } else { :uninvite(guest.name) }
@@ -296,7 +325,7 @@ fn Trial.check_bow(edit self, player: Player) {
   if not is_allowed { return }
 
   @lot().building_until.swap_remove(player.name)
-  is_swept = not pieces.any(piece => @is_building(piece.builder))
+  is_swept = not pieces.any(piece => @is_building(piece.builder, @venue))
   if is_swept { @begin((@lot().nth + 1) % 3) }
   expect @pieces() == if is_swept { [] } else { pieces }
   expect hand_of(@game, player) == held
@@ -321,6 +350,7 @@ fn Trial.check_step(edit self, step: Step) {
     :visit(none) => @venue = :common
     :visit(some(host)) => if @lots.has(:hosted(host.name)) { @venue = :hosted(host.name) }
     :open(host, dance) => @check_open(host, dance)
+    :close(host) => @check_close(host)
     :invite(host, guest) => @check_invite(host, guest, true)
     :uninvite(host, guest) => @check_invite(host, guest, false)
   }
@@ -407,6 +437,18 @@ test "a long game in four yards agrees with the model, as they compete for the s
   expect trial.lots.size == 4 and trial.moves_by_guests >= 20 and trial.moves_by_strangers >= 20
   for dance in Dance.all {
     expect trial.peaks.count((_, peak) => peak.dance == dance) > 12
+  }
+}
+
+test "a long game agrees with the model, as yards are closed and opened again" {
+  var rng = random.new(each(1, 2)), trial = Trial {}
+  while trial.closes_with_pieces < 15 or trial.closes_held_up < 5 {
+    expect trial.step < 5_000
+    trial.check_step(match rng.below(12) {
+      0 => :close(any_of(edit rng, Player.all))
+      1..=6 => next_hosting_step(edit rng)
+      else => next_step(edit rng, trial)
+    })
   }
 }
 
