@@ -17,7 +17,8 @@ const password = "rusty-kettle"
 const rounds = 15  // These stay within a player's 120 moves.
 
 const commands: List<Text> = [
-  "open sand", "put e5", "look", "yards", "lift", "invite p2", "visit p2", "best",
+  "open sand", "put e5", "look", "yards", "lift", "invite p2", "visit p2", "best", "close",
+  "open disco",
 ]
 
 fn add_player(name: Name, password_hash: Str) {
