@@ -57,12 +57,7 @@ pub fn play(
     :lift(id) => succeeds == (may_build and held is none and was.allows_lift(id, player, now))
     :bow => succeeds == (may_build and not was.heap.pieces.is_empty())
     :open(_) => succeeds == (old game).pieces_in(:hosted(player)).is_empty()
-    :close => succeeds
-      == ((old game).has_yard(:hosted(player))
-        and every piece in (old game).pieces_in(:hosted(player)) {
-          piece.builder == player
-            or not (old game).stage_of(:hosted(player)).is_building(piece.builder, now)
-        })
+    :close => succeeds == (old game).lets_close(player, now)
     :invite(guest) => succeeds
       == ((old game).has_yard(:hosted(player))
         and (old game).has_account(guest)
@@ -101,7 +96,9 @@ pub fn play(
         and game.pieces_in(:hosted(player)).is_empty()
         and game.stage_of(:hosted(player)).id == (old game).next_sculpture()
         and game.stage_of(:hosted(player)).dance == dance
-      :close => not game.has_yard(:hosted(player))
+      :close => game.hand_of(player) == held
+        and not game.has_yard(:hosted(player))
+        and game.next_sculpture() == (old game).next_sculpture()
       :invite(guest) => guest == player or game.is_guest(player, guest)
       :uninvite(guest) => guest == player or not game.is_guest(player, guest)
     }
@@ -114,12 +111,27 @@ pub fn play(
       == if rest.size < 3 { rest + [(old game.cart).next_piece(spare_kind)] } else { rest }
   }
 
-  // Only a pick takes from the cart, and only a bow or an open ends a sculpture.
+  // Only a pick takes from the cart, and only a bow, an open or a close ends a sculpture.
   claim if move is not :pick(_) { identical(game.cart, old game.cart) }
   claim if move is :pick(_) | :rotate(_, _) | :toss { identical(game.stage_of(venue), was) }
-  claim if move is not (:bow | :open(_)) { game.stage_of(venue).id == was.id }
+  claim if move is not (:bow | :open(_) | :close) { game.stage_of(venue).id == was.id }
 
-  // An invitation changes no sculpture and nobody else's welcome, and no other move changes guests.
+  // A yard only goes when its own host closes it, and a refused close changes nothing.
+  claim every other: Venue {
+    if succeeds and (old game).has_yard(other) and not game.has_yard(other) {
+      move is :close and other == :hosted(player)
+    }
+  }
+
+  claim if move is :close and fails { identical(game, old game) }
+
+  // A close leaves all that `best` and `replay` show.
+  claim if move is :close {
+    every dance: Dance { game.best_of(dance) == (old game).best_of(dance) }
+  }
+
+  // An invitation changes no sculpture and nobody else's welcome, a close forgets the yard's
+  // guests, and no other move changes guests.
   claim if move is :invite(guest) | :uninvite(guest) {
     identical(game.stage_of(:hosted(player)), (old game).stage_of(:hosted(player)))
       and every other: Name {
@@ -127,6 +139,10 @@ pub fn play(
           game.is_guest(player, other) == (old game).is_guest(player, other)
         }
       }
+  } else if move is :close and succeeds {
+    every host: Name, guest: Name {
+      game.is_guest(host, guest) == (host != player and (old game).is_guest(host, guest))
+    }
   } else {
     has_same_guests(old game, game)
   }
@@ -363,6 +379,14 @@ fn open(edit game: State, host: Name, dance: Dance, now: Moment) -> Text {
 }
 
 fn close(edit game: State, host: Name, now: Moment) -> Text {
+  claim succeeds == (old game).lets_close(host, now)
+  claim if succeeds { wrongs_nobody(old game, game, host, now) }
+  claim if succeeds { state.brings_nobody_back(old game, game, host, now) }
+  claim if succeeds { changes_no_other_yard(old game, game, :hosted(host)) }
+  claim if succeeds { keeps_the_records(old game, game) }
+  claim if succeeds and (old game).has_each_piece_once() { game.has_each_piece_once() }
+  claim if fails { has_same_guests(old game, game) }
+
   game.close_yard(host, now)
   game.news.post(:hosted(host), host, "closed the yard")
   views.reply([], "you closed your yard")

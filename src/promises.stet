@@ -32,6 +32,14 @@ pub spec fn State.lets_build(self, venue: Venue, player: Name) -> Bool {
   }
 }
 
+// Whether they have a yard, and nobody else with a piece in it is still building.
+pub spec fn State.lets_close(self, host: Name, now: Moment) -> Bool {
+  own = @stage_of(:hosted(host))
+  @has_yard(:hosted(host)) and every piece in own.heap.pieces {
+    piece.builder == host or not own.is_building(piece.builder, now)
+  }
+}
+
 pub spec fn State.pieces_in(self, venue: Venue) -> [Piece] { @stage_of(venue).heap.pieces }
 
 // A piece is in one place at most: the cart, one yard or one player's hands.
@@ -75,8 +83,6 @@ pub spec fn reuses_no_number(before: State, after: State) -> Bool {
     if after.has_yard(venue) {
       is_now.id > before.latest_sculpture()
         or (before.has_yard(venue) and is_now.id == was.id and is_now.dance == was.dance)
-    } else {
-      not before.has_yard(venue)
     }
   }
 }
@@ -165,12 +171,16 @@ pub spec fn changes_no_other_yard(before: State, after: State, venue: Venue) -> 
   }
 }
 
-// Only its host or a guest changes a hosted yard, and only its host changes who the guests are.
+// Only its host or a guest changes a hosted yard, and only its host closes it or changes who the
+// guests are.
 pub spec fn respects_hosts(before: State, after: State, mover: Name?) -> Bool {
   every host: Name {
     mover == host
       or identical(after.hosted.row(host), before.hosted.row(host))
-      or (mover is some(guest) and before.is_guest(host, guest) and has_same_guests(before, after))
+      or (mover is some(guest)
+        and before.is_guest(host, guest)
+        and after.has_yard(:hosted(host))
+        and has_same_guests(before, after))
   }
 }
 

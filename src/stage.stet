@@ -34,6 +34,14 @@ pub fn Stage.is_building(self, player: Name, now: Moment) -> Bool {
 
 // Returns the players who have a piece in the yard and are still building.
 pub fn Stage.active_builders(self, now: Moment) -> List<Name> {
+  claim every piece in @heap.pieces {
+    if @is_building(piece.builder, now) { result.has(piece.builder) }
+  }
+
+  claim every builder in result {
+    @is_building(builder, now) and any piece in @heap.pieces { piece.builder == builder }
+  }
+
   yard.builders(@heap.pieces).filter(builder => @is_building(builder, now))
 }
 

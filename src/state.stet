@@ -179,6 +179,13 @@ pub fn State.set_stage(edit self, venue: Venue, take current: Stage, now: Moment
 
 // Its pieces and its guests go with it. Its news stays, for the connections that are still there.
 pub fn State.close_yard(edit self, host: Name, now: Moment) {
+  claim succeeds == (old self).lets_close(host, now)
+  claim if fails { identical(self, old self) } else { not @has_yard(:hosted(host)) }
+  claim identical(self, State { ..old self, hosted: @hosted })
+  claim every other: Name {
+    other == host or identical(@hosted.row(other), (old @hosted).row(other))
+  }
+
   own = @hosted.get(host) else fail Refusal.no_yard_to_close
 
   // Not even a host may take the piece of someone who is still building.
