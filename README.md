@@ -73,6 +73,11 @@ server can't read it after that, so keep a copy of the data folder if you may go
   takes you there. If it's open already and empty, that begins a new sculpture. Only you and your
   guests may put, lift or bow there. `invite bo` and `uninvite bo` change your guests, wherever you
   are, and there's room for 50.
+- **Close it.** `close` closes your yard, wherever you are. Its pieces are scrapped and its guests are
+  forgotten, but its places among the best are kept. It's refused while someone else with a piece
+  there is still building, so have them `bow`, or `uninvite` them and wait out their 30 minutes. If
+  you were in it, you go to the common yard. Anyone else stays, and is told that you have no yard
+  until they go elsewhere or you `open` a new one.
 - **Go visiting.** Each connection starts in the common yard, where every player may build. Anyone
   may `visit ann`, and plain `visit` goes back. `yards` lists the common yard, and the twenty hosted
   ones with the latest open, put, lift or bow. What you see and build is in the yard that you're in.
@@ -104,11 +109,14 @@ mostly tell you what other players did in the yard that you're in.
   piece from a yard while you're still building there. A lift brings down nobody else's piece, even
   if they're away, and only pieces with no support fall.
 - **Hosts and guests.** Nobody changes your yard unless they're you or, at that moment, your guest.
-  Only your own `invite` or `uninvite` changes your guests. It adds or removes just the player that it
-  names, and leaves the sculpture and its builders' 30 minutes alone.
-- **Yards are separate.** An `open`, `invite` or `uninvite` changes no yard but your own, and any other
-  move changes none but the one that your connection is in. That `visit` and `open` take you to the
-  right yard, and that you see and hear just that one, are only tested.
+  Only your own `invite`, `uninvite` or `close` changes your guests. The first two add or remove just
+  the player that they name, and leave the sculpture and its builders' 30 minutes alone.
+- **Closing.** Nothing but your own `close` removes your yard. It leaves you with no yard and no
+  guests, uses no sculpture's number, and changes nobody's hands and no preserved performance. What a
+  connection that stays there is told is only tested.
+- **Yards are separate.** An `open`, `close`, `invite` or `uninvite` changes no yard but your own, and
+  any other move changes none but the one that your connection is in. That `visit`, `open` and `close`
+  leave you in the right yard, and that you see and hear just that one, are only tested.
 - **Numbers.** No two yards' sculptures share a number, and a new sculpture gets one that's higher
   than any before it. An `open` brings the dance that you named, and a sweep the one after that yard's
   last.
@@ -123,7 +131,8 @@ mostly tell you what other players did in the yard that you're in.
   there's no way for everyone else's pieces to stand. It refuses a bow there only if the yard is
   empty, and sweeps exactly when nobody else with a piece there is still building. It refuses an
   `open` only if your yard has pieces, and an `invite` or `uninvite` only if you have no yard, there's
-  no such player or they'd be a 51st guest. The server can still refuse a move that comes too fast or
+  no such player or they'd be a 51st guest. It refuses a `close` only if you have no yard, or someone
+  else with a piece there is still building. The server can still refuse a move that comes too fast or
   can't be saved. Which refusal you're told is only tested.
 - **The best.** Each preserved performance is under its own dance, with the score that its shadows
   earn. Whenever a sculpture in any yard earns a place, it gets it, and a preserved performance only
@@ -146,4 +155,4 @@ That an account is never replaced or removed is checked on every change. The res
 reading commands, the text of replies and news, what `yards` lists, the animation, the cart's pace,
 the limits in NOTES.md, players who act at the same time, opening a game from an older server, the
 speed with 10,000 yards, and that each dance has a perfect sculpture. Random games are also compared
-with a plain model, through pauses, sweeps, invitations and full halls.
+with a plain model, through pauses, sweeps, invitations, closes and full halls.
