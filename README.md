@@ -102,9 +102,9 @@ mostly tell you what other players did in the yard that you're in.
   three. A pick brings the next piece exactly when it would leave fewer. That the kinds are random is
   only tested.
 - **Shape.** A piece goes into the yard cube for cube as it was held, and is lifted out just as it
-  went in. A lowered piece passes through nothing, and goes as far down as it can. A piece turns by
-  as many quarters as you ask, and each is rigid and never mirrors it. Which way a quarter goes, and
-  that it's a right angle, are only tested.
+  went in. A lowered piece passes through nothing, and goes as far down as it can. Turning a piece
+  never bends or mirrors it, and makes as many turns as you ask. That each is a quarter turn, in the
+  right direction, is only tested.
 - **Other people's work.** Nothing but your own move takes or changes what you hold, or takes your
   piece from a yard while you're still building there. A lift brings down nobody else's piece, even
   if they're away, and only pieces with no support fall.
@@ -120,39 +120,43 @@ mostly tell you what other players did in the yard that you're in.
 - **Numbers.** No two yards' sculptures share a number, and a new sculpture gets one that's higher
   than any before it. An `open` brings the dance that you named, and a sweep the one after that yard's
   last.
-- **Builders who leave.** Half an hour after any put, lift or bow in a yard, everyone who hasn't moved
-  there since is away there, even if the clock was set back before it. Nobody else's move makes you a
-  builder again.
-- **Fair moves are accepted.** The game refuses a pick only if your hands are full or you name a
-  piece that isn't in the cart, and a plain `pick` gets the lowest number there. It refuses a turn
-  or a toss only if your hands are empty. In a yard where you may build, it refuses a put only if you
-  hold nothing, or the piece would stick out, overlap or float. It refuses a lift there only if your
-  hands are full, there's no such piece, its builder is someone else who is still building, or
-  there's no way for everyone else's pieces to stand. It refuses a bow there only if the yard is
-  empty, and sweeps exactly when nobody else with a piece there is still building. It refuses an
-  `open` only if your yard has pieces, and an `invite` or `uninvite` only if you have no yard, there's
-  no such player or they'd be a 51st guest. It refuses a `close` only if you have no yard, or someone
-  else with a piece there is still building. The server can still refuse a move that comes too fast or
-  can't be saved. Which refusal you're told is only tested.
+- **Builders who leave.** Half an hour after a put, lift or bow is accepted in a yard, everyone who
+  hasn't built there since counts as away. That holds even if the clock was set back before that move,
+  but a refused move doesn't start the half hour. Nobody else's move makes you a builder again.
+- **Fair moves are accepted.** The game refuses a move only for the reasons below. The server also
+  refuses one if you aren't signed in, or it comes too fast or can't be saved. Which refusal you're
+  told is only tested.
+  - `pick`: your hands are full, or you name a piece that isn't in the cart. A plain `pick` gets the
+    lowest number there.
+  - `turn`, `tip`, `roll` and `toss`: your hands are empty.
+  - `put`: you may not build there, you hold nothing, or the piece would stick out, overlap or float.
+  - `lift`: you may not build there, your hands are full, there's no such piece, it belongs to someone
+    else who is still building, or someone else's piece would fall.
+  - `bow`: you may not build there, or the yard is empty. A bow sweeps the yard exactly when nobody
+    else with a piece there is still building.
+  - `open`: your yard has pieces.
+  - `invite` and `uninvite`: you have no yard, there's no such player, or they'd be a 51st guest.
+  - `close`: you have no yard, or someone else with a piece there is still building.
 - **The best.** Each preserved performance is under its own dance, with the score that its shadows
   earn. Whenever a sculpture in any yard earns a place, it gets it, and a preserved performance only
   gives way to a higher score. Its date, and the order of a tie, are only tested.
-- **Names.** A move is made in the name that its connection signed in with, and only if that
-  connection created the name's account or passed its password check. That check says yes only when
-  the account library does. Nothing else asks the saved game for a password's hash, and the check
-  answers just yes, no or busy. That it accepts only the right password is only tested.
+- **Names.** A move is made in the name that your connection signed in with. To sign in, it has to
+  have created that account or passed its password check. Only that check looks up a password's hash,
+  and it answers just yes, no or busy. That it accepts only the right password is only tested.
 - **Passwords.** Only a sign-up adds an account, and none succeeds if its password is its name,
   ignoring case.
 - **Saving.** A move only succeeds if the store has reported it saved. That it then survives a crash
   or a power failure is only tested.
 
+The proofs of what a move does, and when it's refused, start once the game has been handed the move.
+That the server hands over each move just as you typed it is only tested.
+
 The rules about the whole saved game are in src/promises.stet. They're proved of a new game and of
 every change to it, and aren't checked again when a game is loaded. The proofs trust the store to
-keep its rows, and to discard the edits of a move that's refused. They cover calls that return, so
-they don't rule out a panic.
+keep its rows, and to discard the edits of a move that's refused. They don't rule out a panic.
 
 That an account is never replaced or removed is checked on every change. The rest is only tested:
-reading commands, the text of replies and news, what `yards` lists, the animation, the cart's pace,
-the limits in NOTES.md, players who act at the same time, opening a game from an older server, the
-speed with 10,000 yards, and that each dance has a perfect sculpture. Random games are also compared
-with a plain model, through pauses, sweeps, invitations, closes and full halls.
+reading commands, the text of replies and news, what `yards`, `best` and `replay` show, the animation,
+the cart's pace, the limits in NOTES.md, players who act at the same time, opening a game from an
+older server, the speed with 10,000 yards, and that each dance has a perfect sculpture. Random games
+are also compared with a plain model, through pauses, sweeps, invitations, closes and full halls.
