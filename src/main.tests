@@ -1639,6 +1639,39 @@ test "a player may pick 20 times at once, and then once in four seconds" {
   })
 }
 
+const weak_password = "no a password needs 8 characters or more, and mustn't be a common one"
+const too_many_sign_ups = "no too many sign-ups from this address, so wait up to an hour"
+
+test "a class at one address all get in, though each tries a short and a common password first" {
+  with_server(() => {
+    for i in 1..=30 {
+      kid = "kid{i}"
+      connect(kid)
+      for weak in ["cat", "password"] { expect ask(kid, "signup {kid} {weak}") == weak_password }
+      expect ask(kid, "signup {kid} rusty-kettle") == "ok welcome, {kid}"
+    }
+  })
+}
+
+test "short passwords leave an address all 60 sign-ups, and the limit says how long to wait" {
+  with_server(() => {
+    connect("new")
+    for _ in 0..100 { expect ask("new", "signup zed x") == weak_password }
+    for i in 1..=60 {
+      expect ask("new", "signup p{i} p{i}-password") == "ok welcome, p{i}"
+    }
+
+    for password in ["rusty-kettle", "x"] {
+      expect ask("new", "signup cy {password}") == too_many_sign_ups
+    }
+
+    log_in("p1", "p1")
+    wait(61m)
+    connect("late")
+    expect ask("late", "signup cy rusty-kettle") == "ok welcome, cy"
+  })
+}
+
 test "an address may try 60 sign-ups an hour, and its players can still log in" {
   with_server(() => {
     since = checkpoint()
