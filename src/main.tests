@@ -1703,6 +1703,61 @@ test "a sign-up whose password is its name counts as a try, and the limit is tol
   })
 }
 
+type Try = proper | short | common | own_name | taken_name | bad_name
+type Repeats = Int where 1 <= it <= 40
+type Tries = List<(Try, Repeats)> where it.size <= 4
+
+test "whatever an address tries, just its proper sign-ups and its names as passwords count" (
+  tries: Tries,
+) {
+  with_server(() => {
+    join("ann")
+    var counted = 1, nth = 0
+
+    // The last run finds out how many are left.
+    for (kind, repeats) in tries + [(Try.proper, 40), (Try.proper, 20)] {
+      var lines = "", expected = ""
+      for _ in 0..repeats {
+        nth += 1
+        name = "newcomer{nth}"
+        (words, reply) = match kind {
+          :proper => ("{name} rusty-kettle", "ok welcome, {name}")
+          :short => ("{name} cat", "{weak_password}")
+          :common => ("{name} password", "{weak_password}")
+          :own_name => ("{name} {name}", "{own_name}")
+          :taken_name => ("ann cat", "no that name is taken")
+          :bad_name => ("9lives cat", "no {Refusal.bad_name.message()}")
+        }
+
+        is_shut_out = counted == 60 and kind is not (:taken_name | :bad_name)
+        if not is_shut_out and kind is :proper | :own_name { counted += 1 }
+        lines.add("signup {words}\n")
+        expected.add(if is_shut_out { "{too_many_sign_ups}\n" } else { "{reply}\n" })
+      }
+
+      expect write_bytes("ann", lines, 1s).bytes().utf8_lossy() == expected
+    }
+  })
+}
+
+test "of several who try for an address's last two sign-ups at once, two with good passwords get in" {
+  with_server(() => {
+    connect("early")
+    _ = write_bytes("early", "signup margarethe margarethe\n".repeat(58), 1s)
+    passwords = ["cat", "rusty-kettle", "password", "rusty-kettle", "rusty-kettle"]
+    for i in 0..5 { connect("new-{i}") }
+    replies = simulate(only: [], () => {
+      tasks.map_index(5, i => ask("new-{i}", "signup p{i} {passwords[i]}"))
+    })
+
+    expect replies.count(reply => reply.starts_with("ok welcome")) == 2
+    for i, reply in replies {
+      expect reply == too_many_sign_ups
+        or reply == if passwords[i] == "rusty-kettle" { "ok welcome, p{i}" } else { weak_password }
+    }
+  })
+}
+
 test "an hour of silence closes a connection, even if it hears news meanwhile" {
   with_server(() => {
     join("ann")

@@ -20,6 +20,11 @@ pub fn sign_up(source: u64, name: Name, password: Str) {
   // Everyone can see a name, so no account is saved that its own name would open.
   claim if saved_state.Database.change returned _ { unicode.fold_simple(password) != name }
 
+  // Each new account uses up one of its address's sign-ups, and a short or common password none.
+  claim before state.change(_) { rate.spend(sign_ups, "{source}", 1) returned true }
+  claim rate.spend.calls.size <= 1
+  claim if fails Refusal.weak_password { rate.spend never called }
+
   // This saves a hash. The change checks again.
   if database.state().has_account(name) { fail Refusal.name_taken }
   if not rate.spend(sign_ups, "{source}", 1) { fail Refusal.too_fast }
