@@ -6,6 +6,10 @@ Should a host be able to close their yard while someone else is still building i
 a piece from a builder who is still building, and the ticket doesn't name them. So they're kept, and
 that one `close` is refused. To allow it, both rules would need an exception.
 
+Should an address's sign-ups still count after a restart? Rule 17 makes no exception, but like the
+other limits they're counted in memory, so a restart gives each address another 60. To keep them, the
+saved game would have to hold players' addresses.
+
 ## Rules that must always hold
 These hold in the common yard and in every hosted one.
 
@@ -28,6 +32,8 @@ These hold in the common yard and in every hosted one.
 14. No two sculptures ever share a number.
 15. Nobody but me can close my yard.
 16. Closing a yard changes no other yard, nobody's hands, and nothing that `best` or `replay` shows.
+17. A short or common password never uses up a sign-up, and no address gets more than 60 new accounts
+    in an hour.
 
 ## Other rules
 - A piece may be lifted by its builder, or once that builder is away, by anyone who may build in its
@@ -85,7 +91,9 @@ These hold in the common yard and in every hosted one.
 - After five wrong passwords for a name, an address has to wait between tries at it. Meanwhile even
   the right password is told that the server is busy.
 - There's room for 100,000 players, and an address may try 60 sign-ups an hour, not counting those
-  whose name is taken or isn't allowed. One whose password is refused counts.
+  whose name is taken or isn't allowed, or whose password is short or common. One whose password is
+  its name counts. An address with none left is told so after any refusal of the name, and ahead of
+  any of the password.
 - A player may make 120 moves in any minute, and 15 picks a minute after a burst of 20. Moves that
   the game refuses count too. An address has no such limit, since a class may share one.
 - A connection is told of the opens, closes, puts, lifts and bows in the yard that it's in, from when

@@ -145,6 +145,9 @@ mostly tell you what other players did in the yard that you're in.
   and it answers just yes, no or busy. That it accepts only the right password is only tested.
 - **Passwords.** Only a sign-up adds an account, and none succeeds if its password is its name,
   ignoring case.
+- **Sign-ups.** Each new account uses up exactly one of its address's sign-ups, and a password that's
+  found to be short or common uses up none. Finding that, and holding an address to 60 an hour, are
+  only tested.
 - **Saving.** A move only succeeds if the store has reported it saved. That it then survives a crash
   or a power failure is only tested.
 

@@ -1678,17 +1678,17 @@ test "an address may try 60 sign-ups an hour, and its players can still log in" 
     join("ann")
     connect("new")
     for _ in 0..58 {
-      expect ask("new", "signup bo short").starts_with("no a password needs")
+      expect ask("new", "signup margarethe margarethe") == own_name
     }
 
     join("bo")
 
     connect("late")
-    expect ask("late", "signup cy cy-password") == too_fast
+    expect ask("late", "signup cy cy-password") == too_many_sign_ups
     log_in("ann-again", "ann")
 
     wait_until(since, 59m)
-    expect ask("late", "signup cy cy-password") == too_fast
+    expect ask("late", "signup cy cy-password") == too_many_sign_ups
     wait(2m)
     expect ask("late", "signup cy cy-password") == "ok welcome, cy"
   })
@@ -1697,9 +1697,11 @@ test "an address may try 60 sign-ups an hour, and its players can still log in" 
 test "a sign-up whose password is its name counts as a try, and the limit is told first" {
   with_server(() => {
     connect("new")
-    for _ in 0..59 { _ = ask("new", "signup bo short") }
-    expect ask("new", "signup margarethe margarethe") == own_name
-    expect ask("new", "signup margarethe margarethe") == too_fast
+    for _ in 0..60 {
+      expect ask("new", "signup margarethe margarethe") == own_name
+    }
+
+    expect ask("new", "signup margarethe margarethe") == too_many_sign_ups
   })
 }
 

@@ -8,6 +8,7 @@ pub type Refusal =
   | weak_password
   | password_is_name
   | too_many_players
+  | too_many_sign_ups
   | too_fast
   | busy
   | outside
@@ -42,6 +43,7 @@ pub fn Refusal.message(self) -> Text {
     :weak_password => "a password needs 8 characters or more, and mustn't be a common one"
     :password_is_name => "a password mustn't be your name"
     :too_many_players => "there's no room for more players"
+    :too_many_sign_ups => "too many sign-ups from this address, so wait up to an hour"
     :too_fast => "that's too many in a short time, so wait a little"
     :busy => "the server is busy, so try again soon"
     :outside => "it would stick out of the yard"
