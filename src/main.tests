@@ -4,7 +4,7 @@ import tasks
 import server/rules
 import server/store
 import server/scenarios {
-  Checkpoint, checkpoint, close, move_clock, count_writes_containing, power_loss, run_command,
+  Checkpoint, checkpoint, close, kill, move_clock, count_writes_containing, power_loss, run_command,
   send_sigterm, set_disk_fault, start, wait, write_bytes, write_bytes_until,
 }
 import ./cart { Cart }
@@ -810,6 +810,53 @@ test "a sculpture is preserved at its best, through a wrecking, a sweep and a po
       "ok The Dustbin Disco, 23 points: sculpture 1, 2027-03-01, by ann, bo\n"
     )
     expect ask("visitor", "replay 2") == "no sculpture 2 isn't among the best"
+  })
+}
+
+// Expects sculpture 1 to lead `best` with that score and those names, and `replay` to agree.
+fn expect_credits(client: Str, score: Int, names: Str) {
+  credits = "sculpture 1, 2027-03-01, by {names}"
+  expect send(client, "best").lines().any(line => line.trim() == "{score}  {credits}")
+  expect ask(client, "replay 1") == "ok The Dustbin Disco, {score} points: {credits}"
+}
+
+test "a builder stays among the best when someone else lifts their piece and improves on it" {
+  with_server(() => {
+    for name in ["eve", "ann"] { join(name) }
+    make_moves("eve", ["pick 1", "put e5"])
+    make_moves("ann", ["pick 3", "put g5", "bow"])
+    expect_credits("eve", 8, "eve, ann")
+
+    make_moves("eve", ["lift 3", "put g5", "pick 4", "put c5"])
+    expect_credits("eve", 19, "eve, ann")
+    expect send("eve", "why g 1").contains("eve's drainpipe 3")
+
+    kill()
+    start([])
+    log_in("eve-again", "eve")
+    make_moves("eve-again", ["lift 1"])
+    expect_credits("eve-again", 23, "eve, ann")
+  })
+}
+
+test "a builder who takes back their piece keeps their place in the names, and newcomers follow" {
+  with_server(() => {
+    for name in ["eve", "ann", "bo"] { join(name) }
+    build("eve", 1, "c5")
+    build("ann", 3, "g5")
+    make_moves("eve", ["lift 1"])
+    build("bo", 4, "c5")
+    expect_credits("bo", 23, "eve, ann, bo")
+  })
+}
+
+test "a builder isn't named for a piece that was never there when the best score rose" {
+  with_server(() => {
+    for name in ["eve", "ann", "bo"] { join(name) }
+    build("ann", 3, "g5")
+    make_moves("eve", ["pick 1", "put e5", "lift 1"])
+    build("bo", 4, "c5")
+    expect_credits("bo", 23, "ann, bo")
   })
 }
 
