@@ -1,5 +1,6 @@
 // The best performances of one dance.
 import server/store
+import ./players { Name }
 import ./stage { SculptureId }
 import ./yard { Yard }
 
@@ -7,6 +8,8 @@ const places = 10
 
 // A sculpture as it stood at its best.
 pub data Performance { sculpture: SculptureId, score: Int, at: Moment, heap: Yard }
+
+pub fn Performance.builders(self) -> List<Name> { yard.builders(@heap.pieces) }
 
 pub type Hall { pub readonly best: List<Performance> = [] }
   claim @best.size <= 10
@@ -36,6 +39,17 @@ pub spec fn only_improves(was: [Performance], is_now: [Performance]) -> Bool {
     is_now.has(kept)
       or (does_justice(is_now, kept.sculpture, kept.score)
         and any better in is_now { better.score > kept.score and not was.has(better) })
+  }
+}
+
+// Whether each sculpture that has kept its place still names all that it did, first and in order.
+pub spec fn drops_no_name(was: [Performance], is_now: [Performance]) -> Bool {
+  every kept in was {
+    every later in is_now {
+      if later.sculpture == kept.sculpture {
+        later.builders().first_items(kept.builders().size) == kept.builders()
+      }
+    }
   }
 }
 

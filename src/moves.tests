@@ -34,7 +34,15 @@ type Step =
 type Steps = List<Step> where it.size <= 30
 
 // A sculpture's best moment so far, which came at the game's `step`th step.
-data Peak { dance: Dance, step: Int, sculpture: Int, score: Int, at: Moment, pieces: List<Piece> }
+data Peak {
+  dance: Dance,
+  step: Int,
+  sculpture: Int,
+  score: Int,
+  at: Moment,
+  pieces: List<Piece>,
+  names: List<Text>,
+}
 
 // What the model remembers of one yard. `nth` is its dance's place in the program.
 data Lot { sculpture: Int, nth: Int, building_until: Map<Text, Moment> = Map() }
@@ -209,13 +217,20 @@ fn Trial.check_look(self) -> Int {
 }
 
 // Each dance's hall has the ten highest peaks of its sculptures, and the earlier ones of a tie.
+fn Trial.listed(self, dance: Dance) -> List<Peak> {
+  peaks = @peaks.values().filter(peak => peak.dance == dance)
+  peaks.sorted_by(peak => (-peak.score, peak.step)).first_items(10)
+}
+
 fn Trial.check_halls(self) {
   for dance in Dance.all {
-    peaks = @peaks.values().filter(peak => peak.dance == dance)
-    best = peaks.sorted_by(peak => (-peak.score, peak.step)).first_items(10)
+    best = @listed(dance)
     expect @game.hall_of(dance).best
         .map(kept => (Int(kept.sculpture), kept.score, kept.at, kept.heap.pieces))
       == best.map(peak => (peak.sculpture, peak.score, peak.at, peak.pieces))
+    for i, kept in @game.hall_of(dance).best {
+      expect views.credits(kept).ends_with(", by {best[i].names.join(", ")}")
+    }
   }
 }
 
@@ -360,7 +375,11 @@ fn Trial.check_step(edit self, step: Step) {
   sculpture = @lot().sculpture
   if score > (@peaks.get(sculpture)?.score else 0) {
     dance = program[@lot().nth].0
-    @peaks[sculpture] = Peak { dance, step: @step, sculpture, score, at: @now, pieces: @pieces() }
+    var names: List<Text> =
+      @listed(dance).first_where(peak => peak.sculpture == sculpture)?.names else []
+    pieces = @pieces()
+    for piece in pieces { names.push_unique(piece.builder) }
+    @peaks[sculpture] = Peak { dance, step: @step, sculpture, score, at: @now, pieces, names }
   }
 
   @check_halls()

@@ -123,10 +123,12 @@ pub spec fn State.has_judged_every_stage(self) -> Bool {
   }
 }
 
-// A preserved performance only gives way to a better one, and a new one is a sculpture on stage.
+// A preserved performance only gives way to a better one, no name leaves a sculpture that keeps its
+// place, and a new performance is a sculpture on stage.
 pub spec fn keeps_the_best(before: State, after: State) -> Bool {
   every dance: Dance {
     hall.only_improves(before.best_of(dance), after.best_of(dance))
+      and hall.drops_no_name(before.best_of(dance), after.best_of(dance))
       and every kept in after.best_of(dance) {
         before.best_of(dance).has(kept) or any venue: Venue {
           after.has_yard(venue)

@@ -239,6 +239,7 @@ fn State.preserve_if_best(edit self, current: Stage, now: Moment) {
   claim @has_judged(current)
   claim every dance: Dance {
     hall.only_improves((old self).best_of(dance), @best_of(dance))
+      and hall.drops_no_name((old self).best_of(dance), @best_of(dance))
   }
 
   claim every other: Stage {

@@ -126,6 +126,6 @@ fn best(game: State) -> Text {
 }
 
 pub fn credits(performance: Performance) -> Text {
-  builders = yard.builders(performance.heap.pieces).join(", ")
+  builders = performance.builders().join(", ")
   "sculpture {performance.sculpture}, {time.date(performance.at)}, by {builders}"
 }

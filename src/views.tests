@@ -98,6 +98,25 @@ test "a cell is harmless if its three squares are dark already" {
   expect row.words().list()[5] == "o"  // This is e5.
 }
 
+fn one_piece(sculpture: Int, builder: Name, cells: Str) -> Stage {
+  var built = stage.begin(sculpture, :disco)
+  built.put(Piece { id: sculpture, kind: :tin, builder, cells: cells_at(cells) }, Moment.epoch())
+  built
+}
+
+test "a sculpture's names start afresh only if it lost its place, and never come from a rival" {
+  (rivals, names) = each((9, "ann, bo"), (10, "bo"))
+  var game = game_with(one_piece(1, "ann", "g5 1"))
+  for i in 1..=rivals {
+    game.set_stage(:hosted("p{i}"), one_piece(i + 1, "cy", "g5 1, g5 2"), Moment.epoch())
+  }
+
+  game.set_stage(:common, one_piece(1, "bo", "g5 1, g5 2, g5 3"), Moment.epoch())
+  lines = show(game, none, :common, :best).lines()
+  expect lines[1] == "    9  sculpture 1, 1970-01-01, by {names}"
+  expect lines[2..=10].all(line => line.ends_with(", by cy"))
+}
+
 test "yards lists the common one and the latest twenty, and counts them all" {
   var game = State.new()
   for i in 1..=1_000 {
