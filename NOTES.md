@@ -34,6 +34,7 @@ These hold in the common yard and in every hosted one.
 16. Closing a yard changes no other yard, nobody's hands, and nothing that `best` or `replay` shows.
 17. A short or common password never uses up a sign-up, and no address gets more than 60 new accounts
     in an hour.
+18. While a sculpture keeps its place among the best, nobody's name leaves its entry.
 
 ## Other rules
 - A piece may be lifted by its builder, or once that builder is away, by anyone who may build in its
@@ -78,6 +79,8 @@ These hold in the common yard and in every hosted one.
   If that can't be saved, the server exits with an error.
 - A sculpture has one place at most among the best, and needs a score above 0. A tie goes to
   whichever reached that score first, in any yard.
+- An entry's names only change when its score rises. Those that are added come last, in the order of
+  their first pieces in the yard. A sculpture that lost its place, and earns another, starts afresh.
 - An empty yard can't be bowed for.
 - If the server's clock is set back to before a builder's last move, their 30 minutes run from the
   next time that anyone puts, lifts or bows in that yard.

@@ -68,7 +68,8 @@ server can't read it after that, so keep a copy of the data folder if you may go
   nobody with a piece in it is still building. The 30 minutes go by the server's clock, so when
   that jumps forward, even to correct it, builders may count as away early.
 - **Be remembered.** Each sculpture's best moment is recorded as it's built. `best` lists the top ten
-  for each dance, and `replay` plays one. All yards compete for the same places.
+  for each dance, and `replay` plays one. All yards compete for the same places. An entry names
+  everyone who had a piece in the sculpture at any time that its listed score rose.
 - **Host a yard.** `open disco`, `open ballet` or `open sand` opens your one yard with that dance, and
   takes you there. If it's open already and empty, that begins a new sculpture. Only you and your
   guests may put, lift or bow there. `invite bo` and `uninvite bo` change your guests, wherever you
@@ -139,7 +140,8 @@ mostly tell you what other players did in the yard that you're in.
   - `close`: you have no yard, or someone else with a piece there is still building.
 - **The best.** Each preserved performance is under its own dance, with the score that its shadows
   earn. Whenever a sculpture in any yard earns a place, it gets it, and a preserved performance only
-  gives way to a higher score. Its date, and the order of a tie, are only tested.
+  gives way to a higher score. While a sculpture keeps its place, no name leaves its entry, and they
+  stay in order. Who is added, its date, and the order of a tie are only tested.
 - **Names.** A move is made in the name that your connection signed in with. To sign in, it has to
   have created that account or passed its password check. Only that check looks up a password's hash,
   and it answers just yes, no or busy. That it accepts only the right password is only tested.

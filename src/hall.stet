@@ -6,10 +6,28 @@ import ./yard { Yard }
 
 const places = 10
 
-// A sculpture as it stood at its best.
-pub data Performance { sculpture: SculptureId, score: Int, at: Moment, heap: Yard }
+// A sculpture as it stood at its best. Its `builders` may include some whose pieces had gone by
+// then.
+pub data Performance {
+  sculpture: SculptureId,
+  score: Int,
+  at: Moment,
+  heap: Yard,
+  builders: List<Name>,
+}
 
-pub fn Performance.builders(self) -> List<Name> { yard.builders(@heap.pieces) }
+pub Performance is store.Row {
+  version = 2
+  fn upgrade(take old: PerformanceV1) -> Performance {
+    builders = yard.builders(old.heap.pieces)
+    Performance { sculpture: old.sculpture, score: old.score, at: old.at, heap: old.heap, builders }
+  }
+}
+
+// This was listed by the builders of its pieces.
+data PerformanceV1 { sculpture: SculptureId, score: Int, at: Moment, heap: Yard }
+
+pub PerformanceV1 is store.Row
 
 pub type Hall { pub readonly best: List<Performance> = [] }
   claim @best.size <= 10
@@ -47,10 +65,21 @@ pub spec fn drops_no_name(was: [Performance], is_now: [Performance]) -> Bool {
   every kept in was {
     every later in is_now {
       if later.sculpture == kept.sculpture {
-        later.builders().first_items(kept.builders().size) == kept.builders()
+        later.builders.first_items(kept.builders.size) == kept.builders
       }
     }
   }
+}
+
+// Returns whom to name for a sculpture that now stands as `heap`: all that its entry names, if it
+// has one, and then any others with a piece in it.
+pub fn Hall.builders_for(self, sculpture: SculptureId, heap: Yard) -> List<Name> {
+  claim every kept in @best {
+    if kept.sculpture == sculpture { result.first_items(kept.builders.size) == kept.builders }
+  }
+
+  named: List<Name> = @best.first_where(kept => kept.sculpture == sculpture)?.builders else []
+  named + yard.builders(heap.pieces).filter(builder => not named.has(builder))
 }
 
 // Preserves the performance if it earns a place, and returns whether it did. In a tie, the earlier

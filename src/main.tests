@@ -10,7 +10,6 @@ import server/scenarios {
 import ./cart { Cart }
 import ./dances { Dance }
 import ./grid { Spot }
-import ./hall { Hall, Performance }
 import ./junk { Junk }
 import ./moves
 import ./players { Account, Name }
@@ -1542,6 +1541,8 @@ test "whatever fails, a confirmed close is kept, and its sculpture's number isn'
 // These types are its layout, so they mustn't follow the program's.
 
 data OldStage { id: Int, dance: Dance, heap: Yard, last_moves: Map<Name, Moment> }
+data OldPerformance { sculpture: Int, score: Int, at: Moment, heap: Yard }
+data OldHall { best: List<OldPerformance> }
 data OldNotice { actor: Name, deed: Text }
 
 type OldNews { notices: store.Table<Int, OldNotice> = store.Table() }
@@ -1554,7 +1555,7 @@ type OldState {
   cart: Cart = Cart(),
   stage: OldStage = OldStage { id: 1, dance: :disco, heap: Yard(), last_moves: Map() },
   news: OldNews = OldNews {},
-  halls: store.Table<Text, Hall> = store.Table(),
+  halls: store.Table<Text, OldHall> = store.Table(),
 }
 
 OldState is store.Tables
@@ -1578,11 +1579,13 @@ fn save_one_yard_game() {
 
       game.hands.put("cy", game.cart.hand_out(2))
 
-      var heap = Yard(), best = Hall()
+      var heap = Yard()
       heap.place(heap.position(game.cart.hand_out(1), "ann", Spot { x: 0, y: 0 }, none))
       game.stage = OldStage { id: 5, dance: :ballet, heap, last_moves: Map.of_pairs([("ann", at)]) }
-      _ = best.offer(Performance { sculpture: 5, score: 6, at, heap })
-      game.halls.put("ballet", best)
+      game.halls.put("ballet", OldHall {
+        best: [OldPerformance { sculpture: 5, score: 6, at, heap }],
+      })
+
       for i in 21..=120 {
         game.news.notices.put(i, OldNotice { actor: "ann", deed: "did {i}" })
       }
@@ -1604,6 +1607,18 @@ test "a game from when there was one yard opens with nothing lost, and its numbe
     expect ask("ann", "look") == "ok sculpture 7, The Scrapyard Sand Dance: 0 of 122 points"
     expect listen("cy")
       == "* ann bowed, and the curtain fell on sculpture 5. Next is The Scrapyard Sand Dance\n"
+  })
+}
+
+test "an entry that was saved without its names keeps them, even as its sculpture improves" {
+  after_old_version(save_one_yard_game, () => {
+    start_server()
+    log_in("cy", "cy")
+    expect ask("cy", "replay 5") == "ok Swan Landfill, 6 points: sculpture 5, 2027-03-01, by ann"
+
+    move_clock(30m)
+    make_moves("cy", ["toss", "lift 1", "toss", "pick 3", "put e5"])
+    expect ask("cy", "replay 5").ends_with(" points: sculpture 5, 2027-03-01, by ann, cy")
   })
 }
 

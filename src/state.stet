@@ -261,7 +261,7 @@ fn State.preserve_if_best(edit self, current: Stage, now: Moment) {
   if score <= 0 { return }  // An empty yard does as well.
 
   var updated = @hall_of(current.dance)
-  if updated.offer(Performance { sculpture: current.id, score, at: now, heap: current.heap }) {
-    @halls.put(current.dance.name, updated)
-  }
+  builders = updated.builders_for(current.id, current.heap)
+  new = Performance { sculpture: current.id, score, at: now, heap: current.heap, builders }
+  if updated.offer(new) { @halls.put(current.dance.name, updated) }
 }

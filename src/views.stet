@@ -126,6 +126,6 @@ fn best(game: State) -> Text {
 }
 
 pub fn credits(performance: Performance) -> Text {
-  builders = performance.builders().join(", ")
+  builders = performance.builders.join(", ")
   "sculpture {performance.sculpture}, {time.date(performance.at)}, by {builders}"
 }
