@@ -5,7 +5,7 @@ import server/rules
 import server/store
 import server/scenarios {
   Checkpoint, checkpoint, close, kill, move_clock, count_writes_containing, power_loss, run_command,
-  send_sigterm, set_disk_fault, start, wait, write_bytes, write_bytes_until,
+  send_sigterm, set_disk_fault, start, stored_rows, wait, write_bytes, write_bytes_until,
 }
 import ./cart { Cart }
 import ./dances { Dance }
@@ -1534,6 +1534,51 @@ test "whatever fails, a confirmed close is kept, and its sculpture's number isn'
 
     join("bo")
     expect ask("bo", "open sand").starts_with("ok bo's yard, sculpture 3, ")
+  })
+}
+
+// Counts the saved rows that are kept under that player's name, in any table.
+fn rows_of(name: Str) -> Int { stored_rows().count(row => row.key.contains(name)) }
+
+// Returns `rows_of` a player who has just opened a yard and closed it.
+fn rows_of_a_brief_host() -> Int {
+  join("brief")
+  make_moves("brief", ["open disco", "close"])
+  rows_of("brief")
+}
+
+test "five minutes after its close, a busy yard takes no more room than one that was never used" {
+  with_server(() => {
+    allowed = rows_of_a_brief_host()
+    join("ann")
+    for _ in 0..100 { make_moves("ann", ["open disco"]) }
+    make_moves("ann", ["close"])
+    expect rows_of("ann") > 100
+
+    wait(5m)
+    expect rows_of("ann") <= allowed
+  })
+}
+
+test "a visitor who was watching a dance hears of the close, and much later of the next yard" {
+  with_server(() => {
+    join("ann")
+    make_moves("ann", ["open disco"])
+    connect("visitor")
+    make_moves("visitor", ["visit ann"])
+    _ = write_bytes("visitor", "dance\n", 1s)
+    make_moves("ann", ["pick 3", "put g5", "close"])
+    wait(6s)
+    expect listen("visitor").ends_with("""
+      ok ann's yard, sculpture 2, The Dustbin Disco: 0 of 123 points
+      * ann put drainpipe 3 at g5 1: +12, 12 of 123 points
+      * ann closed the yard
+
+      """)
+
+    wait(10m)
+    make_moves("ann", ["open ballet"])
+    expect listen("visitor") == "* ann began sculpture 3, Swan Landfill\n"
   })
 }
 
