@@ -1582,6 +1582,107 @@ test "a visitor who was watching a dance hears of the close, and much later of t
   })
 }
 
+type Opens = Int where 1 <= it <= 12
+type Seconds = Int where 1 <= it <= 310
+type Happening = opens(Opens) | close | pause(Seconds) | crash | clock_set_back
+type Happenings = List<Happening> where it.size <= 8
+
+test "whatever follows a close, its room is given back in five minutes, and a visitor hears it all" (
+  happenings: Happenings,
+) {
+  with_server(() => {
+    allowed = rows_of_a_brief_host()
+    join("ann")
+    make_moves("ann", ["open disco", "open disco", "open disco"])
+    connect("visitor")
+    make_moves("visitor", ["visit ann"])
+
+    // For each close, how many moves had been made by then, and how long ago it was.
+    var closes = List<(Int, Duration)>(), made = 3, sculpture = 5, is_open = true, can_hear = true
+    for happening in [Happening.close] + happenings + [Happening.pause(300)] {
+      var news = ""
+      match happening {
+        :opens(count) => for _ in 0..count {
+          make_moves("ann", ["open ballet"])
+          made += 1
+          sculpture += 1
+          is_open = true
+          news.add("* ann began sculpture {sculpture}, Swan Landfill\n")
+        }
+        :close => if is_open {
+          make_moves("ann", ["close"])
+          made += 1
+          is_open = false
+          closes.push((made, 0s))
+          news.add("* ann closed the yard\n")
+        }
+        :pause(seconds) => {
+          wait(1s * seconds)
+          for edit earlier in closes { earlier.1 = earlier.1 + 1s * seconds }
+        }
+        :crash => {
+          kill()
+          start([])
+          close("ann")
+          log_in("ann", "ann")
+          can_hear = false
+          for edit earlier in closes { earlier.1 = 0s }
+        }
+        :clock_set_back => move_clock(-24h)
+      }
+
+      if can_hear { expect listen("visitor") == news }
+      if closes.last_where(((_, age)) => age >= 5m) is some((made_by_then, _)) {
+        expect rows_of("ann") <= allowed + made - made_by_then + if is_open { 1 } else { 0 }
+      }
+    }
+  })
+}
+
+test "a visitor who takes nearly a minute to read on misses nothing of a closed yard" {
+  delay = each(0s, 20s, 40s, 55s)
+  with_server(() => {
+    join("ann")
+    make_moves("ann", ["open disco"])
+    connect("visitor")
+    make_moves("visitor", ["visit ann"])
+    wait(delay)
+    _ = write_bytes("visitor", "help\n".repeat(200), 0s)
+    make_moves("ann", ["open ballet", "close"])
+    wait(58s)
+    expect listen("visitor").lines().filter(line => line.starts_with("* "))
+      == ["* ann began sculpture 3, Swan Landfill", "* ann closed the yard"]
+  })
+}
+
+// Every host has closed a yard, and host1 has opened another.
+fn save_closed_yards() {
+  now = Clock.now()
+  save_game(game => {
+    for i in 1..=250 {
+      for move in [protocol.Move.open(:sand), :open(:sand), :open(:sand), :close] {
+        _ = moves.play(edit game, "host{i}", :common, move, now, :tin)
+      }
+    }
+
+    _ = moves.play(edit game, "host1", :common, :open(:disco), now, :tin)
+  })
+}
+
+test "a saved game's closed yards give back their room, even if the disk is full at first" {
+  after_old_version(save_closed_yards, () => {
+    start_server()
+    set_disk_fault(:full)
+    wait(90s)
+    set_disk_fault(:ok)
+    wait(210s)
+    expect rows_of("host") <= 250 * 2
+
+    connect("visitor")
+    expect ask("visitor", "visit host1").starts_with("ok host1's yard, sculpture 752, ")
+  })
+}
+
 // ## A game from when there was one yard
 // These types are its layout, so they mustn't follow the program's.
 
