@@ -103,4 +103,7 @@ These hold in the common yard and in every hosted one.
   it arrived, in the order that they were made. Any that it's owed as it leaves come before the reply
   to its `visit`, `open` or `close`. A player gets no news of their own, even on a second connection.
 - A refused `visit`, `open` or `close` leaves a connection where it was.
-- A client that falls over 100 of its yard's moves behind is told that it missed some.
+- A client that falls over 100 of its yard's moves behind is told that it missed some. So may one that
+  still hasn't taken its news a minute after the yard's close.
+- Within five minutes of its close, or of the server's start, a closed yard takes no more room than
+  one that was just opened and closed. That holds even if its host has opened another.

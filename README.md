@@ -114,7 +114,7 @@ mostly tell you what other players did in the yard that you're in.
   the player that they name, and leave the sculpture and its builders' 30 minutes alone.
 - **Closing.** Nothing but your own `close` removes your yard. It leaves you with no yard and no
   guests, uses no sculpture's number, and changes nobody's hands and no preserved performance. What a
-  connection that stays there is told is only tested.
+  connection that stays there is told, and that the yard's memory is given back, are only tested.
 - **Yards are separate.** An `open`, `close`, `invite` or `uninvite` changes no yard but your own, and
   any other move changes none but the one that your connection is in. That `visit`, `open` and `close`
   leave you in the right yard, and that you see and hear just that one, are only tested.

@@ -1,6 +1,6 @@
 #!/usr/bin/env python3
 # Runs the built server in 64 MB, where 8,000 players each make 100 moves in a yard and close it.
-# This takes about a quarter of an hour, so the test runner leaves it out:
+# This takes about eight minutes, so the test runner leaves it out:
 #
 #     stet build && slow/closed_yards.py tmp/main
 import os

@@ -2,6 +2,7 @@
 // command is refused.
 import ./dances { Dance }
 import ./junk { Kind, PieceId, Rotation }
+import ./news
 import ./pictures
 import ./players { Name }
 import ./protocol { Move, QuarterTurns, Target }
@@ -388,7 +389,7 @@ fn close(edit game: State, host: Name, now: Moment) -> Text {
   claim if fails { has_same_guests(old game, game) }
 
   game.close_yard(host, now)
-  game.news.post(:hosted(host), host, "closed the yard")
+  game.news.post(:hosted(host), host, news.closing)
   views.reply([], "you closed your yard")
 }
 

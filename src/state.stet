@@ -177,7 +177,7 @@ pub fn State.set_stage(edit self, venue: Venue, take current: Stage, now: Moment
   }
 }
 
-// Its pieces and its guests go with it. Its news stays, for the connections that are still there.
+// Its pieces and its guests go with it. Its news stays until `tidying` removes it.
 pub fn State.close_yard(edit self, host: Name, now: Moment) {
   claim succeeds == (old self).lets_close(host, now)
   claim if fails { identical(self, old self) } else { not @has_yard(:hosted(host)) }
