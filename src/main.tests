@@ -1419,6 +1419,22 @@ test "a yard can't close on someone else's piece until they bow, take it back or
   })
 }
 
+test "a host's bow is news while she waits for a guest, though she wasn't building" {
+  with_server(() => {
+    for name in ["ann", "bo"] { join(name) }
+    make_moves("ann", ["open disco", "invite bo"])
+    make_moves("bo", ["visit ann", "pick 4", "put c5"])
+    connect("visitor")
+    make_moves("visitor", ["visit ann"])
+    _ = listen("ann")
+
+    expect send("ann", "bow") == "ok you bowed. Still building: bo\n"
+    for client in ["bo", "visitor"] { expect listen(client) == "* ann bowed. Still building: bo\n" }
+    expect listen("ann") == ""
+    expect ask("ann", "close") == "no your yard can't close yet. Still building: bo"
+  })
+}
+
 test "a guest can't close my yard, and nobody can close the common one" {
   with_server(() => {
     join("ann")
