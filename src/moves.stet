@@ -196,6 +196,16 @@ pub fn play(
     game.stage_of(venue).is_free_in_half_an_hour(now)
   }
 
+  // Each open, close, put, lift and bow is news in its yard, once, and no other move is.
+  claim if succeeds {
+    news.News.post.calls.size
+      == if move is :open(_) | :close | :put(_) | :lift(_) | :bow { 1 } else { 0 }
+  }
+
+  claim before news.News.post(_, place, actor, _) {
+    place == yard_concerned(move, player, venue) and actor == player
+  }
+
   match move {
     :pick(wanted) => pick(edit game, player, wanted else game.cart.lowest_id(), spare_kind)
     :rotate(rotation, times) => rotate(edit game, player, rotation, times)

@@ -89,6 +89,13 @@ fn Trial.attempt(edit self, player: Player, move: Move) -> Bool {
     if other != changed { expect draft.stage_in(other) == @game.stage_in(other) }
   }
 
+  is_news = move is :open(_) | :close | :put(_) | :lift(_) | :bow
+  for place in [Venue.common] + Player.all.map(host => Venue.hosted(host.name)) {
+    heard = draft.news.lines_after(place, @game.news.latest(place), none)
+    expect heard.lines().map(line => line.starts_with("* {player.name} "))
+      == if is_news and place == changed { [true] } else { [] }
+  }
+
   if move is :open(_) | :put(_) | :lift(_) | :bow and changed != :common {
     @latest_first = [changed] + @latest_first.filter(other => other != changed)
   }
