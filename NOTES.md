@@ -35,6 +35,8 @@ These hold in the common yard and in every hosted one.
 17. A short or common password never uses up a sign-up, and no address gets more than 60 new accounts
     in an hour.
 18. While a sculpture keeps its place among the best, nobody's name leaves its entry.
+19. A connection hears every open, close, put, lift and bow that others make in its yard, in order, or
+    is told that it missed some.
 
 ## Other rules
 - A piece may be lifted by its builder, or once that builder is away, by anyone who may build in its
@@ -99,9 +101,9 @@ These hold in the common yard and in every hosted one.
   any of the password.
 - A player may make 120 moves in any minute, and 15 picks a minute after a burst of 20. Moves that
   the game refuses count too. An address has no such limit, since a class may share one.
-- A connection is told of the opens, closes, puts, lifts and bows in the yard that it's in, from when
-  it arrived, in the order that they were made. Any that it's owed as it leaves come before the reply
-  to its `visit`, `open` or `close`. A player gets no news of their own, even on a second connection.
+- A connection's news runs from when it arrived in its yard, and includes bows by players who weren't
+  building. Any that it's owed as it leaves comes before the reply to its `visit`, `open` or `close`.
+  A player gets no news of their own, even on a second connection.
 - A refused `visit`, `open` or `close` leaves a connection where it was.
 - A client that falls over 100 of its yard's moves behind is told that it missed some. So may one that
   still hasn't taken its news a minute after the yard's close.

@@ -118,6 +118,9 @@ mostly tell you what other players did in the yard that you're in.
 - **Yards are separate.** An `open`, `close`, `invite` or `uninvite` changes no yard but your own, and
   any other move changes none but the one that your connection is in. That `visit`, `open` and `close`
   leave you in the right yard, and that you see and hear just that one, are only tested.
+- **News.** Each accepted `open`, `close`, `put`, `lift` and `bow` is posted once to its yard's news,
+  under its player's name, and no other move is. That connections then hear it in order, or are told
+  that they missed some, is only tested.
 - **Numbers.** No two yards' sculptures share a number, and a new sculpture gets one that's higher
   than any before it. An `open` brings the dance that you named, and a sweep the one after that yard's
   last.

@@ -682,7 +682,7 @@ test "a builder's half hour outlasts a restart, and then a visitor's bow sweeps 
     wait_until(since, 29m)
     expect ask("bo-again", "lift 3") == "no that's ann's piece, and ann is still building"
     expect ask("bo-again", "bow") == "ok you bowed. Still building: ann"
-    expect listen("visitor") == ""
+    expect listen("visitor") == "* bo bowed. Still building: ann\n"
 
     wait(1m)
     expect ask("bo-again", "bow").starts_with("ok you bowed, and the curtain fell")

@@ -359,7 +359,6 @@ fn bow(edit game: State, player: Name, venue: Venue, now: Moment) -> Text {
 
   var current = game.stage_for_builder(venue, player)
   sculpture = current.id
-  was_building = current.is_building(player, now)
   has_ended = current.bow(player, now, game.next_sculpture())
   deed = if has_ended {
     "bowed, and the curtain fell on sculpture {sculpture}. Next is {current.dance.title}"
@@ -367,7 +366,7 @@ fn bow(edit game: State, player: Name, venue: Venue, now: Moment) -> Text {
     "bowed. Still building: {current.active_builders(now).join(", ")}"
   }
 
-  if was_building or has_ended { game.news.post(venue, player, deed) }
+  game.news.post(venue, player, deed)
   spec between = game
   game.set_stage(venue, current, now)
   proof state.records_carry_over(old game, between, game)
