@@ -43,8 +43,28 @@ that you use anywhere else.
     why e 5
     dance
 
-A game that was saved before there were hosted yards opens with its yard as the common one. The older
-server can't read it after that, so keep a copy of the data folder if you may go back.
+A game that an older server saved still opens, and one from before there were hosted yards has its
+yard as the common one. The older server may not read it after that, so take a copy first if you may
+go back.
+
+## Taking a copy, and putting it back
+
+**Confirmed moves are only safe while nothing else writes in the data folder.** If you copy files into
+it while the server is running, the server won't notice. It goes on confirming moves, but they may be
+lost, and it may not start again.
+
+To take a copy, stop the server with SIGTERM, as `kill` does, and wait until it has exited. Copy the
+whole folder to a name that isn't in use, and then start the server again. The copy holds password
+hashes, and `-a` keeps it private.
+
+    cp -a data data-copy
+
+To put it back, stop the server and wait in the same way. Replace the whole folder, so that no newer
+file is left among the old ones, and only then start the server. Every move and sign-up since the copy
+is undone.
+
+    mv data data-replaced
+    cp -a data-copy data
 
 ## Playing
 

@@ -1,6 +1,7 @@
 #!/usr/bin/env python3
 # Runs the built server on real sockets: a crowd watches four players build, eight more can't empty
-# the cart, and the sculpture survives a kill. The test runner sets PROGRAM and PORT.
+# the cart, the sculpture survives a kill, and a copy can be put back as README.md says. The test
+# runner sets PROGRAM and PORT.
 import os
 import socket
 import subprocess
@@ -16,6 +17,11 @@ def start_server():
     servers.append(server)
     assert server.stdout.readline().startswith("listening on")
     return server
+
+
+def stop(server):
+    server.terminate()
+    assert server.wait(10) == 0
 
 
 class Client:
@@ -101,6 +107,30 @@ def saved_views():
     return [visitor.do(line) for line in ["look", "plan 1", "best"]]
 
 
+def make_moves(lines):
+    ann = Client()
+    for line in ["login ann rusty-kettle"] + lines:
+        ann.do(line)
+    return saved_views()
+
+
+# The server is stopped, ann holds tin 1, and the game looks like `copied`.
+def check_backup(copied):
+    subprocess.run("cp -a data data-copy", shell=True, check=True)
+    server = start_server()
+    assert make_moves(["put e5"]) != copied
+    stop(server)
+
+    subprocess.run("mv data data-replaced && cp -a data-copy data", shell=True, check=True)
+    server = start_server()
+    assert saved_views() == copied
+    confirmed = make_moves(["put c5"])
+    server.kill()
+    server.wait()
+    start_server()
+    assert saved_views() == confirmed != copied
+
+
 try:
     server = start_server()
     check_crowd()
@@ -112,12 +142,10 @@ try:
     server.wait()
     server = start_server()
     assert saved_views() == before
-    ann = Client()
-    ann.do("login ann rusty-kettle")
-    ann.do("lift 1")
+    after = make_moves(["lift 1"])
+    stop(server)
 
-    server.terminate()
-    assert server.wait(10) == 0
+    check_backup(after)
 finally:
     for server in servers:
         server.kill()
