@@ -1,11 +1,6 @@
 # Notes
 
 ## Open questions about the spec
-Should a host be able to close their yard while someone else is still building in it? The ticket for
-`close` says that its pieces are scrapped, and makes no exception. Rules 5 and 8 say that nobody takes
-a piece from a builder who is still building, and the ticket doesn't name them. So they're kept, and
-that one `close` is refused. To allow it, both rules would need an exception.
-
 Should an address's sign-ups still count after a restart? Rule 17 makes no exception, but like the
 other limits they're counted in memory, so a restart gives each address another 60. To keep them, the
 saved game would have to hold players' addresses.
