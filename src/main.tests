@@ -67,6 +67,11 @@ fn ask(client: Str, line: Str) -> Text {
   send(client, line).lines().last_where(each_line => is_last_line(each_line)) else ""
 }
 
+// Sends each line in turn, and expects the server to accept it.
+fn expect_ok(client: Str, lines: [Str]) {
+  for line in lines { expect ask(client, line).starts_with("ok") }
+}
+
 fn listen(client: Str) -> Text { write_bytes(client, "", 1s).bytes().utf8_lossy() }
 
 fn connect(client: Str) {
@@ -114,7 +119,7 @@ test "a password opens nobody else's name, and an unknown name gets the same ref
 test "a refused sign-up leaves a connection with the name that it had" {
   with_server(() => {
     for player in ["ann", "bo"] { join(player) }
-    build("ann", 3, "g5")
+    expect_ok("ann", ["pick 3", "put g5"])
     expect ask("bo", "signup ann bo-password") == "no that name is taken"
     expect ask("bo", "lift 3") == "no that's ann's piece, and ann is still building"
 
@@ -176,7 +181,7 @@ test "no way of writing a name can be its password, and the connection stays as 
     + rest.map(((symbol, case)) => in_case(symbol.to_radix(36, 1), case)).join("")
   with_server(() => {
     join("ann")
-    _ = ask("ann", "pick 1")
+    expect_ok("ann", ["pick 1"])
     expect ask("ann", "signup {name.upper_ascii()} {password}") == own_name
     expect ask("ann", "hand") == "ok you hold tin 1"
     expect ask("ann", "login {name} {password}") == "no that's the wrong name or password"
@@ -266,12 +271,12 @@ test "a player picks one piece at a time, and turns it" {
 test "the cart keeps delivering new pieces until it's full" {
   with_server(() => {
     join("ann")
-    for id in 1..=10 { pick_and_toss("ann", id) }
+    for id in 1..=10 { expect_ok("ann", ["pick {id}", "toss"]) }
 
     wait(1m)
     expect ask("ann", "cart") == "ok the cart has 10 pieces"
     expect ask("ann", "pick 21") == "no piece 21 isn't in the cart"
-    expect ask("ann", "pick 20").starts_with("ok")
+    expect_ok("ann", ["pick 20"])
   })
 }
 
@@ -283,16 +288,12 @@ fn cart_ids(client: Str) -> List<Int> {
   ids
 }
 
-fn pick_and_toss(name: Str, id: Int) {
-  expect ask(name, "pick {id}").starts_with("ok") and ask(name, "toss").starts_with("ok")
-}
-
 const hands_full = "no your hands are full, so put or toss what you have"
 
 test "a pick that would leave two pieces brings a third, and a refused one brings nothing" {
   with_server(() => {
     join("ann")
-    for id in 1..=7 { pick_and_toss("ann", id) }
+    for id in 1..=7 { expect_ok("ann", ["pick {id}", "toss"]) }
     expect send("ann", "cart").starts_with("chair 8         spring 9        kettle 10\n")
     expect ask("ann", "pick 8") == "ok you hold chair 8"
     expect cart_ids("ann") == [9, 10, 11]
@@ -318,7 +319,8 @@ test "two names that toss all they can get never leave fewer than three pieces, 
     for id in 1..=40 {
       name = if id % 2 == 0 { "ann" } else { "bo" }
       reply = ask(name, "pick {id}")
-      expect reply.starts_with("ok you hold") and ask(name, "toss").starts_with("ok")
+      expect reply.starts_with("ok you hold")
+      expect_ok(name, ["toss"])
       expect cart_ids("visitor").first_items(3) == [id + 1, id + 2, id + 3]
       if id > 10 { kinds.add(reply.words().list()[3]) }
     }
@@ -330,7 +332,7 @@ test "two names that toss all they can get never leave fewer than three pieces, 
 test "a pick that can't be saved brings nothing" {
   with_server(() => {
     join("ann")
-    for id in 1..=7 { pick_and_toss("ann", id) }
+    for id in 1..=7 { expect_ok("ann", ["pick {id}", "toss"]) }
     set_disk_fault(:full)
     expect ask("ann", "pick 8") == "no that couldn't be saved, so try again later"
     expect cart_ids("ann") == [8, 9, 10]
@@ -375,7 +377,7 @@ test "five who pick from a cart of three at once all get a piece" {
 
     // The cart has been full so far, so this leaves three seconds until its first delivery.
     wait_until(since, 3s)
-    for id in 1..=7 { pick_and_toss("ann", id) }
+    for id in 1..=7 { expect_ok("ann", ["pick {id}", "toss"]) }
     replies = simulate(only: [], () => tasks.map(names, name => ask(name, "pick")))
     expect cart_ids("ann") == [13, 14, 15]
     expect replies.filter_map(reply => reply.words().last()?.to_int()).sorted()
@@ -399,7 +401,7 @@ test "picks with and without a number share one limit" {
 test "a player who picks too fast has to wait, and others don't" {
   with_server(() => {
     for name in ["ann", "bo"] { join(name) }
-    for _ in 0..21 { _ = ask("ann", "pick 99") }
+    for _ in 0..21 { expect ask("ann", "pick 99").starts_with("no") }
     expect ask("ann", "pick 1").starts_with("no that's too many")
     expect ask("bo", "pick 2") == "ok you hold pipe 2"
     wait(5s)
@@ -460,19 +462,15 @@ test "the server doesn't listen until a low cart's new pieces are saved" {
 
 // ## Building
 
-fn build(name: Str, id: Int, target: Str) {
-  expect ask(name, "pick {id}").starts_with("ok") and ask(name, "put {target}").starts_with("ok")
-}
-
 test "two players build on each other's work, and then move on to the next dance" {
   with_server(() => {
     for name in ["ann", "bo"] { join(name) }
-    _ = ask("ann", "pick 3")
+    expect_ok("ann", ["pick 3"])
     expect ask("ann", "preview e5") == "ok at e5 1 it would score -4"
     expect ask("ann", "put g5 2") == "no nothing is under it to hold it up"
     expect ask("ann", "put g5") == "ok you put drainpipe 3 at g5 1: +12, 12 of 123 points"
 
-    _ = ask("bo", "pick 4")
+    expect_ok("bo", ["pick 4"])
     expect ask("bo", "put c5 4") == "no piece 3 is in the way"
     expect ask("bo", "put c5") == "ok you put broom 4 at c5 5: +11, 23 of 123 points"
 
@@ -488,8 +486,7 @@ test "two players build on each other's work, and then move on to the next dance
 test "a sign-up, a delivery and another player's moves leave a builder's hands and piece alone" {
   with_server(() => {
     join("ann")
-    build("ann", 3, "g5")
-    _ = ask("ann", "pick 4")
+    expect_ok("ann", ["pick 3", "put g5", "pick 4"])
 
     join("bo")
     expect_ann_has_her_work()
@@ -499,7 +496,7 @@ test "a sign-up, a delivery and another player's moves leave a builder's hands a
     expect_ann_has_her_work()
 
     for line in ["pick 1", "toss"] {
-      expect ask("bo", line).starts_with("ok")
+      expect_ok("bo", [line])
       expect_ann_has_her_work()
     }
   })
@@ -514,7 +511,7 @@ test "everyone else hears of a move, but never in the middle of a reply" {
   with_server(() => {
     join("ann")
     connect("visitor")
-    build("ann", 3, "g5")
+    expect_ok("ann", ["pick 3", "put g5"])
     expect listen("visitor") == "* ann put drainpipe 3 at g5 1: +12, 12 of 123 points\n"
     expect listen("ann") == ""
 
@@ -537,8 +534,8 @@ test "everyone else hears of a move, but never in the middle of a reply" {
 test "a player hears of a sweep before the reply to a put that came after it" {
   with_server(() => {
     for name in ["ann", "bo"] { join(name) }
-    build("ann", 3, "g5")
-    _ = ask("bo", "pick 1")
+    expect_ok("ann", ["pick 3", "put g5"])
+    expect_ok("bo", ["pick 1"])
     set_disk_fault(:slow(20ms))
     _ = write_bytes("ann", "bow\n", 0s)
     heard = send("bo", "put e5")
@@ -560,7 +557,7 @@ test "however moves interleave, everyone is told of each one once, in the order 
     builders: List<(Text, Int, Text)> = [("ann", 3, "g5"), ("bo", 1, "c5"), ("cy", 5, "e5")]
     for (name, id, _) in builders {
       join(name)
-      _ = ask(name, "pick {id}")
+      expect_ok(name, ["pick {id}"])
     }
 
     connect("visitor")
@@ -584,7 +581,7 @@ test "a client that stops reading doesn't hold up the others" {
     connect("stalled")
     _ = write_bytes("stalled", "look\n".repeat(200), 0s)
     since = checkpoint()
-    build("ann", 3, "g5")
+    expect_ok("ann", ["pick 3", "put g5"])
     expect checkpoint().at - since.at < 1000
   })
 }
@@ -592,13 +589,11 @@ test "a client that stops reading doesn't hold up the others" {
 test "a lifted piece comes back to empty hands, and your own pieces on it are lost" {
   with_server(() => {
     join("ann")
-    build("ann", 3, "g5")
-    build("ann", 4, "c5")
-    _ = ask("ann", "pick 1")
+    expect_ok("ann", ["pick 3", "put g5", "pick 4", "put c5", "pick 1"])
     expect ask("ann", "lift 3").starts_with("no your hands are full")
     expect ask("ann", "look").ends_with(": 23 of 123 points")
 
-    _ = ask("ann", "toss")
+    expect_ok("ann", ["toss"])
     expect ask("ann", "lift 3")
       == "ok you lifted drainpipe 3, and lost 1 piece that it held up: -23, 0 of 123 points"
     expect ask("ann", "put c5") == "ok you put drainpipe 3 at c5 1: +12, 12 of 123 points"
@@ -608,7 +603,7 @@ test "a lifted piece comes back to empty hands, and your own pieces on it are lo
 test "of two who put a piece in one place at once, only one succeeds" {
   with_server(() => {
     for name in ["ann", "bo"] { join(name) }
-    for (name, id) in [("ann", 1), ("bo", 3)] { _ = ask(name, "pick {id}") }
+    for (name, id) in [("ann", 1), ("bo", 3)] { expect_ok(name, ["pick {id}"]) }
     replies = simulate(only: [], () => tasks.map(["ann", "bo"], name => ask(name, "put g5 1")))
     expect replies.count(reply => reply.starts_with("ok you put")) == 1
     expect replies.count(reply => reply.ends_with("is in the way")) == 1
@@ -618,8 +613,8 @@ test "of two who put a piece in one place at once, only one succeeds" {
 test "a support can't be lifted just as someone else builds on it" {
   with_server(() => {
     for name in ["ann", "bo"] { join(name) }
-    build("ann", 3, "g5")
-    _ = ask("bo", "pick 4")
+    expect_ok("ann", ["pick 3", "put g5"])
+    expect_ok("bo", ["pick 4"])
     (lifted, put) =
       simulate(only: [], () => tasks.all(() => ask("ann", "lift 3"), () => ask("bo", "put c5 5")))
     expect if lifted.starts_with("ok") {
@@ -633,7 +628,7 @@ test "a support can't be lifted just as someone else builds on it" {
 test "whatever fails, a piece is either held or in the yard, and a confirmed move is kept" {
   with_server(() => {
     join("ann")
-    _ = ask("ann", "pick 3")
+    expect_ok("ann", ["pick 3"])
     reply = simulate(() => ask("ann", "put g5"))
 
     log_in("ann-again", "ann")
@@ -654,7 +649,7 @@ test "each kind of move survives a power failure once it's confirmed" {
   with_server(() => {
     join("ann")
     for line in ["pick 5", "turn", "toss", "pick 3", "put g5", "lift 3", "put c5", "bow"] {
-      expect ask("ann", line).starts_with("ok")
+      expect_ok("ann", [line])
       before = seen_by("ann")
       power_loss()
       start([])
@@ -672,7 +667,7 @@ test "each kind of move survives a power failure once it's confirmed" {
 test "a builder's half hour outlasts a restart, and then a visitor's bow sweeps the yard" {
   with_server(() => {
     for name in ["ann", "bo"] { join(name) }
-    build("ann", 3, "g5")
+    expect_ok("ann", ["pick 3", "put g5"])
     since = checkpoint()
     power_loss()
     start([])
@@ -694,7 +689,7 @@ test "a move that was made while the clock was a year fast doesn't block the yar
   with_server(() => {
     for name in ["ann", "bo"] { join(name) }
     move_clock(24h * 365)
-    build("ann", 3, "g5")
+    expect_ok("ann", ["pick 3", "put g5"])
     move_clock(-24h * 365)
     since = checkpoint()
     expect ask("bo", "bow") == "ok you bowed. Still building: ann"
@@ -711,7 +706,7 @@ test "a builder counts as away early when a slow clock is put right" {
   with_server(() => {
     for name in ["ann", "bo"] { join(name) }
     move_clock(-1h)
-    build("ann", 3, "g5")
+    expect_ok("ann", ["pick 3", "put g5"])
     move_clock(1h)
     expect ask("bo", "lift 3").starts_with("ok you lifted drainpipe 3")
   })
@@ -721,8 +716,8 @@ test "of three who bow at once, one ends the sculpture, and no dance is skipped"
   with_server(() => {
     names = ["ann", "bo", "cy"]
     for name in names { join(name) }
-    build("ann", 3, "g5")
-    build("bo", 4, "c5")
+    expect_ok("ann", ["pick 3", "put g5"])
+    expect_ok("bo", ["pick 4", "put c5"])
     replies = simulate(only: [], () => tasks.map(names, name => ask(name, "bow")))
     expect replies.count(reply => reply.contains("the curtain fell")) == 1
     expect ask("cy", "look") == "ok sculpture 2, Swan Landfill: 0 of 120 points"
@@ -732,8 +727,8 @@ test "of three who bow at once, one ends the sculpture, and no dance is skipped"
 test "a piece that's put down just as the last builder bows isn't swept away" {
   with_server(() => {
     for name in ["ann", "bo"] { join(name) }
-    build("ann", 3, "g5")
-    _ = ask("bo", "pick 1")
+    expect_ok("ann", ["pick 3", "put g5"])
+    expect_ok("bo", ["pick 1"])
     (bowed, put) =
       simulate(only: [], () => tasks.all(() => ask("ann", "bow"), () => ask("bo", "put e5")))
     expect put.starts_with("ok you put tin 1 at e5 1")
@@ -745,7 +740,7 @@ test "a piece that's put down just as the last builder bows isn't swept away" {
 test "of two who lift an abandoned piece at once, only one gets it" {
   with_server(() => {
     for name in ["ann", "bo", "cy"] { join(name) }
-    build("ann", 3, "g5")
+    expect_ok("ann", ["pick 3", "put g5"])
     move_clock(30m)
     replies = simulate(only: [], () => tasks.map(["bo", "cy"], name => ask(name, "lift 3")))
     expect replies.sorted()
@@ -769,7 +764,7 @@ test "each of several pasted moves is confirmed as soon as it's saved" {
 test "a move that can't be saved is refused, and can be made again" {
   with_server(() => {
     join("ann")
-    _ = ask("ann", "pick 3")
+    expect_ok("ann", ["pick 3"])
     set_disk_fault(:full)
     expect ask("ann", "put g5") == "no that couldn't be saved, so try again later"
     expect ask("ann", "why g 1").ends_with("is lit")
@@ -784,9 +779,8 @@ test "a move that can't be saved is refused, and can be made again" {
 test "a sculpture is preserved at its best, through a wrecking, a sweep and a power failure" {
   with_server(() => {
     for name in ["bo", "ann"] { join(name) }
-    build("ann", 3, "g5")
-    build("bo", 4, "c5")
-    for line in ["lift 4", "put a1", "bow"] { expect ask("bo", line).starts_with("ok") }
+    expect_ok("ann", ["pick 3", "put g5"])
+    expect_ok("bo", ["pick 4", "put c5", "lift 4", "put a1", "bow"])
     expect ask("ann", "bow").starts_with("ok you bowed, and the curtain fell")
 
     power_loss()
@@ -822,18 +816,18 @@ fn expect_credits(client: Str, score: Int, names: Str) {
 test "a builder stays among the best when someone else lifts their piece and improves on it" {
   with_server(() => {
     for name in ["eve", "ann"] { join(name) }
-    make_moves("eve", ["pick 1", "put e5"])
-    make_moves("ann", ["pick 3", "put g5", "bow"])
+    expect_ok("eve", ["pick 1", "put e5"])
+    expect_ok("ann", ["pick 3", "put g5", "bow"])
     expect_credits("eve", 8, "eve, ann")
 
-    make_moves("eve", ["lift 3", "put g5", "pick 4", "put c5"])
+    expect_ok("eve", ["lift 3", "put g5", "pick 4", "put c5"])
     expect_credits("eve", 19, "eve, ann")
     expect send("eve", "why g 1").contains("eve's drainpipe 3")
 
     kill()
     start([])
     log_in("eve-again", "eve")
-    make_moves("eve-again", ["lift 1"])
+    expect_ok("eve-again", ["lift 1"])
     expect_credits("eve-again", 23, "eve, ann")
   })
 }
@@ -841,10 +835,10 @@ test "a builder stays among the best when someone else lifts their piece and imp
 test "a builder who takes back their piece keeps their place in the names, and newcomers follow" {
   with_server(() => {
     for name in ["eve", "ann", "bo"] { join(name) }
-    build("eve", 1, "c5")
-    build("ann", 3, "g5")
-    make_moves("eve", ["lift 1"])
-    build("bo", 4, "c5")
+    expect_ok("eve", ["pick 1", "put c5"])
+    expect_ok("ann", ["pick 3", "put g5"])
+    expect_ok("eve", ["lift 1"])
+    expect_ok("bo", ["pick 4", "put c5"])
     expect_credits("bo", 23, "eve, ann, bo")
   })
 }
@@ -852,9 +846,9 @@ test "a builder who takes back their piece keeps their place in the names, and n
 test "a builder isn't named for a piece that was never there when the best score rose" {
   with_server(() => {
     for name in ["eve", "ann", "bo"] { join(name) }
-    build("ann", 3, "g5")
-    make_moves("eve", ["pick 1", "put e5", "lift 1"])
-    build("bo", 4, "c5")
+    expect_ok("ann", ["pick 3", "put g5"])
+    expect_ok("eve", ["pick 1", "put e5", "lift 1"])
+    expect_ok("bo", ["pick 4", "put c5"])
     expect_credits("bo", 23, "ann, bo")
   })
 }
@@ -862,7 +856,7 @@ test "a builder isn't named for a piece that was never there when the best score
 test "the lamps light up in turn, half a second apart, and each shows its own wall's shadow" {
   with_server(() => {
     join("ann")
-    build("ann", 5, "b4")
+    expect_ok("ann", ["pick 5", "put b4"])
     since = checkpoint()
     lines = send("ann", "dance").lines().map(line => copy line)
     expect 6_000 <= checkpoint().at - since.at < 6_500
@@ -908,7 +902,7 @@ test "a shutdown promptly answers whatever is lined up behind a dance, and says 
   line = each("look", "turn", "bow", "login ann ann-password", "help", "replay 1", "dance")
   with_server(() => {
     join("ann")
-    build("ann", 3, "g5")
+    expect_ok("ann", ["pick 3", "put g5"])
     _ = write_bytes("ann", "dance\n" + "{line}\n".repeat(10), 1s)
     since = checkpoint()
     send_sigterm()
@@ -927,12 +921,12 @@ const anns_ballet = "ok ann's yard, sculpture 2, Swan Landfill"
 test "a player opens a yard, and builds and looks there" {
   with_server(() => {
     join("ann")
-    build("ann", 3, "g5")
+    expect_ok("ann", ["pick 3", "put g5"])
     opened = send("ann", "open ballet")
     expect opened.ends_with("{anns_ballet}: 0 of 120 points\n") and opened == send("ann", "look")
     expect ask("ann", "lift 3") == "no piece 3 isn't in the yard"
 
-    _ = ask("ann", "pick 1")
+    expect_ok("ann", ["pick 1"])
     expect ask("ann", "preview e5") == "ok at e5 1 it would score +6"
     expect ask("ann", "put e5") == "ok you put tin 1 at e5 1: +6, 6 of 120 points"
     expect ask("ann", "dance") == "{anns_ballet}: 6 of 120 points"
@@ -949,9 +943,9 @@ test "a player opens a yard, and builds and looks there" {
 
 // ann has drainpipe 3 in the common yard, and tin 1 in her own, where she is.
 fn open_anns_yard() {
-  build("ann", 3, "g5")
+  expect_ok("ann", ["pick 3", "put g5"])
   expect ask("ann", "open ballet") == "{anns_ballet}: 0 of 120 points"
-  build("ann", 1, "e5")
+  expect_ok("ann", ["pick 1", "put e5"])
 }
 
 test "anyone may visit a yard, which answers as look does" {
@@ -977,13 +971,13 @@ test "a stranger may handle junk in my yard, but is told first of all that they 
   with_server(() => {
     for name in ["ann", "bo"] { join(name) }
     open_anns_yard()
-    _ = ask("bo", "visit ANN")
+    expect_ok("bo", ["visit ANN"])
     for line in ["put e5", "lift 99", "bow"] { expect ask("bo", line) == not_a_guest }
 
     expect ask("bo", "pick 2") == "ok you hold pipe 2"
     for line in ["put e5", "put a9", "lift 1", "bow"] { expect ask("bo", line) == not_a_guest }
     expect ask("bo", "preview e5") == "ok at e5 3 it would score -1"
-    for line in ["turn", "toss"] { expect ask("bo", line).starts_with("ok") }
+    expect_ok("bo", ["turn", "toss"])
 
     move_clock(30m)
     for line in ["lift 1", "bow"] { expect ask("bo", line) == not_a_guest }
@@ -995,12 +989,12 @@ test "a guest may build, and once uninvited keeps their piece for the rest of th
   with_server(() => {
     for name in ["ann", "bo", "cy"] { join(name) }
     open_anns_yard()
-    for line in ["visit ann", "pick 2"] { _ = ask("bo", line) }
+    expect_ok("bo", ["visit ann", "pick 2"])
     for line in ["invite bo", "invite zed", "uninvite zed"] {
       expect ask("bo", line) == "no open a yard first"
     }
 
-    _ = ask("ann", "visit")
+    expect_ok("ann", ["visit"])
     for line in ["invite zed", "uninvite zed"] {
       expect ask("ann", line) == "no there's no such player"
     }
@@ -1017,13 +1011,12 @@ test "a guest may build, and once uninvited keeps their piece for the rest of th
     since = checkpoint()
     expect ask("ann", "uninvite bo") == "ok your guests: cy"
     expect ask("bo", "lift 2") == not_a_guest
-    _ = ask("ann", "visit ann")
+    expect_ok("ann", ["visit ann"])
     expect ask("ann", "lift 2") == "no that's bo's piece, and bo is still building"
     expect ask("ann", "lift 1") == "no that would bring down piece 2, which is bo's"
 
     wait_until(since, 20m)
-    _ = ask("bo", "visit")
-    build("bo", 5, "c5")
+    expect_ok("bo", ["visit", "pick 5", "put c5"])
     expect ask("ann", "lift 2") == "no that's bo's piece, and bo is still building"
     wait(11m)
     expect ask("ann", "lift 2") == "ok you lifted pipe 2: +1, 6 of 120 points"
@@ -1040,8 +1033,8 @@ test "a yard has room for 50 guests" {
   after_old_version(save_many_players, () => {
     start_server()
     join("ann")
-    _ = ask("ann", "open sand")
-    for i in reverse 10..60 { expect ask("ann", "invite p{i}").starts_with("ok") }
+    expect_ok("ann", ["open sand"])
+    for i in reverse 10..60 { expect_ok("ann", ["invite p{i}"]) }
     expect ask("ann", "invite p60") == "no a yard has room for 50 guests"
     expect ask("ann", "invite zed") == "no there's no such player"
 
@@ -1050,7 +1043,7 @@ test "a yard has room for 50 guests" {
       expect ask("ann", line) == "ok your guests: {everyone}"
     }
 
-    _ = ask("ann", "uninvite p10")
+    expect_ok("ann", ["uninvite p10"])
     expect ask("ann", "invite p60").ends_with("p59, p60")
   })
 }
@@ -1058,14 +1051,14 @@ test "a yard has room for 50 guests" {
 test "guests outlast a sweep and an open, and a guest's invitations are to their own yard" {
   with_server(() => {
     for name in ["ann", "bo", "cy"] { join(name) }
-    for line in ["open sand", "invite bo", "open ballet"] { _ = ask("ann", line) }
-    for line in ["open disco", "visit ann"] { _ = ask("bo", line) }
+    expect_ok("ann", ["open sand", "invite bo", "open ballet"])
+    expect_ok("bo", ["open disco", "visit ann"])
     expect ask("bo", "invite cy") == "ok your guests: cy"
-    build("bo", 1, "e5")
+    expect_ok("bo", ["pick 1", "put e5"])
     expect ask("bo", "bow").ends_with("fell on sculpture 3. Next is The Scrapyard Sand Dance")
-    build("bo", 2, "e5")
+    expect_ok("bo", ["pick 2", "put e5"])
 
-    _ = ask("cy", "visit ann")
+    expect_ok("cy", ["visit ann"])
     expect ask("cy", "bow") == not_a_guest
   })
 }
@@ -1073,8 +1066,8 @@ test "guests outlast a sweep and an open, and a guest's invitations are to their
 test "a put that races an uninvite is either in before its reply, or refused" {
   with_server(() => {
     for name in ["ann", "bo"] { join(name) }
-    for line in ["open disco", "invite bo"] { _ = ask("ann", line) }
-    for line in ["visit ann", "pick 3"] { _ = ask("bo", line) }
+    expect_ok("ann", ["open disco", "invite bo"])
+    expect_ok("bo", ["visit ann", "pick 3"])
     (heard, put) = simulate(only: [], () => {
       tasks.all(() => send("ann", "uninvite bo"), () => ask("bo", "put g5"))
     })
@@ -1088,7 +1081,7 @@ test "a put that races an uninvite is either in before its reply, or refused" {
 test "a piece that's put in two yards at once goes into one, and it all outlasts a crash" {
   with_server(() => {
     for name in ["ann", "bo"] { join(name) }
-    for line in ["open disco", "invite bo", "pick 3"] { _ = ask("ann", line) }
+    expect_ok("ann", ["open disco", "invite bo", "pick 3"])
     log_in("ann-again", "ann")
     replies =
       simulate(only: [], () => tasks.map(["ann", "ann-again"], client => ask(client, "put g5")))
@@ -1105,8 +1098,7 @@ test "a piece that's put in two yards at once goes into one, and it all outlasts
       expect ask("bo-again", line).ends_with(": {points} of 123 points")
     }
 
-    _ = ask("bo-again", "visit ann")
-    build("bo-again", 1, "c5")
+    expect_ok("bo-again", ["visit ann", "pick 1", "put c5"])
     expect ask("bo-again", "open sand").starts_with("ok bo's yard, sculpture 3, ")
   })
 }
@@ -1115,7 +1107,7 @@ test "whatever fails, a confirmed open or uninvite is kept, and no number is use
   line = each("open ballet", "uninvite bo")
   with_server(() => {
     for name in ["ann", "bo"] { join(name) }
-    for earlier in ["open disco", "invite bo"] { _ = ask("ann", earlier) }
+    expect_ok("ann", ["open disco", "invite bo"])
     reply = simulate(() => ask("ann", line))
 
     log_in("bo-again", "bo")
@@ -1136,13 +1128,12 @@ test "opens and sweeps share the server's numbers, and yards lists what each yar
     for name in ["ann", "bo", "cy"] { join(name) }
     expect ask("ann", "open sand").starts_with("ok ann's yard, sculpture 2, ")
     expect ask("bo", "open sand").starts_with("ok bo's yard, sculpture 3, ")
-    build("cy", 3, "g5")
-    _ = ask("cy", "bow")
-    build("ann", 1, "d5")
+    expect_ok("cy", ["pick 3", "put g5", "bow"])
+    expect_ok("ann", ["pick 1", "put d5"])
     expect ask("ann", "open disco") == "no your yard isn't empty"
-    _ = ask("ann", "bow")
+    expect_ok("ann", ["bow"])
     expect ask("ann", "look") == "ok ann's yard, sculpture 5, The Dustbin Disco: 0 of 123 points"
-    _ = ask("ann", "open ballet")
+    expect_ok("ann", ["open ballet"])
     expect send("ann", "yards") == """
         the common yard, sculpture 4, Swan Landfill: 0 of 120 points
         ann's yard, sculpture 6, Swan Landfill: 0 of 120 points
@@ -1156,21 +1147,21 @@ test "opens and sweeps share the server's numbers, and yards lists what each yar
 test "only an open, a put, a lift or a bow that succeeds moves a yard up, whatever the clock says" {
   with_server(() => {
     for name in ["ann", "bo"] { join(name) }
-    for (line, goes_first) in [
-      ("open sand", true),
-      ("bow", false),
-      ("pick 1", false),
-      ("put e5", true),
-      ("open sand", false),
-      ("invite bo", false),
-      ("uninvite bo", false),
-      ("lift 1", true),
-      ("put e5", true),
-      ("bow", true),
+    for (line, answer, goes_first) in [
+      ("open sand", "ok", true),
+      ("bow", "no", false),
+      ("pick 1", "ok", false),
+      ("put e5", "ok", true),
+      ("open sand", "no", false),
+      ("invite bo", "ok", false),
+      ("uninvite bo", "ok", false),
+      ("lift 1", "ok", true),
+      ("put e5", "ok", true),
+      ("bow", "ok", true),
     ] {
-      _ = ask("bo", "open disco")
+      expect_ok("bo", ["open disco"])
       move_clock(-1h)
-      _ = ask("ann", line)
+      expect ask("ann", line).starts_with(answer)
       expect send("bo", "yards").lines()[1].starts_with("  ann's") == goes_first
     }
 
@@ -1185,9 +1176,7 @@ test "only an open, a put, a lift or a bow that succeeds moves a yard up, whatev
 test "a piece is carried between yards, which compete for the same places" {
   with_server(() => {
     join("ann")
-    for line in ["open disco", "pick 3", "put g5", "lift 3", "visit", "put g5"] {
-      expect ask("ann", line).starts_with("ok")
-    }
+    expect_ok("ann", ["open disco", "pick 3", "put g5", "lift 3", "visit", "put g5"])
 
     best = send("ann", "best")
     expect best.starts_with("""
@@ -1205,14 +1194,12 @@ test "a piece is carried between yards, which compete for the same places" {
 test "a connection hears all of its own yard's news, and none of another's" {
   with_server(() => {
     for name in ["ann", "bo"] { join(name) }
-    for line in ["open disco", "pick 1"] { _ = ask("ann", line) }
+    expect_ok("ann", ["open disco", "pick 1"])
     for client in ["stayer", "follower"] { connect(client) }
-    _ = ask("follower", "visit ann")
-    for _ in 0..55 {
-      expect ask("ann", "put g5").starts_with("ok") and ask("ann", "lift 1").starts_with("ok")
-    }
+    expect_ok("follower", ["visit ann"])
+    for _ in 0..55 { expect_ok("ann", ["put g5", "lift 1"]) }
 
-    build("bo", 3, "g5")
+    expect_ok("bo", ["pick 3", "put g5"])
     expect listen("stayer") == "* bo put drainpipe 3 at g5 1: +12, 12 of 123 points\n"
     expect listen("follower")
       == """
@@ -1224,7 +1211,7 @@ test "a connection hears all of its own yard's news, and none of another's" {
     // Neither is told what happened before they came, or after they left.
     expect not send("stayer", "visit ann").contains("* ")
     expect not send("follower", "visit").contains("* ")
-    _ = ask("ann", "open ballet")
+    expect_ok("ann", ["open ballet"])
     expect listen("stayer") == "* ann began sculpture 3, Swan Landfill\n"
     expect listen("follower") == ""
   })
@@ -1235,9 +1222,9 @@ test "the news that a connection is owed comes before it leaves, or visits where
   with_server(() => {
     for name in ["ann", "bo"] { join(name) }
     open_anns_yard()
-    _ = ask("bo", "visit ann")
+    expect_ok("bo", ["visit ann"])
     _ = write_bytes("bo", "dance\n{line}\n", 1s)
-    _ = ask("ann", "lift 1")
+    expect_ok("ann", ["lift 1"])
     wait(10s)
     heard = listen("bo").lines().filter(said => said.starts_with("* ") or is_last_line(said))
     expect heard.size == 3 and heard[1] == "* ann lifted tin 1: -6, 0 of 120 points"
@@ -1247,7 +1234,7 @@ test "the news that a connection is owed comes before it leaves, or visits where
 test "whenever a visitor arrives, they hear just the moves that came after what they saw" {
   with_server(() => {
     join("ann")
-    for line in ["open disco", "pick 1"] { _ = ask("ann", line) }
+    expect_ok("ann", ["open disco", "pick 1"])
     connect("visitor")
     simulate(only: [], () => {
       _ = tasks.all(
@@ -1264,8 +1251,7 @@ test "whenever a visitor arrives, they hear just the moves that came after what 
 test "signing in doesn't move a connection, and nor does an open that's refused" {
   with_server(() => {
     join("ann")
-    _ = ask("ann", "open ballet")
-    build("ann", 1, "e5")
+    expect_ok("ann", ["open ballet", "pick 1", "put e5"])
     log_in("ann-again", "ann")
     expect ask("ann-again", "open sand") == "no your yard isn't empty"
     expect ask("ann-again", "look") == "ok sculpture 1, The Dustbin Disco: 0 of 123 points"
@@ -1281,7 +1267,7 @@ test "of several who open a yard or sweep one at once, each gets a number of the
   with_server(() => {
     lines = [("ann", "bow"), ("bo", "open sand"), ("cy", "open sand"), ("di", "open disco")]
     for (name, _) in lines { join(name) }
-    build("ann", 3, "g5")
+    expect_ok("ann", ["pick 3", "put g5"])
     _ = simulate(only: [], () => tasks.map(lines, ((name, line)) => ask(name, line)))
     numbers = lines.map(((name, _)) => {
       ask(name, "look").replace(",", "").words().filter_map(word => word.to_int())[0]
@@ -1298,15 +1284,11 @@ const nothing_to_close = "no you have no yard"
 const no_yard = "no ann has no yard"
 const empty_common_yard = "ok sculpture 1, The Dustbin Disco: 0 of 123 points"
 
-fn make_moves(client: Str, lines: [Str]) {
-  for line in lines { expect ask(client, line).starts_with("ok") }
-}
-
 test "a closed yard is gone, its host is back in the common one, and its best moment is kept" {
   with_server(() => {
     join("ann")
     expect send("ann", "help").contains("\n  close ")
-    make_moves("ann", ["open disco", "pick 3", "put g5"])
+    expect_ok("ann", ["open disco", "pick 3", "put g5"])
     (best, replay) = (send("ann", "best"), send("ann", "replay 2"))
     expect send("ann", "close") == "{closed}\n"
     expect ask("ann", "look") == empty_common_yard
@@ -1327,7 +1309,7 @@ test "a closed yard is gone, its host is back in the common one, and its best mo
 test "a close outlasts a crash, and the host's next yard has a new number and no guests" {
   with_server(() => {
     for name in ["ann", "bo"] { join(name) }
-    make_moves("ann", ["open sand", "invite bo", "close"])
+    expect_ok("ann", ["open sand", "invite bo", "close"])
     power_loss()
     start([])
 
@@ -1337,7 +1319,7 @@ test "a close outlasts a crash, and the host's next yard has a new number and no
       == "ok ann's yard, sculpture 3, Swan Landfill: 0 of 120 points"
 
     log_in("bo-again", "bo")
-    make_moves("bo-again", ["visit ann", "pick 1"])
+    expect_ok("bo-again", ["visit ann", "pick 1"])
     expect ask("bo-again", "put e5") == not_a_guest
   })
 }
@@ -1345,8 +1327,8 @@ test "a close outlasts a crash, and the host's next yard has a new number and no
 test "a guest hears of the close, keeps what they hold, and finds no yard until they leave" {
   with_server(() => {
     for name in ["ann", "bo"] { join(name) }
-    make_moves("ann", ["open disco", "invite bo", "pick 3", "put g5"])
-    make_moves("bo", ["visit ann", "pick 4", "put c5", "bow", "pick 1"])
+    expect_ok("ann", ["open disco", "invite bo", "pick 3", "put g5"])
+    expect_ok("bo", ["visit ann", "pick 4", "put c5", "bow", "pick 1"])
     expect ask("ann", "close") == closed
     expect listen("bo") == "* ann closed the yard\n"
 
@@ -1354,7 +1336,7 @@ test "a guest hears of the close, keeps what they hold, and finds no yard until 
     for line in lines { expect send("bo", line) == "{no_yard}\n" }
     expect ask("bo", "hand") == "ok you hold tin 1"
 
-    make_moves("bo", ["visit"])
+    expect_ok("bo", ["visit"])
     expect ask("bo", "put g5") == "ok you put tin 1 at g5 1: +6, 6 of 123 points"
   })
 }
@@ -1362,9 +1344,9 @@ test "a guest hears of the close, keeps what they hold, and finds no yard until 
 test "a close in someone else's yard closes only my own, and leaves me there" {
   with_server(() => {
     for name in ["ann", "bo"] { join(name) }
-    make_moves("ann", ["open disco"])
-    make_moves("bo", ["open sand", "invite ann", "pick 1", "put d5"])
-    make_moves("ann", ["visit bo"])
+    expect_ok("ann", ["open disco"])
+    expect_ok("bo", ["open sand", "invite ann", "pick 1", "put d5"])
+    expect_ok("ann", ["visit bo"])
     expect ask("ann", "close") == closed
     expect listen("bo") == ""
     expect ask("ann", "close") == nothing_to_close
@@ -1373,20 +1355,20 @@ test "a close in someone else's yard closes only my own, and leaves me there" {
     expect ask("ann", "yards") == "ok 2 yards in all"
 
     // She's still his guest.
-    build("ann", 2, "e5")
+    expect_ok("ann", ["pick 2", "put e5"])
   })
 }
 
 test "a visitor who stays through a close is in the host's next yard, and hears its news" {
   with_server(() => {
     join("ann")
-    make_moves("ann", ["open disco"])
+    expect_ok("ann", ["open disco"])
     connect("visitor")
-    make_moves("visitor", ["visit ann"])
+    expect_ok("visitor", ["visit ann"])
     expect ask("visitor", "close") == "no signup or login first"
     expect ask("ann", "close ann") == "no write it as: close"
 
-    make_moves("ann", ["close", "open ballet"])
+    expect_ok("ann", ["close", "open ballet"])
     expect listen("visitor") == "* ann closed the yard\n* ann began sculpture 3, Swan Landfill\n"
     expect ask("visitor", "look") == "ok ann's yard, sculpture 3, Swan Landfill: 0 of 120 points"
   })
@@ -1395,10 +1377,10 @@ test "a visitor who stays through a close is in the host's next yard, and hears 
 test "a yard can't close on someone else's piece until they bow, take it back or are away" {
   with_server(() => {
     for name in ["ann", "bo", "cy", "di"] { join(name) }
-    make_moves("ann", ["open disco", "invite bo", "invite cy", "invite di", "pick 3", "put g5"])
-    make_moves("bo", ["visit ann", "pick 4", "put c5"])
-    make_moves("cy", ["visit ann", "pick 1", "put e3"])
-    make_moves("di", ["visit ann", "pick 5", "put e7"])
+    expect_ok("ann", ["open disco", "invite bo", "invite cy", "invite di", "pick 3", "put g5"])
+    expect_ok("bo", ["visit ann", "pick 4", "put c5"])
+    expect_ok("cy", ["visit ann", "pick 1", "put e3"])
+    expect_ok("di", ["visit ann", "pick 5", "put e7"])
     since = checkpoint()
     before = seen_by("di")
 
@@ -1406,11 +1388,11 @@ test "a yard can't close on someone else's piece until they bow, take it back or
     expect ask("ann", "close") == "{refusal} bo, cy, di"
     expect seen_by("di") == before and ask("ann", "plan") == "ok the yard has 4 pieces"
 
-    make_moves("ann", ["uninvite di"])
+    expect_ok("ann", ["uninvite di"])
     wait_until(since, 20m)
-    make_moves("bo", ["lift 4", "put c5", "bow"])
+    expect_ok("bo", ["lift 4", "put c5", "bow"])
     expect ask("ann", "close") == "{refusal} cy, di"
-    make_moves("cy", ["lift 1"])
+    expect_ok("cy", ["lift 1"])
 
     wait_until(since, 29m)
     expect ask("ann", "close") == "{refusal} di"
@@ -1422,10 +1404,10 @@ test "a yard can't close on someone else's piece until they bow, take it back or
 test "a host's bow is news while she waits for a guest, though she wasn't building" {
   with_server(() => {
     for name in ["ann", "bo"] { join(name) }
-    make_moves("ann", ["open disco", "invite bo"])
-    make_moves("bo", ["visit ann", "pick 4", "put c5"])
+    expect_ok("ann", ["open disco", "invite bo"])
+    expect_ok("bo", ["visit ann", "pick 4", "put c5"])
     connect("visitor")
-    make_moves("visitor", ["visit ann"])
+    expect_ok("visitor", ["visit ann"])
     _ = listen("ann")
 
     expect send("ann", "bow") == "ok you bowed. Still building: bo\n"
@@ -1440,10 +1422,10 @@ test "a guest can't close my yard, and nobody can close the common one" {
     join("ann")
     open_anns_yard()
     join("bo")
-    make_moves("ann", ["invite bo", "bow", "visit"])
+    expect_ok("ann", ["invite bo", "bow", "visit"])
     listing = send("bo", "yards")
     for line in ["visit", "visit ann"] {
-      make_moves("bo", [line])
+      expect_ok("bo", [line])
       expect ask("bo", "close") == nothing_to_close
     }
 
@@ -1456,7 +1438,7 @@ test "the host's other connection stays in the closed yard, and is told only whe
     join("ann")
     open_anns_yard()
     connect("visitor")
-    make_moves("visitor", ["visit ann"])
+    expect_ok("visitor", ["visit ann"])
     log_in("ann-again", "ann")
     expect ask("ann-again", "close") == closed
     expect listen("ann") == "" and listen("visitor") == "* ann closed the yard\n"
@@ -1468,7 +1450,7 @@ test "the host's other connection stays in the closed yard, and is told only whe
       expect ask("visitor", line) == "no signup or login first"
     }
 
-    make_moves("ann-again", ["open ballet"])
+    expect_ok("ann-again", ["open ballet"])
     expect ask("ann", "look") == "ok ann's yard, sculpture 3, Swan Landfill: 0 of 120 points"
   })
 }
@@ -1476,16 +1458,16 @@ test "the host's other connection stays in the closed yard, and is told only whe
 test "a host hears what they're owed before a close's reply, and then the common yard's news" {
   with_server(() => {
     for name in ["ann", "bo"] { join(name) }
-    build("bo", 3, "g5")
-    make_moves("ann", ["open disco", "invite bo"])
-    make_moves("bo", ["visit ann", "pick 1", "put g5"])
+    expect_ok("bo", ["pick 3", "put g5"])
+    expect_ok("ann", ["open disco", "invite bo"])
+    expect_ok("bo", ["visit ann", "pick 1", "put g5"])
     _ = listen("ann")
     set_disk_fault(:slow(20ms))
     _ = write_bytes("bo", "lift 1\n", 0s)
     expect send("ann", "close") == "* bo lifted tin 1: -6, 0 of 123 points\n{closed}\n"
 
     _ = listen("bo")
-    make_moves("bo", ["visit", "toss", "lift 3"])
+    expect_ok("bo", ["visit", "toss", "lift 3"])
     expect listen("ann") == "* bo lifted drainpipe 3: -12, 0 of 123 points\n"
   })
 }
@@ -1493,8 +1475,8 @@ test "a host hears what they're owed before a close's reply, and then the common
 test "a piece that's put down just as the host closes is either in the yard or still held" {
   with_server(() => {
     for name in ["ann", "bo"] { join(name) }
-    make_moves("ann", ["open disco", "invite bo"])
-    make_moves("bo", ["visit ann", "pick 3"])
+    expect_ok("ann", ["open disco", "invite bo"])
+    expect_ok("bo", ["visit ann", "pick 3"])
     (reply, put) =
       simulate(only: [], () => tasks.all(() => ask("ann", "close"), () => ask("bo", "put g5")))
     if reply == closed {
@@ -1509,10 +1491,10 @@ test "a piece that's put down just as the host closes is either in the yard or s
 test "of two closes at once, one succeeds, and only its connection leaves" {
   with_server(() => {
     join("ann")
-    make_moves("ann", ["open disco"])
+    expect_ok("ann", ["open disco"])
     log_in("ann-again", "ann")
     connect("visitor")
-    for client in ["ann-again", "visitor"] { make_moves(client, ["visit ann"]) }
+    for client in ["ann-again", "visitor"] { expect_ok(client, ["visit ann"]) }
 
     clients = ["ann", "ann-again"]
     replies = simulate(only: [], () => tasks.map(clients, client => ask(client, "close")))
@@ -1559,7 +1541,7 @@ fn rows_of(name: Str) -> Int { stored_rows().count(row => row.key.contains(name)
 // Returns `rows_of` a player who has just opened a yard and closed it.
 fn rows_of_a_brief_host() -> Int {
   join("brief")
-  make_moves("brief", ["open disco", "close"])
+  expect_ok("brief", ["open disco", "close"])
   rows_of("brief")
 }
 
@@ -1567,8 +1549,8 @@ test "five minutes after its close, a busy yard takes no more room than one that
   with_server(() => {
     allowed = rows_of_a_brief_host()
     join("ann")
-    for _ in 0..100 { make_moves("ann", ["open disco"]) }
-    make_moves("ann", ["close"])
+    for _ in 0..100 { expect_ok("ann", ["open disco"]) }
+    expect_ok("ann", ["close"])
     expect rows_of("ann") > 100
 
     wait(5m)
@@ -1579,11 +1561,11 @@ test "five minutes after its close, a busy yard takes no more room than one that
 test "a visitor who was watching a dance hears of the close, and much later of the next yard" {
   with_server(() => {
     join("ann")
-    make_moves("ann", ["open disco"])
+    expect_ok("ann", ["open disco"])
     connect("visitor")
-    make_moves("visitor", ["visit ann"])
+    expect_ok("visitor", ["visit ann"])
     _ = write_bytes("visitor", "dance\n", 1s)
-    make_moves("ann", ["pick 3", "put g5", "close"])
+    expect_ok("ann", ["pick 3", "put g5", "close"])
     wait(6s)
     expect listen("visitor").ends_with("""
       ok ann's yard, sculpture 2, The Dustbin Disco: 0 of 123 points
@@ -1593,7 +1575,7 @@ test "a visitor who was watching a dance hears of the close, and much later of t
       """)
 
     wait(10m)
-    make_moves("ann", ["open ballet"])
+    expect_ok("ann", ["open ballet"])
     expect listen("visitor") == "* ann began sculpture 3, Swan Landfill\n"
   })
 }
@@ -1609,9 +1591,9 @@ test "whatever follows a close, its room is given back in five minutes, and a vi
   with_server(() => {
     allowed = rows_of_a_brief_host()
     join("ann")
-    make_moves("ann", ["open disco", "open disco", "open disco"])
+    expect_ok("ann", ["open disco", "open disco", "open disco"])
     connect("visitor")
-    make_moves("visitor", ["visit ann"])
+    expect_ok("visitor", ["visit ann"])
 
     // For each close, how many moves had been made by then, and how long ago it was.
     var closes = List<(Int, Duration)>(), made = 3, sculpture = 5, is_open = true, can_hear = true
@@ -1619,14 +1601,14 @@ test "whatever follows a close, its room is given back in five minutes, and a vi
       var news = ""
       match happening {
         :opens(count) => for _ in 0..count {
-          make_moves("ann", ["open ballet"])
+          expect_ok("ann", ["open ballet"])
           made += 1
           sculpture += 1
           is_open = true
           news.add("* ann began sculpture {sculpture}, Swan Landfill\n")
         }
         :close => if is_open {
-          make_moves("ann", ["close"])
+          expect_ok("ann", ["close"])
           made += 1
           is_open = false
           closes.push((made, 0s))
@@ -1659,12 +1641,12 @@ test "a visitor who takes nearly a minute to read on misses nothing of a closed 
   delay = each(0s, 20s, 40s, 55s)
   with_server(() => {
     join("ann")
-    make_moves("ann", ["open disco"])
+    expect_ok("ann", ["open disco"])
     connect("visitor")
-    make_moves("visitor", ["visit ann"])
+    expect_ok("visitor", ["visit ann"])
     wait(delay)
     _ = write_bytes("visitor", "help\n".repeat(200), 0s)
-    make_moves("ann", ["open ballet", "close"])
+    expect_ok("ann", ["open ballet", "close"])
     wait(58s)
     expect listen("visitor").lines().filter(line => line.starts_with("* "))
       == ["* ann began sculpture 3, Swan Landfill", "* ann closed the yard"]
@@ -1765,7 +1747,7 @@ test "a game from when there was one yard opens with nothing lost, and its numbe
     expect ask("bo", "lift 1") == "no that's ann's piece, and ann is still building"
 
     expect ask("bo", "open disco").starts_with("ok bo's yard, sculpture 6, ")
-    expect ask("ann", "bow").starts_with("ok")
+    expect_ok("ann", ["bow"])
     expect ask("ann", "look") == "ok sculpture 7, The Scrapyard Sand Dance: 0 of 122 points"
     expect listen("cy")
       == "* ann bowed, and the curtain fell on sculpture 5. Next is The Scrapyard Sand Dance\n"
@@ -1779,7 +1761,7 @@ test "an entry that was saved without its names keeps them, even as its sculptur
     expect ask("cy", "replay 5") == "ok Swan Landfill, 6 points: sculpture 5, 2027-03-01, by ann"
 
     move_clock(30m)
-    make_moves("cy", ["toss", "lift 1", "toss", "pick 3", "put e5"])
+    expect_ok("cy", ["toss", "lift 1", "toss", "pick 3", "put e5"])
     expect ask("cy", "replay 5").ends_with(" points: sculpture 5, 2027-03-01, by ann, cy")
   })
 }
@@ -1819,8 +1801,8 @@ test "opening, inviting and uninviting count as moves, and visiting doesn't" {
     join("ann")
     lines = ["open sand", "invite ann", "uninvite ann"]
     for _ in 0..40 {
-      for line in lines { expect ask("ann", line).starts_with("ok") }
-      _ = ask("ann", "visit")
+      expect_ok("ann", lines)
+      expect_ok("ann", ["visit"])
     }
 
     for line in lines { expect ask("ann", line) == too_fast }
@@ -1835,12 +1817,12 @@ test "a close counts as a move even if it's refused, unless it's badly written" 
   with_server(() => {
     join("ann")
     for _ in 0..39 {
-      make_moves("ann", ["open sand", "close"])
+      expect_ok("ann", ["open sand", "close"])
       expect ask("ann", "close") == nothing_to_close
       expect ask("ann", "close now") == "no write it as: close"
     }
 
-    make_moves("ann", ["open sand", "close", "open sand"])
+    expect_ok("ann", ["open sand", "close", "open sand"])
     expect ask("ann", "close") == too_fast
     expect ask("ann", "look").starts_with("ok ann's yard, sculpture 42, ")
   })
@@ -1990,7 +1972,7 @@ test "an hour of silence closes a connection, even if it hears news meanwhile" {
     connect("visitor")
     since = checkpoint()
     wait(40m)
-    build("ann", 3, "g5")
+    expect_ok("ann", ["pick 3", "put g5"])
 
     wait_until(since, 59m)
     expect listen("visitor") == "* ann put drainpipe 3 at g5 1: +12, 12 of 123 points\n"
@@ -1999,7 +1981,7 @@ test "an hour of silence closes a connection, even if it hears news meanwhile" {
     goodbye = write_bytes("visitor", "", 1s)
     expect goodbye.bytes() == "* you've been quiet for a long time, so goodbye\n"
     expect goodbye.is_closed()
-    expect ask("ann", "look").starts_with("ok")
+    expect_ok("ann", ["look"])
   })
 }
 
