@@ -20,21 +20,27 @@ import ./yard { Yard }
 
 with scenarios
 
-fn with_server(scene: fn()) {
-  scenarios.run(main, settings: ["--listen", "127.0.0.1:8090"], scene)
-}
+const address = "127.0.0.1:8090"
 
-// Runs the scene on a disk that `old_version` has saved a game on. The scene has to `start_server`.
-fn after_old_version(old_version: concurrent fn() fails Refusal | error.Error, scene: fn()) {
+fn with_server(scene: fn()) { scenarios.run(main, settings: ["--listen", address], scene) }
+
+// Runs the scene on the game that `save` leaves on the disk. Without `autostart`, the scene has to
+// `start_server` itself.
+fn with_saved_game(
+  save: concurrent fn() fails Refusal | error.Error,
+  autostart: Bool = true,
+  scene: fn(),
+) {
   scenarios.run(
     main,
     autostart: false,
     other_programs: _ => {
-      old_version() catch _ { return 1 }
+      save() catch _ { return 1 }
       0
     },
     scene: () => {
-      expect run_command("", program: "old-version").exit_code == 0
+      expect run_command("", program: "save-game").exit_code == 0
+      if autostart { start_server() }
       scene()
     },
   )
@@ -47,7 +53,7 @@ fn save_game(prepare: pure fn(edit State) fails Refusal) {
   }
 }
 
-fn start_server() { start(["--listen", "127.0.0.1:8090"]) }
+fn start_server() { start(["--listen", address]) }
 
 fn is_last_line(line: Str) -> Bool {
   line == "ok" or line.starts_with("ok ") or line.starts_with("no ")
@@ -89,13 +95,23 @@ fn log_in(client: Str, name: Str) {
   expect ask(client, "login {name} {name}-password") == "ok welcome back, {name}"
 }
 
+// Ends the server with `crash`, and starts it on the same disk. Each returning player drops the
+// connection with their name, and logs in on a new one.
+fn restart_after(crash: fn(), returning: [Str] = []) {
+  crash()
+  start_server()
+  for name in returning {
+    close(name)
+    log_in(name, name)
+  }
+}
+
 // ## Connections and names
 
 test "a name outlasts a power failure, and only its password opens it" {
   with_server(() => {
     join("ann")
-    power_loss()
-    start([])
+    restart_after(power_loss)
 
     connect("thief")
     expect ask("thief", "signup ANN another-password") == "no that name is taken"
@@ -194,8 +210,7 @@ fn save_margarethe() {
 }
 
 test "an older account whose password is its name still logs in" {
-  after_old_version(save_margarethe, () => {
-    start_server()
+  with_saved_game(save_margarethe, () => {
     connect("back")
     expect ask("back", "login margarethe margarethe") == "ok welcome back, margarethe"
   })
@@ -303,11 +318,9 @@ test "a pick that would leave two pieces brings a third, and a refused one bring
     expect ask("ann", "pick 12") == "no piece 12 isn't in the cart"
     expect send("ann", "cart") == load
 
-    power_loss()
-    start([])
-    log_in("ann-again", "ann")
-    expect ask("ann-again", "hand") == "ok you hold chair 8"
-    expect send("ann-again", "cart") == load
+    restart_after(power_loss, returning: ["ann"])
+    expect ask("ann", "hand") == "ok you hold chair 8"
+    expect send("ann", "cart") == load
   })
 }
 
@@ -426,16 +439,14 @@ fn save_low_cart(left: Int) {
 
 test "a saved cart is topped up to three before anyone sees it, and the rest is as it was" {
   (left, ids) = each((0, [11, 12, 13]), (1, [10, 11, 12]), (2, [9, 10, 11]), (3, [8, 9, 10]))
-  after_old_version(
+  with_saved_game(
     () => save_low_cart(left),
     () => {
-      start_server()
       connect("visitor")
       expect cart_ids("visitor") == ids
       load = send("visitor", "cart")
 
-      power_loss()
-      start([])
+      restart_after(power_loss)
       log_in("ann", "ann")
       expect send("ann", "cart") == load
       expect_ann_has_her_work()
@@ -445,19 +456,16 @@ test "a saved cart is topped up to three before anyone sees it, and the rest is 
 }
 
 test "the server doesn't listen until a low cart's new pieces are saved" {
-  after_old_version(
-    () => save_low_cart(0),
-    () => {
-      set_disk_fault(:full)
-      attempt = run_command("--listen 127.0.0.1:8090")
-      expect attempt.exit_code == 1 and attempt.stdout == ""
+  with_saved_game(() => save_low_cart(0), autostart: false, () => {
+    set_disk_fault(:full)
+    attempt = run_command("--listen {address}")
+    expect attempt.exit_code == 1 and attempt.stdout == ""
 
-      set_disk_fault(:ok)
-      start_server()
-      connect("visitor")
-      expect cart_ids("visitor") == [11, 12, 13]
-    },
-  )
+    set_disk_fault(:ok)
+    start_server()
+    connect("visitor")
+    expect cart_ids("visitor") == [11, 12, 13]
+  })
 }
 
 // ## Building
@@ -651,10 +659,7 @@ test "each kind of move survives a power failure once it's confirmed" {
     for line in ["pick 5", "turn", "toss", "pick 3", "put g5", "lift 3", "put c5", "bow"] {
       expect_ok("ann", [line])
       before = seen_by("ann")
-      power_loss()
-      start([])
-      close("ann")
-      log_in("ann", "ann")
+      restart_after(power_loss, returning: ["ann"])
       expect seen_by("ann") == before
     }
 
@@ -669,18 +674,16 @@ test "a builder's half hour outlasts a restart, and then a visitor's bow sweeps 
     for name in ["ann", "bo"] { join(name) }
     expect_ok("ann", ["pick 3", "put g5"])
     since = checkpoint()
-    power_loss()
-    start([])
-    log_in("bo-again", "bo")
+    restart_after(power_loss, returning: ["bo"])
     connect("visitor")
 
     wait_until(since, 29m)
-    expect ask("bo-again", "lift 3") == "no that's ann's piece, and ann is still building"
-    expect ask("bo-again", "bow") == "ok you bowed. Still building: ann"
+    expect ask("bo", "lift 3") == "no that's ann's piece, and ann is still building"
+    expect ask("bo", "bow") == "ok you bowed. Still building: ann"
     expect listen("visitor") == "* bo bowed. Still building: ann\n"
 
     wait(1m)
-    expect ask("bo-again", "bow").starts_with("ok you bowed, and the curtain fell")
+    expect ask("bo", "bow").starts_with("ok you bowed, and the curtain fell")
     expect listen("visitor").starts_with("* bo bowed, and the curtain fell")
   })
 }
@@ -783,8 +786,7 @@ test "a sculpture is preserved at its best, through a wrecking, a sweep and a po
     expect_ok("bo", ["pick 4", "put c5", "lift 4", "put a1", "bow"])
     expect ask("ann", "bow").starts_with("ok you bowed, and the curtain fell")
 
-    power_loss()
-    start([])
+    restart_after(power_loss)
     connect("visitor")
     expect send("visitor", "best") == """
       The Dustbin Disco, out of 123 points
@@ -824,11 +826,9 @@ test "a builder stays among the best when someone else lifts their piece and imp
     expect_credits("eve", 19, "eve, ann")
     expect send("eve", "why g 1").contains("eve's drainpipe 3")
 
-    kill()
-    start([])
-    log_in("eve-again", "eve")
-    expect_ok("eve-again", ["lift 1"])
-    expect_credits("eve-again", 23, "eve, ann")
+    restart_after(kill, returning: ["eve"])
+    expect_ok("eve", ["lift 1"])
+    expect_credits("eve", 23, "eve, ann")
   })
 }
 
@@ -1030,8 +1030,7 @@ fn save_many_players() {
 }
 
 test "a yard has room for 50 guests" {
-  after_old_version(save_many_players, () => {
-    start_server()
+  with_saved_game(save_many_players, () => {
     join("ann")
     expect_ok("ann", ["open sand"])
     for i in reverse 10..60 { expect_ok("ann", ["invite p{i}"]) }
@@ -1090,16 +1089,14 @@ test "a piece that's put in two yards at once goes into one, and it all outlasts
       "ok you put drainpipe 3 at g5 1: +12, 12 of 123 points",
     ]
 
-    power_loss()
-    start([])
-    log_in("bo-again", "bo")
+    restart_after(power_loss, returning: ["bo"])
     for i, line in ["visit ann", "visit"] {
       points = if replies[i].starts_with("ok") { 12 } else { 0 }
-      expect ask("bo-again", line).ends_with(": {points} of 123 points")
+      expect ask("bo", line).ends_with(": {points} of 123 points")
     }
 
-    expect_ok("bo-again", ["visit ann", "pick 1", "put c5"])
-    expect ask("bo-again", "open sand").starts_with("ok bo's yard, sculpture 3, ")
+    expect_ok("bo", ["visit ann", "pick 1", "put c5"])
+    expect ask("bo", "open sand").starts_with("ok bo's yard, sculpture 3, ")
   })
 }
 
@@ -1166,8 +1163,7 @@ test "only an open, a put, a lift or a bow that succeeds moves a yard up, whatev
     }
 
     listing = send("bo", "yards")
-    power_loss()
-    start([])
+    restart_after(power_loss)
     connect("visitor")
     expect send("visitor", "yards") == listing
   })
@@ -1310,17 +1306,13 @@ test "a close outlasts a crash, and the host's next yard has a new number and no
   with_server(() => {
     for name in ["ann", "bo"] { join(name) }
     expect_ok("ann", ["open sand", "invite bo", "close"])
-    power_loss()
-    start([])
+    restart_after(power_loss, returning: ["ann", "bo"])
 
-    log_in("ann-again", "ann")
-    expect ask("ann-again", "invite bo") == "no open a yard first"
-    expect ask("ann-again", "open ballet")
-      == "ok ann's yard, sculpture 3, Swan Landfill: 0 of 120 points"
+    expect ask("ann", "invite bo") == "no open a yard first"
+    expect ask("ann", "open ballet") == "ok ann's yard, sculpture 3, Swan Landfill: 0 of 120 points"
 
-    log_in("bo-again", "bo")
-    expect_ok("bo-again", ["visit ann", "pick 1"])
-    expect ask("bo-again", "put e5") == not_a_guest
+    expect_ok("bo", ["visit ann", "pick 1"])
+    expect ask("bo", "put e5") == not_a_guest
   })
 }
 
@@ -1619,10 +1611,7 @@ test "whatever follows a close, its room is given back in five minutes, and a vi
           for edit earlier in closes { earlier.1 = earlier.1 + 1s * seconds }
         }
         :crash => {
-          kill()
-          start([])
-          close("ann")
-          log_in("ann", "ann")
+          restart_after(kill, returning: ["ann"])
           can_hear = false
           for edit earlier in closes { earlier.1 = 0s }
         }
@@ -1668,8 +1657,7 @@ fn save_closed_yards() {
 }
 
 test "a saved game's closed yards give back their room, even if the disk is full at first" {
-  after_old_version(save_closed_yards, () => {
-    start_server()
+  with_saved_game(save_closed_yards, () => {
     set_disk_fault(:full)
     wait(90s)
     set_disk_fault(:ok)
@@ -1738,8 +1726,7 @@ fn save_one_yard_game() {
 }
 
 test "a game from when there was one yard opens with nothing lost, and its numbers and news go on" {
-  after_old_version(save_one_yard_game, () => {
-    start_server()
+  with_saved_game(save_one_yard_game, () => {
     for name in ["ann", "bo", "cy"] { log_in(name, name) }
     expect ask("bo", "look") == "ok sculpture 5, Swan Landfill: 6 of 120 points"
     expect send("bo", "best").contains("Swan Landfill, out of 120 points\n    6  sculpture 5, ")
@@ -1755,8 +1742,7 @@ test "a game from when there was one yard opens with nothing lost, and its numbe
 }
 
 test "an entry that was saved without its names keeps them, even as its sculpture improves" {
-  after_old_version(save_one_yard_game, () => {
-    start_server()
+  with_saved_game(save_one_yard_game, () => {
     log_in("cy", "cy")
     expect ask("cy", "replay 5") == "ok Swan Landfill, 6 points: sculpture 5, 2027-03-01, by ann"
 
