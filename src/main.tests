@@ -1,12 +1,11 @@
 // These tests run the real main on a simulated network, disk and clock.
-import error
 import tasks
 import server/rules
-import server/store
 import server/scenarios {
-  Checkpoint, checkpoint, close, kill, move_clock, count_writes_containing, power_loss, run_command,
-  send_sigterm, set_disk_fault, start, stored_rows, wait, write_bytes, write_bytes_until,
+  checkpoint, count_writes_containing, kill, move_clock, power_loss, run_command, send_sigterm,
+  set_disk_fault, stored_rows, wait, write_bytes,
 }
+import server/store
 import ./cart { Cart }
 import ./dances { Dance }
 import ./grid { Spot }
@@ -15,96 +14,14 @@ import ./moves
 import ./players { Account, Name }
 import ./protocol
 import ./refusal { Refusal }
-import ./state { State }
 import ./yard { Yard }
+import ./scenes/steps {
+  address, anns_ballet, ask, closed, connect, expect_ann_has_her_work, expect_ok, is_last_line,
+  join, listen, log_in, not_a_guest, nothing_to_close, open_anns_yard, restart_after, save_game,
+  seen_by, send, start_server, too_fast, wait_until, with_saved_game, with_server,
+}
 
 with scenarios
-
-const address = "127.0.0.1:8090"
-
-fn with_server(scene: fn()) { scenarios.run(main, settings: ["--listen", address], scene) }
-
-// Runs the scene on the game that `save` leaves on the disk. Without `autostart`, the scene has to
-// `start_server` itself.
-fn with_saved_game(
-  save: concurrent fn() fails Refusal | error.Error,
-  autostart: Bool = true,
-  scene: fn(),
-) {
-  scenarios.run(
-    main,
-    autostart: false,
-    other_programs: _ => {
-      save() catch _ { return 1 }
-      0
-    },
-    scene: () => {
-      expect run_command("", program: "save-game").exit_code == 0
-      if autostart { start_server() }
-      scene()
-    },
-  )
-}
-
-// Saves a game without going through today's commands.
-fn save_game(prepare: pure fn(edit State) fails Refusal) {
-  with saved_state.Store = database.open_in("data") {
-    database.upkeep().run(() => database.change(rules.no_caller(), (game, _) => prepare(edit game)))
-  }
-}
-
-fn start_server() { start(["--listen", address]) }
-
-fn is_last_line(line: Str) -> Bool {
-  line == "ok" or line.starts_with("ok ") or line.starts_with("no ")
-}
-
-// Sends a line on the named connection, and returns all that arrives until its reply has ended.
-fn send(client: Str, line: Str) -> Text {
-  reply = write_bytes_until(client, "{line}\n", 30s, so_far => {
-    so_far.bytes().utf8_lossy().lines().any(each_line => is_last_line(each_line))
-  })
-
-  reply.bytes().utf8_lossy()
-}
-
-// Returns just the reply's last line, which is empty if there was no reply.
-fn ask(client: Str, line: Str) -> Text {
-  send(client, line).lines().last_where(each_line => is_last_line(each_line)) else ""
-}
-
-// Sends each line in turn, and expects the server to accept it.
-fn expect_ok(client: Str, lines: [Str]) {
-  for line in lines { expect ask(client, line).starts_with("ok") }
-}
-
-fn listen(client: Str) -> Text { write_bytes(client, "", 1s).bytes().utf8_lossy() }
-
-fn connect(client: Str) {
-  expect listen(client).ends_with("\nok type help for the commands\n")
-}
-
-// Opens a connection with the player's name, and signs them up on it.
-fn join(name: Str) {
-  connect(name)
-  expect ask(name, "signup {name} {name}-password") == "ok welcome, {name}"
-}
-
-fn log_in(client: Str, name: Str) {
-  connect(client)
-  expect ask(client, "login {name} {name}-password") == "ok welcome back, {name}"
-}
-
-// Ends the server with `crash`, and starts it on the same disk. Each returning player drops the
-// connection with their name, and logs in on a new one.
-fn restart_after(crash: fn(), returning: [Str] = []) {
-  crash()
-  start_server()
-  for name in returning {
-    close(name)
-    log_in(name, name)
-  }
-}
 
 // ## Connections and names
 
@@ -510,11 +427,6 @@ test "a sign-up, a delivery and another player's moves leave a builder's hands a
   })
 }
 
-fn expect_ann_has_her_work() {
-  expect ask("ann", "hand") == "ok you hold broom 4"
-  expect ask("ann", "look").ends_with(": 12 of 123 points")
-}
-
 test "everyone else hears of a move, but never in the middle of a reply" {
   with_server(() => {
     join("ann")
@@ -646,11 +558,6 @@ test "whatever fails, a piece is either held or in the yard, and a confirmed mov
     if reply.starts_with("ok") { expect is_in_yard }
     if reply.starts_with("no that couldn't be saved") { expect is_held }
   })
-}
-
-// Returns all that a player can see of the game, apart from the cart, which moves by itself.
-fn seen_by(client: Str) -> List<Text> {
-  ["hand", "look", "plan", "best"].map(line => send(client, line))
 }
 
 test "each kind of move survives a power failure once it's confirmed" {
@@ -916,8 +823,6 @@ test "a shutdown promptly answers whatever is lined up behind a dance, and says 
 
 // ## Hosted yards
 
-const anns_ballet = "ok ann's yard, sculpture 2, Swan Landfill"
-
 test "a player opens a yard, and builds and looks there" {
   with_server(() => {
     join("ann")
@@ -941,13 +846,6 @@ test "a player opens a yard, and builds and looks there" {
   })
 }
 
-// ann has drainpipe 3 in the common yard, and tin 1 in her own, where she is.
-fn open_anns_yard() {
-  expect_ok("ann", ["pick 3", "put g5"])
-  expect ask("ann", "open ballet") == "{anns_ballet}: 0 of 120 points"
-  expect_ok("ann", ["pick 1", "put e5"])
-}
-
 test "anyone may visit a yard, which answers as look does" {
   with_server(() => {
     for name in ["ann", "bo"] { join(name) }
@@ -964,8 +862,6 @@ test "anyone may visit a yard, which answers as look does" {
     expect send("visitor", "look") == arrival
   })
 }
-
-const not_a_guest = "no only ann and ann's guests may build here"
 
 test "a stranger may handle junk in my yard, but is told first of all that they can't build" {
   with_server(() => {
@@ -1275,8 +1171,6 @@ test "of several who open a yard or sweep one at once, each gets a number of the
 
 // ## Closing a yard
 
-const closed = "ok you closed your yard"
-const nothing_to_close = "no you have no yard"
 const no_yard = "no ann has no yard"
 const empty_common_yard = "ok sculpture 1, The Dustbin Disco: 0 of 123 points"
 
@@ -1753,12 +1647,6 @@ test "an entry that was saved without its names keeps them, even as its sculptur
 }
 
 // ## Limits
-
-const too_fast = "no that's too many in a short time, so wait a little"
-
-fn wait_until(since: Checkpoint, time: Duration) {
-  wait(time - Duration.from_ms(checkpoint().at - since.at))
-}
 
 test "a player may make 120 moves in any minute, on however many connections" {
   with_server(() => {
