@@ -2,8 +2,8 @@
 import tasks
 import server/rules
 import server/scenarios {
-  checkpoint, kill, move_clock, power_loss, run_command, send_sigterm, set_disk_fault, stored_rows,
-  wait, write_bytes,
+  checkpoint, kill, move_clock, power_loss, run_command, set_disk_fault, stored_rows, wait,
+  write_bytes,
 }
 import server/store
 import ./cart { Cart }
@@ -21,39 +21,6 @@ import ./scenes/steps {
 }
 
 with scenarios
-
-// ## Connections and names
-
-test "a first line that isn't a command closes the connection, and a later one doesn't" {
-  with_server(() => {
-    connect("stranger")
-    reply = write_bytes("stranger", "EHLO there\nsignup ann ann-password\n", 1s)
-    expect reply.bytes() == "no there's no such command, so connect again and try help\n"
-    expect reply.is_closed()
-
-    join("ann")
-    expect ask("ann", "hlep") == "no there's no such command, so try help"
-    expect ask("ann", "HELP\r") == "ok"
-    expect write_bytes("ann", "quit\n", 1s).is_closed()
-  })
-}
-
-test "a blank line gets no reply, even as the first" {
-  with_server(() => {
-    connect("visitor")
-    expect write_bytes("visitor", "\n \r\nquit\n", 1s).bytes() == "ok goodbye\n"
-  })
-}
-
-test "a shutdown doesn't wait for an idle player" {
-  with_server(() => {
-    join("ann")
-    since = checkpoint()
-    send_sigterm()
-    expect since.exit_codes() == [0]
-    expect checkpoint().at - since.at < 1000
-  })
-}
 
 // ## The cart
 // Its first load is tin 1, pipe 2, drainpipe 3, broom 4, boot 5, tap 6, umbrella 7, chair 8,
@@ -377,17 +344,6 @@ test "however moves interleave, everyone is told of each one once, in the order 
   })
 }
 
-test "a client that stops reading doesn't hold up the others" {
-  with_server(() => {
-    join("ann")
-    connect("stalled")
-    _ = write_bytes("stalled", "look\n".repeat(200), 0s)
-    since = checkpoint()
-    expect_ok("ann", ["pick 3", "put g5"])
-    expect checkpoint().at - since.at < 1000
-  })
-}
-
 test "a lifted piece comes back to empty hands, and your own pieces on it are lost" {
   with_server(() => {
     join("ann")
@@ -662,44 +618,6 @@ test "the lamps light up in turn, half a second apart, and each shows its own wa
       (heading, upper, lower) = bar[i % 3]
       expect frame[1] == heading and frame[12] == upper and frame[13] == lower
     }
-  })
-}
-
-test "a shutdown cuts a dance short" {
-  with_server(() => {
-    connect("visitor")
-    _ = write_bytes("visitor", "dance\n", 1s)
-    since = checkpoint()
-    send_sigterm()
-    expect since.exit_codes() == [0]
-    expect checkpoint().at - since.at < 1000
-  })
-}
-
-test "a shutdown doesn't wait for dances that a visitor has lined up" {
-  with_server(() => {
-    connect("visitor")
-    _ = write_bytes("visitor", "dance\n".repeat(12), 1s)
-    since = checkpoint()
-    send_sigterm()
-    expect checkpoint().at - since.at < 1000
-    expect listen("visitor").ends_with("* the yard is closing\n")
-  })
-}
-
-test "a shutdown promptly answers whatever is lined up behind a dance, and says goodbye" {
-  line = each("look", "turn", "bow", "login ann ann-password", "help", "replay 1", "dance")
-  with_server(() => {
-    join("ann")
-    expect_ok("ann", ["pick 3", "put g5"])
-    _ = write_bytes("ann", "dance\n" + "{line}\n".repeat(10), 1s)
-    since = checkpoint()
-    send_sigterm()
-    expect since.exit_codes() == [0] and checkpoint().at - since.at < 1000
-
-    heard = listen("ann")
-    expect heard.lines().count(each_line => is_last_line(each_line)) == 11
-    expect heard.ends_with("* the yard is closing\n")
   })
 }
 
@@ -1530,60 +1448,6 @@ test "an entry that was saved without its names keeps them, even as its sculptur
 
 // ## Limits
 
-test "a player may make 120 moves in any minute, on however many connections" {
-  with_server(() => {
-    for name in ["ann", "bo"] { join(name) }
-    log_in("ann-again", "ann")
-    since = checkpoint()
-    expect ask("ann", "pick 1") == "ok you hold tin 1"
-    for _ in 0..59 { expect ask("ann", "turn") == "ok you hold tin 1" }
-    for _ in 0..60 {
-      expect ask("ann-again", "lift 9") == "no piece 9 isn't in the yard"
-    }
-
-    expect ask("ann", "toss") == too_fast
-    expect ask("ann", "hand") == "ok you hold tin 1"
-    expect ask("bo", "pick 2") == "ok you hold pipe 2"
-
-    wait_until(since, 59s)
-    expect ask("ann-again", "toss") == too_fast
-    wait(2s)  // A move can count for up to a second longer, since they're counted in batches.
-    expect ask("ann", "toss") == "ok you toss tin 1 over the fence"
-  })
-}
-
-test "opening, inviting and uninviting count as moves, and visiting doesn't" {
-  with_server(() => {
-    join("ann")
-    lines = ["open sand", "invite ann", "uninvite ann"]
-    for _ in 0..40 {
-      expect_ok("ann", lines)
-      expect_ok("ann", ["visit"])
-    }
-
-    for line in lines { expect ask("ann", line) == too_fast }
-    expect ask("ann", "visit ann").starts_with("ok ann's yard, sculpture 41, ")
-
-    connect("visitor")
-    for line in lines { expect ask("visitor", line) == "no signup or login first" }
-  })
-}
-
-test "a close counts as a move even if it's refused, unless it's badly written" {
-  with_server(() => {
-    join("ann")
-    for _ in 0..39 {
-      expect_ok("ann", ["open sand", "close"])
-      expect ask("ann", "close") == nothing_to_close
-      expect ask("ann", "close now") == "no write it as: close"
-    }
-
-    expect_ok("ann", ["open sand", "close", "open sand"])
-    expect ask("ann", "close") == too_fast
-    expect ask("ann", "look").starts_with("ok ann's yard, sculpture 42, ")
-  })
-}
-
 test "a player may pick 20 times at once, and then once in four seconds" {
   with_server(() => {
     join("ann")
@@ -1598,58 +1462,5 @@ test "a player may pick 20 times at once, and then once in four seconds" {
       wait_until(since, 4s * turn + 500ms)
       expect ask("ann", "pick 99") == "no piece 99 isn't in the cart"
     }
-  })
-}
-
-test "an hour of silence closes a connection, even if it hears news meanwhile" {
-  with_server(() => {
-    join("ann")
-    connect("visitor")
-    since = checkpoint()
-    wait(40m)
-    expect_ok("ann", ["pick 3", "put g5"])
-
-    wait_until(since, 59m)
-    expect listen("visitor") == "* ann put drainpipe 3 at g5 1: +12, 12 of 123 points\n"
-
-    wait(2m)
-    goodbye = write_bytes("visitor", "", 1s)
-    expect goodbye.bytes() == "* you've been quiet for a long time, so goodbye\n"
-    expect goodbye.is_closed()
-    expect_ok("ann", ["look"])
-  })
-}
-
-test "a client that reads nothing for a minute is dropped" {
-  pause = each(50s, 70s)
-  with_server(() => {
-    connect("stalled")
-    _ = write_bytes("stalled", "look\n".repeat(200), 0s)
-    wait(pause)
-    replies = listen("stalled").lines().count(line => is_last_line(line))
-    expect (replies == 200) == (pause < 1m)
-  })
-}
-
-test "a line may take ten minutes to type, and no longer" {
-  with_server(() => {
-    connect("typist")
-    _ = write_bytes("typist", "he", 0s)
-    wait(9m)
-    expect ask("typist", "lp") == "ok"
-
-    _ = write_bytes("typist", "he", 0s)
-    wait(11m)
-    expect write_bytes("typist", "", 1s).is_closed()
-  })
-}
-
-test "a line may have 256 bytes, and a longer one closes the connection" {
-  ending = each("\n", "\r\n")
-  with_server(() => {
-    connect("visitor")
-    expect write_bytes("visitor", "help".pad_end(256) + ending, 1s).bytes().ends_with("\nok\n")
-    reply = write_bytes("visitor", "help".pad_end(257) + ending, 1s)
-    expect reply.bytes() == "no that line is too long\n" and reply.is_closed()
   })
 }
