@@ -1,22 +1,12 @@
-// These tests run the real main on a simulated network, disk and clock.
+// Closing a yard. What becomes of its news is in news.tests.
 import tasks
-import server/rules
-import server/scenarios { checkpoint, move_clock, power_loss, set_disk_fault, wait }
-import server/store
-import ./cart { Cart }
-import ./dances { Dance }
-import ./grid { Spot }
-import ./junk { Junk }
-import ./players { Account, Name }
-import ./yard { Yard }
-import ./scenes/steps {
+import server/scenarios { checkpoint, power_loss, set_disk_fault, wait }
+import ./steps {
   anns_ballet, ask, closed, connect, expect_ok, join, listen, log_in, not_a_guest, nothing_to_close,
-  open_anns_yard, restart_after, seen_by, send, wait_until, with_saved_game, with_server,
+  open_anns_yard, restart_after, seen_by, send, wait_until, with_server,
 }
 
 with scenarios
-
-// ## Closing a yard
 
 const no_yard = "no ann has no yard"
 const empty_common_yard = "ok sculpture 1, The Dustbin Disco: 0 of 123 points"
@@ -40,20 +30,6 @@ test "a closed yard is gone, its host is back in the common one, and its best mo
     expect send("ann", "best") == best and best.contains(" 12  sculpture 2,")
     expect send("ann", "replay 2") == replay
     expect replay.contains("\nok The Dustbin Disco, 12 points: sculpture 2,")
-  })
-}
-
-test "a close outlasts a crash, and the host's next yard has a new number and no guests" {
-  with_server(() => {
-    for name in ["ann", "bo"] { join(name) }
-    expect_ok("ann", ["open sand", "invite bo", "close"])
-    restart_after(power_loss, returning: ["ann", "bo"])
-
-    expect ask("ann", "invite bo") == "no open a yard first"
-    expect ask("ann", "open ballet") == "ok ann's yard, sculpture 3, Swan Landfill: 0 of 120 points"
-
-    expect_ok("bo", ["visit ann", "pick 1"])
-    expect ask("bo", "put e5") == not_a_guest
   })
 }
 
@@ -157,6 +133,8 @@ test "the host's other connection stays in the closed yard, and is told only whe
   })
 }
 
+// ## Races and failures
+
 test "a piece that's put down just as the host closes is either in the yard or still held" {
   with_server(() => {
     for name in ["ann", "bo"] { join(name) }
@@ -192,6 +170,20 @@ test "of two closes at once, one succeeds, and only its connection leaves" {
   })
 }
 
+test "a close outlasts a crash, and the host's next yard has a new number and no guests" {
+  with_server(() => {
+    for name in ["ann", "bo"] { join(name) }
+    expect_ok("ann", ["open sand", "invite bo", "close"])
+    restart_after(power_loss, returning: ["ann", "bo"])
+
+    expect ask("ann", "invite bo") == "no open a yard first"
+    expect ask("ann", "open ballet") == "ok ann's yard, sculpture 3, Swan Landfill: 0 of 120 points"
+
+    expect_ok("bo", ["visit ann", "pick 1"])
+    expect ask("bo", "put e5") == not_a_guest
+  })
+}
+
 test "a close that can't be saved leaves the yard open, and its host in it" {
   with_server(() => {
     join("ann")
@@ -217,88 +209,5 @@ test "whatever fails, a confirmed close is kept, and its sculpture's number isn'
 
     join("bo")
     expect ask("bo", "open sand").starts_with("ok bo's yard, sculpture 3, ")
-  })
-}
-
-// ## A game from when there was one yard
-// These types are its layout, so they mustn't follow the program's.
-
-data OldStage { id: Int, dance: Dance, heap: Yard, last_moves: Map<Name, Moment> }
-data OldPerformance { sculpture: Int, score: Int, at: Moment, heap: Yard }
-data OldHall { best: List<OldPerformance> }
-data OldNotice { actor: Name, deed: Text }
-
-type OldNews { notices: store.Table<Int, OldNotice> = store.Table() }
-
-OldNews is store.Tables
-
-type OldState {
-  accounts: store.Table<Name, Account> = store.Table(),
-  hands: store.Table<Name, Junk> = store.Table(),
-  cart: Cart = Cart(),
-  stage: OldStage = OldStage { id: 1, dance: :disco, heap: Yard(), last_moves: Map() },
-  news: OldNews = OldNews {},
-  halls: store.Table<Text, OldHall> = store.Table(),
-}
-
-OldState is store.Tables
-
-OldState is saved_state.Stored {
-  fn rules(_before: OldState, _after: OldState, edit _tx: saved_state.Tx) {}
-}
-
-const old_database = saved_state.Database<OldState>.new()
-
-// It's at sculpture 5, where ann put tin 1 at e5 a minute ago. cy holds pipe 2.
-fn save_one_yard_game() {
-  names: List<Name> = ["ann", "bo", "cy"]
-  hashes = names.map(name => account.hash("{name}-password"))
-  at = Clock.now() - 1m
-  with saved_state.Store = old_database.open_in("data") {
-    old_database.upkeep().run(() => old_database.change(rules.no_caller(), (game, _) => {
-      for i, name in names {
-        game.accounts.put(name, Account { password_hash: hashes[i] })
-      }
-
-      game.hands.put("cy", game.cart.hand_out(2))
-
-      var heap = Yard()
-      heap.place(heap.position(game.cart.hand_out(1), "ann", Spot { x: 0, y: 0 }, none))
-      game.stage = OldStage { id: 5, dance: :ballet, heap, last_moves: Map.of_pairs([("ann", at)]) }
-      game.halls.put("ballet", OldHall {
-        best: [OldPerformance { sculpture: 5, score: 6, at, heap }],
-      })
-
-      for i in 21..=120 {
-        game.news.notices.put(i, OldNotice { actor: "ann", deed: "did {i}" })
-      }
-    }))
-  }
-}
-
-test "a game from when there was one yard opens with nothing lost, and its numbers and news go on" {
-  with_saved_game(save_one_yard_game, () => {
-    for name in ["ann", "bo", "cy"] { log_in(name, name) }
-    expect ask("bo", "look") == "ok sculpture 5, Swan Landfill: 6 of 120 points"
-    expect send("bo", "best").contains("Swan Landfill, out of 120 points\n    6  sculpture 5, ")
-    expect ask("cy", "hand") == "ok you hold pipe 2"
-    expect ask("bo", "lift 1") == "no that's ann's piece, and ann is still building"
-
-    expect ask("bo", "open disco").starts_with("ok bo's yard, sculpture 6, ")
-    expect_ok("ann", ["bow"])
-    expect ask("ann", "look") == "ok sculpture 7, The Scrapyard Sand Dance: 0 of 122 points"
-    expect listen("cy")
-      == "* ann bowed, and the curtain fell on sculpture 5. Next is The Scrapyard Sand Dance\n"
-  })
-}
-
-test "an entry that was saved without its names keeps them, even as its sculpture improves" {
-  with_saved_game(save_one_yard_game, () => {
-    log_in("cy", "cy")
-    expect ask("cy", "replay 5") == "ok Swan Landfill, 6 points: sculpture 5, 2027-03-01, by ann"
-
-    move_clock(30m)
-    expect_ok("cy", ["toss", "lift 1", "toss", "pick 3", "put e5"])
-    expect ask("cy", "replay 5").ends_with(" points: sculpture 5, 2027-03-01, by ann, cy")
   })
 }
