@@ -1,7 +1,9 @@
 // Signing up and logging in.
 import tasks
 import server/account
-import server/scenarios { checkpoint, count_writes_containing, power_loss, wait, write_bytes }
+import server/scenarios {
+  checkpoint, count_writes_containing, power_loss, send_sigterm, wait, write_bytes,
+}
 import ../players { Account }
 import ../refusal { Refusal }
 import ./steps {
@@ -47,10 +49,7 @@ test "a password can't be the name, which stays free, and the other refusals com
     expect ask("new", "pick 1") == "no signup or login first"
     expect ask("new", "signup margarethe margarethe-kettle") == "ok welcome, margarethe"
     expect ask("new", "signup margarethe margarethe") == "no that name is taken"
-    for name in ["cy", "password"] {
-      expect ask("new", "signup {name} {name}")
-        == "no a password needs 8 characters or more, and mustn't be a common one"
-    }
+    for name in ["cy", "password"] { expect ask("new", "signup {name} {name}") == weak_password }
 
     expect ask("new", "signup 9margarethe 9margarethe").starts_with("no a name is")
   })
@@ -221,6 +220,20 @@ test "a sign-up whose password is its name counts as a try, and the limit is tol
     }
 
     expect ask("new", "signup margarethe margarethe") == too_many_sign_ups
+  })
+}
+
+test "a restart gives an address another 60 sign-ups" {
+  with_server(() => {
+    connect("early")
+    for i in 1..=60 { expect_ok("early", ["signup p{i} rusty-kettle"]) }
+    expect ask("early", "signup cy rusty-kettle") == too_many_sign_ups
+
+    restart_after(send_sigterm)
+    connect("late")
+    expect ask("late", "signup cy rusty-kettle") == "ok welcome, cy"
+    for i in 2..=60 { expect_ok("late", ["signup q{i} rusty-kettle"]) }
+    expect ask("late", "signup di rusty-kettle") == too_many_sign_ups
   })
 }
 

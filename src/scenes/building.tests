@@ -2,11 +2,60 @@
 import tasks
 import server/scenarios { checkpoint, move_clock, power_loss, set_disk_fault, wait, write_bytes }
 import ./steps {
-  ask, connect, expect_ann_has_her_work, expect_ok, join, listen, log_in, restart_after, seen_by,
-  send, wait_until, with_server,
+  ask, connect, expect_ann_has_her_work, expect_ok, hands_full, join, listen, log_in, restart_after,
+  seen_by, send, wait_until, with_server,
 }
 
 with scenarios
+
+test "the example in README.md runs as it's shown" {
+  with_server(() => {
+    connect("ann")
+    expect_ok("ann", ["signup ann rusty-kettle", "cart", "pick 3", "put g5", "pick 4"])
+    expect send("ann", "put c5") == """
+           north wall            east wall             corner wall
+      12  |      ::::::  ::  |  |  ::  ::::::      |  |  ::  ::::::  ::  |
+      11  |      ::::::  ::  |  |  ::  ::::::      |  |  ::  ::::::  ::  |
+      10  |        ::    ::  |  |  ::    ::        |  |  ::    ::    ::  |
+       9  |  ::::::::::::::  |  |  ::::::::::::::  |  |  ::::::::::::::  |
+       8  |      ::::::      |  |      ::::::      |  |      ::::::      |
+       7  |      ::::::      |  |      ::::::      |  |      ::::::      |
+       6  |      ::::::      |  |      ::::::      |  |      ::::::      |
+       5  |    ##########    |  |::::::::##::      |  |    ##########    |
+       4  |    ::      ##    |  |        ##        |  |    ##      ::    |
+       3  |    ::      ##    |  |        ##        |  |    ##      ::    |
+       2  |    ::      ##    |  |        ##        |  |    ##      ::    |
+       1  |  ::::      ##::  |  |      ::##::      |  |  ::##      ::::  |
+          +------------------+  +------------------+  +------------------+
+           a b c d e f g h i     9 8 7 6 5 4 3 2 1     r s t u v w x y z
+      ## dark    XX dark, but outside the outline    :: still to darken
+      ok you put broom 4 at c5 5: +11, 23 of 123 points
+
+      """
+    expect send("ann", "why e 5") == """
+      From the south lamp, the beam meets:
+        ann's broom 4, at e5 5
+      ok e 5 on the north wall, inside the outline, is dark
+
+      """
+
+    show = send("ann", "dance")
+    expect show.count("(O)") == 12  // Each frame has one lamp lit.
+    expect show.ends_with("\nok sculpture 1, The Dustbin Disco: 23 of 123 points\n")
+  })
+}
+
+test "a put and its preview are refused in the same words, and the piece is still held" {
+  verb = each("put", "preview")
+  with_server(() => {
+    join("ann")
+    expect_ok("ann", ["pick 3"])
+    expect ask("ann", "{verb} e5 10") == "no it would reach above the top level"
+    expect ask("ann", "{verb} e5 9") == "no nothing is under it to hold it up"
+    expect ask("ann", "{verb} a9") == "no it would stick out of the yard"
+    expect ask("ann", "hand") == "ok you hold drainpipe 3"
+  })
+}
 
 test "two players build on each other's work, and then move on to the next dance" {
   with_server(() => {
@@ -63,6 +112,18 @@ test "a lifted piece comes back to empty hands, and your own pieces on it are lo
 }
 
 // ## Builders who are away
+
+test "once a builder has bowed, their piece can be lifted but not brought down" {
+  with_server(() => {
+    for name in ["ann", "bo"] { join(name) }
+    expect_ok("ann", ["pick 3", "put g5"])
+    expect_ok("bo", ["pick 4", "put c5", "bow"])
+    expect ask("ann", "lift 3") == "no that would bring down piece 4, which is bo's"
+    expect ask("ann", "lift 4") == "ok you lifted broom 4: -11, 12 of 123 points"
+    expect ask("ann", "lift 99") == "no piece 99 isn't in the yard"
+    expect ask("ann", "lift 3") == hands_full
+  })
+}
 
 test "a builder's half hour outlasts a restart, and then a visitor's bow sweeps the yard" {
   with_server(() => {

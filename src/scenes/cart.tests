@@ -7,13 +7,11 @@ import ../moves
 import ../players { Account }
 import ../protocol
 import ./steps {
-  address, ask, connect, expect_ann_has_her_work, expect_ok, join, log_in, restart_after, save_game,
-  send, start_server, too_fast, wait_until, with_saved_game, with_server,
+  address, ask, connect, expect_ann_has_her_work, expect_ok, hands_full, join, log_in,
+  restart_after, save_game, send, start_server, too_fast, wait_until, with_saved_game, with_server,
 }
 
 with scenarios
-
-const hands_full = "no your hands are full, so put or toss what you have"
 
 // Returns the numbers that `cart` shows.
 fn cart_ids(client: Str) -> List<Int> {

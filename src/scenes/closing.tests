@@ -2,13 +2,12 @@
 import tasks
 import server/scenarios { checkpoint, power_loss, set_disk_fault, wait }
 import ./steps {
-  anns_ballet, ask, closed, connect, expect_ok, join, listen, log_in, not_a_guest, nothing_to_close,
-  open_anns_yard, restart_after, seen_by, send, wait_until, with_server,
+  anns_ballet, ask, closed, connect, expect_ok, join, listen, log_in, no_yard, not_a_guest,
+  nothing_to_close, open_anns_yard, restart_after, seen_by, send, wait_until, with_server,
 }
 
 with scenarios
 
-const no_yard = "no ann has no yard"
 const empty_common_yard = "ok sculpture 1, The Dustbin Disco: 0 of 123 points"
 
 test "a closed yard is gone, its host is back in the common one, and its best moment is kept" {

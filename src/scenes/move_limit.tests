@@ -1,7 +1,8 @@
 // A player's 120 moves a minute. The limit on picks is in cart.tests.
 import server/scenarios { checkpoint, wait }
 import ./steps {
-  ask, connect, expect_ok, join, log_in, nothing_to_close, too_fast, wait_until, with_server,
+  ask, connect, expect_ok, join, log_in, no_yard, nothing_to_close, too_fast, wait_until,
+  with_server,
 }
 
 with scenarios
@@ -57,5 +58,19 @@ test "a close counts as a move even if it's refused, unless it's badly written" 
     expect_ok("ann", ["open sand", "close", "open sand"])
     expect ask("ann", "close") == too_fast
     expect ask("ann", "look").starts_with("ok ann's yard, sculpture 42, ")
+  })
+}
+
+test "a badly written move is told so ahead of the limit, and the limit ahead of a closed yard" {
+  with_server(() => {
+    for name in ["ann", "bo"] { join(name) }
+    expect_ok("ann", ["open disco"])
+    expect_ok("bo", ["visit ann"])
+    expect_ok("ann", ["close"])
+    for _ in 0..120 { expect ask("bo", "bow") == no_yard }
+
+    expect ask("bo", "bow") == too_fast
+    expect ask("bo", "bow now") == "no write it as: bow"
+    expect ask("bo", "look") == no_yard
   })
 }

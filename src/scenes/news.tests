@@ -4,8 +4,8 @@ import server/scenarios { kill, move_clock, set_disk_fault, stored_rows, wait, w
 import ../moves
 import ../protocol
 import ./steps {
-  ask, closed, connect, expect_ok, is_last_line, join, listen, open_anns_yard, restart_after,
-  save_game, send, with_saved_game, with_server,
+  ask, closed, connect, expect_ok, is_last_line, join, listen, log_in, not_a_guest, open_anns_yard,
+  restart_after, save_game, send, with_saved_game, with_server,
 }
 
 with scenarios
@@ -91,6 +91,19 @@ test "a host's bow is news while she waits for a guest, though she wasn't buildi
     for client in ["bo", "visitor"] { expect listen(client) == "* ann bowed. Still building: bo\n" }
     expect listen("ann") == ""
     expect ask("ann", "close") == "no your yard can't close yet. Still building: bo"
+  })
+}
+
+test "a connection that takes a new name has that player's hands, rights and news" {
+  with_server(() => {
+    join("ann")
+    expect_ok("ann", ["open disco", "pick 3", "signup bo rusty-kettle"])
+    expect ask("ann", "hand") == "no your hands are empty, so pick something from the cart"
+    expect ask("ann", "bow") == not_a_guest
+
+    log_in("ann-again", "ann")
+    expect_ok("ann-again", ["visit ann", "put g5"])
+    expect listen("ann") == "* ann put drainpipe 3 at g5 1: +12, 12 of 123 points\n"
   })
 }
 

@@ -51,10 +51,10 @@ pub fn save_game(prepare: pure fn(edit State) fails Refusal) {
 
 pub fn start_server() { start(["--listen", address]) }
 
-// Ends the server with `crash`, and starts it on the same disk. Each returning player drops the
+// Ends the server with `stop`, and starts it on the same disk. Each returning player drops the
 // connection with their name, and logs in on a new one.
-pub fn restart_after(crash: fn(), returning: [Str] = []) {
-  crash()
+pub fn restart_after(stop: fn(), returning: [Str] = []) {
+  stop()
   start_server()
   for name in returning {
     close(name)
@@ -117,6 +117,8 @@ pub fn seen_by(client: Str) -> List<Text> {
 // ## Replies
 
 pub const too_fast = "no that's too many in a short time, so wait a little"
+pub const hands_full = "no your hands are full, so put or toss what you have"
+pub const no_yard = "no ann has no yard"
 pub const not_a_guest = "no only ann and ann's guests may build here"
 pub const closed = "ok you closed your yard"
 pub const nothing_to_close = "no you have no yard"
