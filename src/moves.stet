@@ -1,5 +1,9 @@
 // The commands that change the game. Each edits a draft of the State, which is discarded if the
 // command is refused.
+//
+// `play` has the promises that cover all moves. Each move then has a section, which begins with the
+// rest of its promises: exactly when it's accepted, and what it does. Any other claims in a section
+// are only steps toward those of `play`.
 import ./dances { Dance }
 import ./junk { Kind, PieceId, Rotation }
 import ./news
@@ -31,170 +35,35 @@ pub fn play(
   // Nobody's yard is changed by a stranger.
   claim if succeeds { wrongs_nobody(old game, game, player, now) }
 
+  // A move changes one yard at most.
   claim if succeeds {
     changes_no_other_yard(old game, game, yard_concerned(move, player, venue))
   }
 
+  // Numbers and best performances stay right, and no piece ends up in two places.
   claim if succeeds { keeps_the_records(old game, game) }
   claim if succeeds and (old game).has_each_piece_once() { game.has_each_piece_once() }
 
-  spec was = (old game).stage_of(venue)
-  spec may_build = (old game).lets_build(venue, player)
-  spec held = (old game).hand_of(player)
+  // Nobody else's move makes a player who is away count as building again.
+  claim if succeeds { state.brings_nobody_back(old game, game, player, now) }
 
-  // A move is refused only by the rules of the game.
-  claim match move {
-    :pick(none) => succeeds == (held is none)
-    :pick(some(id)) =>
-      succeeds == (held is none and (old game.cart.load).any(piece => piece.id == id))
-    :rotate(_, _) | :toss => succeeds == (held is not none)
-    :put(target) => if held is some(in_hand) {
-      if was.heap.position(in_hand, player, target.spot, target.level) returns piece {
-        succeeds == (may_build and was.heap.can_take(piece))
-      }
-    } else {
-      fails
-    }
-    :lift(id) => succeeds == (may_build and held is none and was.allows_lift(id, player, now))
-    :bow => succeeds == (may_build and not was.heap.pieces.is_empty())
-    :open(_) => succeeds == (old game).pieces_in(:hosted(player)).is_empty()
-    :close => succeeds == (old game).lets_close(player, now)
-    :invite(guest) => succeeds
-      == ((old game).has_yard(:hosted(player))
-        and (old game).has_account(guest)
-        and (guest == player
-          or (old game).is_guest(player, guest)
-          or (old game).guest_count(player) < 50))
-    :uninvite(guest) =>
-      succeeds == ((old game).has_yard(:hosted(player)) and (old game).has_account(guest))
-  }
-
-  // It does what was asked.
-  claim if succeeds {
-    match move {
-      :pick(wanted) => game.hand_of(player) is some(in_hand)
-        and (old game.cart.load).has(in_hand)
-        and match wanted {
-          some(id) => in_hand.id == id
-          none => every piece in old game.cart.load { in_hand.id <= piece.id }
-        }
-      :rotate(rotation, times) => held is some(in_hand)
-        and game.hand_of(player) == match times {
-          1 => in_hand.rotated(rotation)
-          2 => in_hand.rotated(rotation).rotated(rotation)
-          3 => in_hand.rotated(rotation).rotated(rotation).rotated(rotation)
-        }
-      :toss => game.hand_of(player) is none
-      :put(target) => game.hand_of(player) is none
-        and held is some(in_hand)
-        and game.pieces_in(venue)
-          == was.heap.pieces + [was.heap.position(in_hand, player, target.spot, target.level)]
-      :lift(id) => was.heap.pieces.first_where(piece => piece.id == id) is some(piece)
-        and game.hand_of(player) == piece.as_junk()
-      :bow => game.hand_of(player) == held and not game.stage_of(venue).is_building(player, now)
-      :open(dance) => game.hand_of(player) == held
-        and game.has_yard(:hosted(player))
-        and game.pieces_in(:hosted(player)).is_empty()
-        and game.stage_of(:hosted(player)).id == (old game).next_sculpture()
-        and game.stage_of(:hosted(player)).dance == dance
-      :close => game.hand_of(player) == held
-        and not game.has_yard(:hosted(player))
-        and game.next_sculpture() == (old game).next_sculpture()
-      :invite(guest) => guest == player or game.is_guest(player, guest)
-      :uninvite(guest) => guest == player or not game.is_guest(player, guest)
-    }
-  }
-
-  // A pick leaves the rest of the cart alone, and brings a piece only if fewer than three are left.
-  claim if succeeds and move is :pick(_) and game.hand_of(player) is some(in_hand) {
-    rest = (old game.cart.load).filter(piece => piece.id != in_hand.id)
-    game.cart.load
-      == if rest.size < 3 { rest + [(old game.cart).next_piece(spare_kind)] } else { rest }
-  }
-
-  // Only a pick takes from the cart, and only a bow, an open or a close ends a sculpture.
+  // Only a pick takes from the cart.
   claim if move is not :pick(_) { identical(game.cart, old game.cart) }
+
+  // Handling junk leaves the yard alone, and only a bow, an open or a close ends a sculpture.
+  spec was = (old game).stage_of(venue)
   claim if move is :pick(_) | :rotate(_, _) | :toss { identical(game.stage_of(venue), was) }
   claim if move is not (:bow | :open(_) | :close) { game.stage_of(venue).id == was.id }
 
-  // A yard only goes when its own host closes it, and a refused close changes nothing.
+  // Only its own host's close removes a yard.
   claim every other: Venue {
     if succeeds and (old game).has_yard(other) and not game.has_yard(other) {
       move is :close and other == :hosted(player)
     }
   }
 
-  claim if move is :close and fails { identical(game, old game) }
-
-  // A close leaves all that `best` and `replay` show.
-  claim if move is :close {
-    every dance: Dance { game.best_of(dance) == (old game).best_of(dance) }
-  }
-
-  // An invitation changes no sculpture and nobody else's welcome, a close forgets the yard's
-  // guests, and no other move changes guests.
-  claim if move is :invite(guest) | :uninvite(guest) {
-    identical(game.stage_of(:hosted(player)), (old game).stage_of(:hosted(player)))
-      and every other: Name {
-        if other != guest or guest == player {
-          game.is_guest(player, other) == (old game).is_guest(player, other)
-        }
-      }
-  } else if move is :close and succeeds {
-    every host: Name, guest: Name {
-      game.is_guest(host, guest) == (host != player and (old game).is_guest(host, guest))
-    }
-  } else {
-    has_same_guests(old game, game)
-  }
-
-  // A sweep brings the server's next number, and the dance after that yard's last.
-  claim if succeeds and move is :bow {
-    (game.stage_of(venue).id, game.stage_of(venue).dance)
-      == if game.pieces_in(venue).is_empty() {
-        ((old game).next_sculpture(), was.dance.next())
-      } else {
-        (was.id, was.dance)
-      }
-  }
-
-  // A bow sweeps the yard whenever nobody else in it is still building.
-  claim if succeeds and move is :bow {
-    game.pieces_in(venue).is_empty() == every piece in was.heap.pieces {
-      piece.builder == player or not was.is_building(piece.builder, now)
-    }
-  }
-
-  // A lift brings down nobody else's piece, even if they're away.
-  claim if succeeds and move is :lift(id) {
-    every piece in was.heap.pieces {
-      piece.id == id or piece.builder == player or game.pieces_in(venue).has(piece)
-    }
-  }
-
-  // Even the player's own pieces only fall if they couldn't stay, and a bow takes all or nothing.
-  claim if succeeds and move is :lift(id) {
-    every piece in was.heap.pieces {
-      piece.id == id
-        or game.pieces_in(venue).has(piece)
-        or not game.stage_of(venue).heap.can_take(piece)
-    }
-  }
-
-  claim if move is :bow {
-    game.pieces_in(venue).is_empty() or game.stage_of(venue).heap == was.heap
-  }
-
-  // Putting or lifting a piece counts as building.
-  claim if succeeds and move is :put(_) | :lift(_) { game.stage_of(venue).is_building(player, now) }
-
-  // Nobody else's move makes a player who is away count as building again.
-  claim if succeeds { state.brings_nobody_back(old game, game, player, now) }
-
-  // Nobody who has left can block the yard for long.
-  claim if succeeds and move is :put(_) | :lift(_) | :bow {
-    game.stage_of(venue).is_free_in_half_an_hour(now)
-  }
+  // Only an invite, an uninvite or a close changes anyone's guests.
+  claim if move is not (:invite(_) | :uninvite(_) | :close) { has_same_guests(old game, game) }
 
   // Each open, close, put, lift and bow is news in its yard, once, and no other move is.
   claim if succeeds {
@@ -206,10 +75,24 @@ pub fn play(
     place == yard_concerned(move, player, venue) and actor == player
   }
 
+  // Each move keeps the promises in its own section.
+  claim match move {
+    :pick(wanted) => pick_promises(old game, game, succeeds, player, wanted, spare_kind)
+    :rotate(rotation, times) => rotate_promises(old game, game, succeeds, player, rotation, times)
+    :toss => toss_promises(old game, game, succeeds, player)
+    :put(target) => put_promises(old game, game, succeeds, player, venue, target, now)
+    :lift(id) => lift_promises(old game, game, succeeds, player, venue, id, now)
+    :bow => bow_promises(old game, game, succeeds, player, venue, now)
+    :open(dance) => open_promises(old game, game, succeeds, player, dance)
+    :close => close_promises(old game, game, succeeds, player, now)
+    :invite(guest) => guest_promises(old game, game, succeeds, player, guest, is_invited: true)
+    :uninvite(guest) => guest_promises(old game, game, succeeds, player, guest, is_invited: false)
+  }
+
   match move {
-    :pick(wanted) => pick(edit game, player, wanted else game.cart.lowest_id(), spare_kind)
+    :pick(wanted) => pick(edit game, player, wanted, spare_kind)
     :rotate(rotation, times) => rotate(edit game, player, rotation, times)
-    :toss => views.reply([], "you toss {game.let_go(player).label()} over the fence")
+    :toss => toss(edit game, player)
     :put(target) => put(edit game, player, venue, target, now)
     :lift(id) => lift(edit game, player, venue, id, now)
     :bow => bow(edit game, player, venue, now)
@@ -220,34 +103,67 @@ pub fn play(
   }
 }
 
-fn pick(edit game: State, player: Name, id: PieceId, spare_kind: Kind) -> Text {
-  claim state.has_same_records(old game, game)
-  claim if succeeds {
-    rest = (old game.cart.load).filter(piece => piece.id != id)
-    game.hand_of(player)?.id == id
-      and game.cart.load
-        == if rest.size < 3 { rest + [(old game.cart).next_piece(spare_kind)] } else { rest }
+// ## Pick
+
+spec fn pick_promises(
+  before: State,
+  after: State,
+  is_accepted: Bool,
+  player: Name,
+  wanted: PieceId?,
+  spare_kind: Kind,
+) -> Bool {
+  load = before.cart.load
+  is_allowed =
+    before.hand_of(player) is none and (wanted is none or load.any(piece => piece.id == wanted))
+  if not is_accepted { return not is_allowed }
+
+  held = after.hand_of(player) else return false
+  is_the_one_wanted = match wanted {
+    some(id) => held.id == id
+    none => every piece in load { held.id <= piece.id }
   }
 
+  // It leaves the rest of the cart alone, and brings a piece only if fewer than three are left.
+  rest = load.filter(piece => piece.id != held.id)
+  new_load = if rest.size < 3 { rest + [before.cart.next_piece(spare_kind)] } else { rest }
+
+  is_allowed and load.has(held) and is_the_one_wanted and after.cart.load == new_load
+}
+
+fn pick(edit game: State, player: Name, wanted: PieceId?, spare_kind: Kind) -> Text {
+  claim pick_promises(old game, game, succeeds, player, wanted, spare_kind)
+  claim state.has_same_records(old game, game)
   claim if succeeds and (old game).has_each_piece_once() { game.has_each_piece_once() }
 
-  piece = game.cart.hand_out(id)
+  piece = game.cart.hand_out(wanted else game.cart.lowest_id())
   game.pick_up(player, piece)
   game.cart.deliver_if_low(spare_kind)
   views.holding(piece)
 }
 
-fn rotate(edit game: State, player: Name, rotation: Rotation, times: QuarterTurns) -> Text {
-  claim succeeds == ((old game).hand_of(player) is not none)
-  claim state.has_same_records(old game, game)
-  claim if (old game).hand_of(player) is some(in_hand) {
-    game.hand_of(player) == match times {
-      1 => in_hand.rotated(rotation)
-      2 => in_hand.rotated(rotation).rotated(rotation)
-      3 => in_hand.rotated(rotation).rotated(rotation).rotated(rotation)
-    }
-  }
+// ## Turn, tip and roll
 
+spec fn rotate_promises(
+  before: State,
+  after: State,
+  is_accepted: Bool,
+  player: Name,
+  rotation: Rotation,
+  times: QuarterTurns,
+) -> Bool {
+  held = before.hand_of(player) else return not is_accepted
+  is_accepted
+    and after.hand_of(player) == match times {
+      1 => held.rotated(rotation)
+      2 => held.rotated(rotation).rotated(rotation)
+      3 => held.rotated(rotation).rotated(rotation).rotated(rotation)
+    }
+}
+
+fn rotate(edit game: State, player: Name, rotation: Rotation, times: QuarterTurns) -> Text {
+  claim rotate_promises(old game, game, succeeds, player, rotation, times)
+  claim state.has_same_records(old game, game)
   claim every other: Name {
     other == player or game.hand_of(other) == (old game).hand_of(other)
   }
@@ -260,18 +176,46 @@ fn rotate(edit game: State, player: Name, rotation: Rotation, times: QuarterTurn
   views.holding(piece)
 }
 
-fn put(edit game: State, player: Name, venue: Venue, target: Target, now: Moment) -> Text {
-  claim if (old game).hand_of(player) is some(in_hand) {
-    if (old game).stage_of(venue).heap
-        .position(in_hand, player, target.spot, target.level) returns piece {
-      succeeds
-        == ((old game).lets_build(venue, player)
-          and (old game).stage_of(venue).heap.can_take(piece))
-    }
-  } else {
-    fails
-  }
+// ## Toss
 
+spec fn toss_promises(before: State, after: State, is_accepted: Bool, player: Name) -> Bool {
+  is_accepted == (before.hand_of(player) is not none) and after.hand_of(player) is none
+}
+
+fn toss(edit game: State, player: Name) -> Text {
+  claim toss_promises(old game, game, succeeds, player)
+
+  views.reply([], "you toss {game.let_go(player).label()} over the fence")
+}
+
+// ## Put
+
+spec fn put_promises(
+  before: State,
+  after: State,
+  is_accepted: Bool,
+  player: Name,
+  venue: Venue,
+  target: Target,
+  now: Moment,
+) -> Bool {
+  (was, is_now) = (before.stage_of(venue), after.stage_of(venue))
+  held = before.hand_of(player) else return not is_accepted
+  if was.heap.position(held, player, target.spot, target.level) returns piece {
+    is_accepted == (before.lets_build(venue, player) and was.heap.can_take(piece))
+      and if is_accepted {
+        after.hand_of(player) is none
+          and is_now.heap.pieces == was.heap.pieces + [piece]
+          and is_now.is_building(player, now)
+          and is_now.is_free_in_half_an_hour(now)
+      }
+  } else {
+    not is_accepted  // The piece would stick out.
+  }
+}
+
+fn put(edit game: State, player: Name, venue: Venue, target: Target, now: Moment) -> Text {
+  claim put_promises(old game, game, succeeds, player, venue, target, now)
   claim if succeeds { state.builds_fairly(old game, game, player, venue, now) }
   claim if succeeds and (old game).has_each_piece_once() { game.has_each_piece_once() }
 
@@ -282,7 +226,7 @@ fn put(edit game: State, player: Name, venue: Venue, target: Target, now: Moment
   current.put(piece, now)
   deed = "put {held.label()} at {piece.place_name()}"
   spec between = game
-  reply = conclude(edit game, player, venue, current, deed, score_before, now)
+  reply = finish_put_or_lift(edit game, player, venue, current, deed, score_before, now)
   proof state.records_carry_over(old game, between, game)
   prove if (old game).has_each_piece_once() { game.has_each_piece_once() } by {
     state.passing_doubles_nothing(old game, game, venue, player)
@@ -291,17 +235,44 @@ fn put(edit game: State, player: Name, venue: Venue, target: Target, now: Moment
   reply
 }
 
+// ## Lift
+
+spec fn lift_promises(
+  before: State,
+  after: State,
+  is_accepted: Bool,
+  player: Name,
+  venue: Venue,
+  id: PieceId,
+  now: Moment,
+) -> Bool {
+  (was, is_now) = (before.stage_of(venue), after.stage_of(venue))
+  is_allowed = before.lets_build(venue, player)
+    and before.hand_of(player) is none
+    and was.allows_lift(id, player, now)
+  if not is_accepted { return not is_allowed }
+
+  lifted = was.heap.pieces.first_where(piece => piece.id == id) else return false
+
+  // Nobody else's piece comes down, even if they're away, and the player's own only fall if they
+  // couldn't stay.
+  spares_the_rest = every piece in was.heap.pieces {
+    piece.id == id
+      or is_now.heap.pieces.has(piece)
+      or (piece.builder == player and not is_now.heap.can_take(piece))
+  }
+
+  is_allowed
+    and after.hand_of(player) == lifted.as_junk()
+    and spares_the_rest
+    and is_now.is_building(player, now)
+    and is_now.is_free_in_half_an_hour(now)
+}
+
 fn lift(edit game: State, player: Name, venue: Venue, id: PieceId, now: Moment) -> Text {
-  claim succeeds
-    == ((old game).lets_build(venue, player)
-      and (old game).hand_of(player) is none
-      and (old game).stage_of(venue).allows_lift(id, player, now))
+  claim lift_promises(old game, game, succeeds, player, venue, id, now)
   claim if succeeds { state.builds_fairly(old game, game, player, venue, now) }
   claim if succeeds and (old game).has_each_piece_once() { game.has_each_piece_once() }
-  claim if succeeds {
-    (old game).pieces_in(venue).first_where(piece => piece.id == id) is some(piece)
-      and game.hand_of(player) == piece.as_junk()
-  }
 
   var current = game.stage_for_builder(venue, player)
   score_before = current.score()
@@ -315,7 +286,7 @@ fn lift(edit game: State, player: Name, venue: Venue, id: PieceId, now: Moment) 
   }
 
   spec between = game
-  reply = conclude(edit game, player, venue, current, deed, score_before, now)
+  reply = finish_put_or_lift(edit game, player, venue, current, deed, score_before, now)
   proof state.records_carry_over(old game, between, game)
   prove if (old game).has_each_piece_once() { game.has_each_piece_once() } by {
     state.passing_doubles_nothing(old game, game, venue, player)
@@ -324,8 +295,9 @@ fn lift(edit game: State, player: Name, venue: Venue, id: PieceId, now: Moment) 
   reply
 }
 
-// Finishes a move that changed the yard's sculpture to `current`, and returns its reply.
-fn conclude(
+// Saves `current` as the yard's stage, posts the deed with its change in score, and returns a reply
+// that shows the walls.
+fn finish_put_or_lift(
   edit game: State,
   player: Name,
   venue: Venue,
@@ -353,7 +325,39 @@ fn conclude(
   views.reply(walls, "you {outcome}")
 }
 
+// ## Bow
+
+spec fn bow_promises(
+  before: State,
+  after: State,
+  is_accepted: Bool,
+  player: Name,
+  venue: Venue,
+  now: Moment,
+) -> Bool {
+  (was, is_now) = (before.stage_of(venue), after.stage_of(venue))
+  is_allowed = before.lets_build(venue, player) and not was.heap.pieces.is_empty()
+  if not is_accepted { return not is_allowed and is_now.heap == was.heap }
+
+  is_last_builder = every piece in was.heap.pieces {
+    piece.builder == player or not was.is_building(piece.builder, now)
+  }
+
+  // A sweep brings the server's next number, and the dance after that yard's last.
+  is_swept = is_now.heap.pieces.is_empty()
+    and is_now.id == before.next_sculpture()
+    and is_now.dance == was.dance.next()
+  goes_on = is_now.heap == was.heap and is_now.id == was.id and is_now.dance == was.dance
+
+  is_allowed
+    and (if is_last_builder { is_swept } else { goes_on })
+    and after.hand_of(player) == before.hand_of(player)
+    and not is_now.is_building(player, now)
+    and is_now.is_free_in_half_an_hour(now)
+}
+
 fn bow(edit game: State, player: Name, venue: Venue, now: Moment) -> Text {
+  claim bow_promises(old game, game, succeeds, player, venue, now)
   claim if succeeds and (old game).has_each_piece_once() { game.has_each_piece_once() }
   claim if succeeds { state.builds_fairly(old game, game, player, venue, now) }
 
@@ -373,7 +377,29 @@ fn bow(edit game: State, player: Name, venue: Venue, now: Moment) -> Text {
   views.reply([], "you {deed}")
 }
 
+// ## Open
+
+spec fn open_promises(
+  before: State,
+  after: State,
+  is_accepted: Bool,
+  host: Name,
+  dance: Dance,
+) -> Bool {
+  own = Venue.hosted(host)
+  is_allowed = before.pieces_in(own).is_empty()
+  if not is_accepted { return not is_allowed }
+
+  is_allowed
+    and after.has_yard(own)
+    and after.pieces_in(own).is_empty()
+    and after.stage_of(own).id == before.next_sculpture()
+    and after.stage_of(own).dance == dance
+    and after.hand_of(host) == before.hand_of(host)
+}
+
 fn open(edit game: State, host: Name, dance: Dance, now: Moment) -> Text {
+  claim open_promises(old game, game, succeeds, host, dance)
   claim if succeeds and (old game).has_each_piece_once() { game.has_each_piece_once() }
   claim if succeeds {
     state.builds_fairly(old game, game, host, :hosted(host), now)
@@ -388,21 +414,71 @@ fn open(edit game: State, host: Name, dance: Dance, now: Moment) -> Text {
   views.look(venue, fresh)
 }
 
+// ## Close
+
+spec fn close_promises(
+  before: State,
+  after: State,
+  is_accepted: Bool,
+  host: Name,
+  now: Moment,
+) -> Bool {
+  is_allowed = before.lets_close(host, now)
+  if not is_accepted { return not is_allowed and identical(after, before) }
+
+  forgets_just_its_guests = every other: Name, guest: Name {
+    after.is_guest(other, guest) == (other != host and before.is_guest(other, guest))
+  }
+
+  is_allowed
+    and not after.has_yard(:hosted(host))
+    and forgets_just_its_guests
+    and after.next_sculpture() == before.next_sculpture()
+    and after.hand_of(host) == before.hand_of(host)
+    and every dance: Dance { after.best_of(dance) == before.best_of(dance) }
+}
+
 fn close(edit game: State, host: Name, now: Moment) -> Text {
-  claim succeeds == (old game).lets_close(host, now)
+  claim close_promises(old game, game, succeeds, host, now)
   claim if succeeds { wrongs_nobody(old game, game, host, now) }
   claim if succeeds { state.brings_nobody_back(old game, game, host, now) }
   claim if succeeds { changes_no_other_yard(old game, game, :hosted(host)) }
   claim if succeeds { keeps_the_records(old game, game) }
   claim if succeeds and (old game).has_each_piece_once() { game.has_each_piece_once() }
-  claim if fails { has_same_guests(old game, game) }
 
   game.close_yard(host, now)
   game.news.post(:hosted(host), host, news.closing)
   views.reply([], "you closed your yard")
 }
 
+// ## Invite and uninvite
+
+spec fn guest_promises(
+  before: State,
+  after: State,
+  is_accepted: Bool,
+  host: Name,
+  guest: Name,
+  is_invited: Bool,
+) -> Bool {
+  adds_a_guest = is_invited and guest != host and not before.is_guest(host, guest)
+  is_allowed = before.has_yard(:hosted(host))
+    and before.has_account(guest)
+    and (not adds_a_guest or before.guest_count(host) < 50)
+
+  changes_just_that_guest = every player: Name {
+    is_named = is_accepted and player == guest and guest != host
+    after.is_guest(host, player)
+      == if is_named { is_invited } else { before.is_guest(host, player) }
+  }
+
+  is_accepted == is_allowed
+    and changes_just_that_guest
+    and identical(after.stage_of(:hosted(host)), before.stage_of(:hosted(host)))
+}
+
 fn set_guest(edit game: State, host: Name, guest: Name, is_invited: Bool) -> Text {
+  claim guest_promises(old game, game, succeeds, host, guest, is_invited)
   claim every venue: Venue { identical(game.stage_of(venue), (old game).stage_of(venue)) }
   claim keeps_the_records(old game, game)
   claim if succeeds and (old game).has_each_piece_once() { game.has_each_piece_once() }
