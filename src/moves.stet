@@ -225,9 +225,7 @@ fn put(edit game: State, player: Name, venue: Venue, target: Target, now: Moment
   piece = current.heap.position(held, player, target.spot, target.level)
   current.put(piece, now)
   deed = "put {held.label()} at {piece.place_name()}"
-  spec between = game
   reply = finish_put_or_lift(edit game, player, venue, current, deed, score_before, now)
-  proof state.records_carry_over(old game, between, game)
   prove if (old game).has_each_piece_once() { game.has_each_piece_once() } by {
     state.passing_doubles_nothing(old game, game, venue, player)
   }
@@ -285,9 +283,7 @@ fn lift(edit game: State, player: Name, venue: Venue, id: PieceId, now: Moment) 
     deed.add(", and lost {views.count_of_pieces(lifted.fallen.size)} that it held up")
   }
 
-  spec between = game
   reply = finish_put_or_lift(edit game, player, venue, current, deed, score_before, now)
-  proof state.records_carry_over(old game, between, game)
   prove if (old game).has_each_piece_once() { game.has_each_piece_once() } by {
     state.passing_doubles_nothing(old game, game, venue, player)
   }
@@ -314,14 +310,14 @@ fn finish_put_or_lift(
 
   claim identical(game.cart, old game.cart)
     and every holder: Name { game.hand_of(holder) == (old game).hand_of(holder) }
-  claim if (old game).can_go_on_to(venue, old current) { keeps_the_records(old game, game) }
+  claim if (old game).can_go_on_to(venue, old current) {
+    state.whole_move_keeps_the_records(old game, game)
+  }
 
   outcome = "{deed}: {views.signed(current.score() - score_before)}, {views.points(current)}"
   game.news.post(venue, player, outcome)
   walls = pictures.walls(current.dance, current.heap.pieces)
-  spec between = game
   game.set_stage(venue, current, now)
-  proof state.records_carry_over(old game, between, game)
   views.reply(walls, "you {outcome}")
 }
 
@@ -371,9 +367,7 @@ fn bow(edit game: State, player: Name, venue: Venue, now: Moment) -> Text {
   }
 
   game.news.post(venue, player, deed)
-  spec between = game
   game.set_stage(venue, current, now)
-  proof state.records_carry_over(old game, between, game)
   views.reply([], "you {deed}")
 }
 

@@ -165,6 +165,9 @@ pub fn State.set_stage(edit self, venue: Venue, take current: Stage, now: Moment
     and identical(@cart, old @cart)
     and identical(@accounts, old @accounts)
   claim if (old self).can_go_on_to(venue, old current) { keeps_the_records(old self, self) }
+  claim if keeps_the_records(old self, self) { whole_move_keeps_the_records(old self, self) } by {
+    records_carry_over(old self, self)
+  }
 
   @preserve_if_best(current, now)
   @highest_id = max(@latest_sculpture(), current.id)

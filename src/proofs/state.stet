@@ -21,9 +21,19 @@ pub spec fn has_same_records(before: State, after: State) -> Bool {
   identical(after, State { ..before, hands: after.hands, cart: after.cart, news: after.news })
 }
 
-pub proof fn records_carry_over(before: State, between: State, after: State) {
-  require has_same_records(before, between)
-  claim if keeps_the_records(between, after) { keeps_the_records(before, after) }
+// A move may change hands or post news before it saves its stage, and `midway` is the game at that
+// point. This says that the records are kept from the move's start, and not just from there.
+pub spec fn whole_move_keeps_the_records(midway: State, after: State) -> Bool {
+  every start: State {
+    if has_same_records(start, midway) { keeps_the_records(start, after) }
+  }
+}
+
+// The records don't depend on hands, the cart or news. That takes a long search to find within a
+// move's proof, so it's shown once here.
+proof fn records_carry_over(midway: State, after: State) {
+  require keeps_the_records(midway, after)
+  claim whole_move_keeps_the_records(midway, after)
 }
 
 // Whether the piece with this number is in that yard, or in that player's hands.
