@@ -2,8 +2,8 @@
 part proofs/dances
 
 import ./grid
+import ./heaps { Piece }
 import ./shadows { Square, Wall }
-import ./yard { Piece }
 
 // A sweep brings the next dance in this list.
 pub table Dance | title: Str {

@@ -1,8 +1,8 @@
 import codec
 import sha256
+import ./heaps { JunkHeap }
 import ./helpers { cells_at, stacked }
 import ./junk { Junk, Kind, Offset, Rotation }
-import ./yard { Yard }
 
 test "a square counts once, and a piece can gain on one wall what it loses on another" {
   expect Dance.disco.score([]) == 0
@@ -38,7 +38,7 @@ fn can_be_rotated_to(kind: Kind, cubes: List<Offset>) -> Bool {
 
 test "every dance can be cast perfectly, with junk that the cart brings" {
   dance = each(Dance.all)
-  var heap = Yard()
+  var heap = JunkHeap()
   for i, (kind, place) in perfect_sculpture(dance) {
     cells = cells_at(place)
     cubes = junk.from_handle(cells.map(cell => Offset { x: cell.x, y: cell.y, z: cell.z }))

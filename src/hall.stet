@@ -1,8 +1,8 @@
 // The best performances of one dance.
 import server/store
+import ./heaps { JunkHeap }
 import ./players { Name }
 import ./stage { SculptureId }
-import ./yard { Yard }
 
 const places = 10
 
@@ -12,20 +12,20 @@ pub data Performance {
   sculpture: SculptureId,
   score: Int,
   at: Moment,
-  heap: Yard,
+  heap: JunkHeap,
   builders: List<Name>,
 }
 
 pub Performance is store.Row {
   version = 2
   fn upgrade(take old: PerformanceV1) -> Performance {
-    builders = yard.builders(old.heap.pieces)
+    builders = heaps.builders(old.heap.pieces)
     Performance { sculpture: old.sculpture, score: old.score, at: old.at, heap: old.heap, builders }
   }
 }
 
 // This was listed by the builders of its pieces.
-data PerformanceV1 { sculpture: SculptureId, score: Int, at: Moment, heap: Yard }
+data PerformanceV1 { sculpture: SculptureId, score: Int, at: Moment, heap: JunkHeap }
 
 pub PerformanceV1 is store.Row
 
@@ -73,13 +73,13 @@ pub spec fn drops_no_name(was: [Performance], is_now: [Performance]) -> Bool {
 
 // Returns whom to name for a sculpture that now stands as `heap`: all that its entry names, if it
 // has one, and then any others with a piece in it.
-pub fn Hall.builders_for(self, sculpture: SculptureId, heap: Yard) -> List<Name> {
+pub fn Hall.builders_for(self, sculpture: SculptureId, heap: JunkHeap) -> List<Name> {
   claim every kept in @best {
     if kept.sculpture == sculpture { result.first_items(kept.builders.size) == kept.builders }
   }
 
   named: List<Name> = @best.first_where(kept => kept.sculpture == sculpture)?.builders else []
-  named + yard.builders(heap.pieces).filter(builder => not named.has(builder))
+  named + heaps.builders(heap.pieces).filter(builder => not named.has(builder))
 }
 
 // Preserves the performance if it earns a place, and returns whether it did. In a tie, the earlier

@@ -2,7 +2,13 @@
 fn preserved(offers: [(SculptureId, Int)]) -> List<(SculptureId, Int)> {
   var hall = Hall()
   for (sculpture, score) in offers {
-    _ = hall.offer(Performance { sculpture, score, at: Moment.epoch(), heap: Yard(), builders: [] })
+    _ = hall.offer(Performance {
+      sculpture,
+      score,
+      at: Moment.epoch(),
+      heap: JunkHeap(),
+      builders: [],
+    })
   }
 
   hall.best.map(kept => (kept.sculpture, kept.score))

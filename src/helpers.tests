@@ -1,7 +1,7 @@
 // Ways for tests to build sculptures.
 import ./grid { Cell }
+import ./heaps { JunkHeap, Piece }
 import ./players { Name }
-import ./yard { Piece, Yard }
 
 // `cells` is as players would write them, such as "e5 1, e5 2".
 pub fn cells_at(cells: Str) -> List<Cell> {
@@ -14,8 +14,8 @@ pub fn cells_at(cells: Str) -> List<Cell> {
 }
 
 // Places each builder's cells as a piece, numbered from 1.
-pub fn stacked(pieces: [(Name, Str)]) -> Yard {
-  var heap = Yard()
+pub fn stacked(pieces: [(Name, Str)]) -> JunkHeap {
+  var heap = JunkHeap()
   for i, (builder, cells) in pieces {
     heap.place(Piece { id: i + 1, kind: :tin, builder, cells: cells_at(cells) })
   }

@@ -2,10 +2,10 @@
 import random
 import ./dances { Dance }
 import ./grid { Spot }
+import ./heaps { Piece }
 import ./junk { Junk, Kind, Rotation }
 import ./players { Account }
 import ./shadows { Wall }
-import ./yard { Piece }
 
 type Player = ann | bo | cy
 type Near = Int where -2 <= it <= 2  // Pieces near the middle often meet.

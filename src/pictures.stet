@@ -2,9 +2,9 @@
 // square.
 import ./dances { Dance }
 import ./grid { Cell, Level, reach }
+import ./heaps { Piece }
 import ./junk { Junk, Offset }
 import ./shadows { Square, Wall }
-import ./yard { Piece }
 
 pub type Picture = List<Text>
 

@@ -1,7 +1,7 @@
 // The three lamps, and the shadows that they cast. Each lamp throws level, parallel beams across
 // the yard, one for each square of the wall that faces it.
 import ./grid { Across, Cell, Level, reach }
-import ./yard { Piece }
+import ./heaps { Piece }
 
 // The lamps light up in this order. `columns` names a wall's columns from left to right, as its
 // lamp sees them. The corner wall stands across the south-west corner.

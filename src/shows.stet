@@ -2,20 +2,20 @@
 // codes, so on any terminal each one scrolls into the place of the last, like a flip book.
 import tasks
 import server/listener
+import ./heaps { JunkHeap }
 import ./pictures
 import ./shadows { Wall }
 import ./stage { SculptureId }
 import ./state { State }
 import ./venues { Venue }
 import ./views
-import ./yard { Yard }
 
 const beat = 500ms
 const bars = 4  // In each bar, every lamp lights up once.
 
 pub data Show { frames: List<Text>, last_line: Text }
 
-fn frames_of(heap: Yard) -> List<Text> {
+fn frames_of(heap: JunkHeap) -> List<Text> {
   Wall.all.map(wall => "{pictures.frame(wall, heap.pieces).join("\n")}\n")
 }
 

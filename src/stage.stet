@@ -1,10 +1,10 @@
 // The sculpture that's being built in one yard, and who may undo whose work on it.
 import server/store
 import ./dances { Dance }
+import ./heaps { JunkHeap, Piece }
 import ./junk { PieceId }
 import ./players { Name }
 import ./refusal { Refusal }
-import ./yard { Piece, Yard }
 
 const away_after = 30m
 
@@ -13,7 +13,7 @@ pub type SculptureId = Int where it >= 1
 pub type Stage {
   pub readonly id: SculptureId = 1,
   pub readonly dance: Dance = :disco,
-  pub readonly heap: Yard = Yard(),
+  pub readonly heap: JunkHeap = JunkHeap(),
   last_moves: Map<Name, Moment> = Map(),  // When each last put or lifted a piece, until they bow.
 }
 
@@ -42,7 +42,7 @@ pub fn Stage.active_builders(self, now: Moment) -> List<Name> {
     @is_building(builder, now) and any piece in @heap.pieces { piece.builder == builder }
   }
 
-  yard.builders(@heap.pieces).filter(builder => @is_building(builder, now))
+  heaps.builders(@heap.pieces).filter(builder => @is_building(builder, now))
 }
 
 // Whether `player`'s move left alone everyone else who was building, and all of their pieces.

@@ -7,13 +7,13 @@ import server/store
 import ./cart { Cart }
 import ./dances { Dance }
 import ./hall { Hall, Performance }
+import ./heaps { Piece }
 import ./junk { Junk, PieceId }
 import ./news { News }
 import ./players { Account, Name }
 import ./refusal { Refusal }
 import ./stage { SculptureId, Stage }
 import ./venues { HostedYard, Venue, YardIndexes }
-import ./yard { Piece }
 
 const max_players = 100_000
 const max_guests = 50

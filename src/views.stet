@@ -3,6 +3,7 @@ import time
 import ./dances { Dance }
 import ./grid { Level }
 import ./hall { Performance }
+import ./heaps
 import ./junk { Junk }
 import ./pictures
 import ./players { Name }
@@ -12,7 +13,6 @@ import ./shadows { Square }
 import ./stage { Stage }
 import ./state { State }
 import ./venues { Venue }
-import ./yard
 
 const listed_yards = 20
 

@@ -1,6 +1,6 @@
+import ./heaps { Piece }
 import ./helpers { cells_at }
 import ./refusal
-import ./yard { Piece }
 
 fn game_with(built: Stage) -> State {
   var game = State.new()

@@ -8,15 +8,15 @@ import server/store
 import ../cart { Cart }
 import ../dances { Dance }
 import ../grid { Spot }
+import ../heaps { JunkHeap }
 import ../junk { Junk }
 import ../players { Account, Name }
-import ../yard { Yard }
 import ./steps { ask, expect_ok, listen, log_in, send, with_saved_game }
 
 with scenarios
 
-data OldStage { id: Int, dance: Dance, heap: Yard, last_moves: Map<Name, Moment> }
-data OldPerformance { sculpture: Int, score: Int, at: Moment, heap: Yard }
+data OldStage { id: Int, dance: Dance, heap: JunkHeap, last_moves: Map<Name, Moment> }
+data OldPerformance { sculpture: Int, score: Int, at: Moment, heap: JunkHeap }
 data OldHall { best: List<OldPerformance> }
 data OldNotice { actor: Name, deed: Text }
 
@@ -28,7 +28,7 @@ type OldState {
   accounts: store.Table<Name, Account> = store.Table(),
   hands: store.Table<Name, Junk> = store.Table(),
   cart: Cart = Cart(),
-  stage: OldStage = OldStage { id: 1, dance: :disco, heap: Yard(), last_moves: Map() },
+  stage: OldStage = OldStage { id: 1, dance: :disco, heap: JunkHeap(), last_moves: Map() },
   news: OldNews = OldNews {},
   halls: store.Table<Text, OldHall> = store.Table(),
 }
@@ -54,7 +54,7 @@ fn save_one_yard_game() {
 
       game.hands.put("cy", game.cart.hand_out(2))
 
-      var heap = Yard()
+      var heap = JunkHeap()
       heap.place(heap.position(game.cart.hand_out(1), "ann", Spot { x: 0, y: 0 }, none))
       game.stage = OldStage { id: 5, dance: :ballet, heap, last_moves: Map.of_pairs([("ann", at)]) }
       game.halls.put("ballet", OldHall {

@@ -14,7 +14,7 @@ test "a lowered piece stops at the first thing that any of its cubes meets" {
   heap = stacked([("ann", "f5 1, f5 2, f5 3")])
   chair = heap.position(Junk(2, :chair), "bo", middle, none)
   expect chair.cells == cells_at("e5 3, e5 4, f5 4, f5 5")
-  expect Yard().position(Junk(2, :tin), "bo", middle, none).cells == cells_at("e5 1, e5 2")
+  expect JunkHeap().position(Junk(2, :tin), "bo", middle, none).cells == cells_at("e5 1, e5 2")
 }
 
 test "a piece with a level can be tucked under an overhang" {
@@ -25,17 +25,21 @@ test "a piece with a level can be tucked under an overhang" {
 }
 
 test "a piece can't stick out of the yard" {
-  expect Yard().position(Junk(1, :broom), "ann", middle, 0) succeeds
-  expect Yard().position(Junk(1, :broom), "ann", Spot { x: 1, y: 1 }, 0) fails :outside
-  expect Yard().position(Junk(1, :broom), "ann", Spot { x: 0, y: -1 }, 0) fails :outside
-  expect Yard().position(Junk(1, :tin), "ann", middle, 10) succeeds
-  expect Yard().position(Junk(1, :tin), "ann", middle, 11) fails :too_high
+  expect JunkHeap().position(Junk(1, :broom), "ann", middle, 0) succeeds
+  expect JunkHeap().position(Junk(1, :broom), "ann", Spot { x: 1, y: 1 }, 0) fails :outside
+  expect JunkHeap().position(Junk(1, :broom), "ann", Spot { x: 0, y: -1 }, 0) fails :outside
+  expect JunkHeap().position(Junk(1, :tin), "ann", middle, 10) succeeds
+  expect JunkHeap().position(Junk(1, :tin), "ann", middle, 11) fails :too_high
 }
 
 fn ids(pieces: [Piece]) -> List<PieceId> { pieces.map(piece => piece.id) }
 
 // Returns the pieces that are left, and those that fell.
-fn after_removing(take heap: Yard, id: PieceId, remover: Name) -> (List<PieceId>, List<PieceId>) {
+fn after_removing(
+  take heap: JunkHeap,
+  id: PieceId,
+  remover: Name,
+) -> (List<PieceId>, List<PieceId>) {
   at = heap.pieces.find_where(piece => piece.id == id) else panic("there's no such piece")
   fallen = heap.remove(at, remover)
   (ids(heap.pieces), ids(fallen))

@@ -1,4 +1,4 @@
-// The sculpture. Other modules can't write its pieces, so its rules hold everywhere.
+// The stacked pieces of a sculpture. Other modules can't write them, so these rules always hold.
 import server/store
 import ./grid { Cell, Level, Spot }
 import ./junk { Junk, Kind, Offset, PieceId }
@@ -37,7 +37,7 @@ pub fn Piece.as_junk(self) -> Junk {
 
 // The pieces are in an order that they could have been stacked in. So following supports from any
 // piece leads to the ground, and pieces that only hold each other up don't count as supported.
-pub type Yard { pub readonly pieces: List<Piece> = [] }
+pub type JunkHeap { pub readonly pieces: List<Piece> = [] }
   // No two pieces share a cell.
   // allow(slow-guard): the yard has room for only a few hundred pieces.
   claim every i, piece in @pieces {
@@ -51,9 +51,9 @@ pub type Yard { pub readonly pieces: List<Piece> = [] }
     is_on_ground(piece) or any j in 0..i { rests_on(piece, @pieces[j]) }
   }
 
-pub Yard is store.Row
+pub JunkHeap is store.Row
 
-pub fn Yard.new() -> Yard { Yard {} }
+pub fn JunkHeap.new() -> JunkHeap { JunkHeap {} }
 
 fn overlap(a: Piece, b: Piece) -> Bool { a.cells.any(cell => b.cells.has(cell)) }
 
@@ -85,13 +85,13 @@ pub fn builders(pieces: [Piece]) -> List<Name> { Set.of(pieces.map(piece => piec
 // ## Placing
 
 // Whether the piece has room and support.
-pub spec fn Yard.can_take(self, piece: Piece) -> Bool {
+pub spec fn JunkHeap.can_take(self, piece: Piece) -> Bool {
   is_held_up(piece, @pieces) and every other in @pieces {
     every cell in piece.cells { not other.cells.has(cell) }
   }
 }
 
-pub fn Yard.place(edit self, piece: Piece) {
+pub fn JunkHeap.place(edit self, piece: Piece) {
   // A piece can go anywhere that it has room and support, and nothing else moves.
   claim succeeds == (old self).can_take(piece)
   claim @pieces == if succeeds { old @pieces + [piece] } else { old @pieces }
@@ -106,7 +106,7 @@ pub fn Yard.place(edit self, piece: Piece) {
 
 // Returns the piece that `held` becomes with its handle at that spot and level. With no level, it's
 // lowered from above until it lands.
-pub fn Yard.position(self, held: Junk, builder: Name, spot: Spot, level: Level?) -> Piece {
+pub fn JunkHeap.position(self, held: Junk, builder: Name, spot: Spot, level: Level?) -> Piece {
   spec handle_level = if level is some(given) { Int(given) } else { @landing_level(held, spot) }
   claim if succeeds {
     result.builder == builder and result.is_placed(held, spot.x, spot.y, handle_level)
@@ -128,7 +128,7 @@ pub fn Yard.position(self, held: Junk, builder: Name, spot: Spot, level: Level?)
 }
 
 // Whether a piece with its handle at this level is above everything in its cubes' columns.
-spec fn Yard.is_clear_above(self, held: Junk, spot: Spot, level: Int) -> Bool {
+spec fn JunkHeap.is_clear_above(self, held: Junk, spot: Spot, level: Int) -> Bool {
   every piece in @pieces {
     every cell in piece.cells {
       every cube in held.cubes {
@@ -138,7 +138,7 @@ spec fn Yard.is_clear_above(self, held: Junk, spot: Spot, level: Int) -> Bool {
   }
 }
 
-fn Yard.landing_level(self, held: Junk, spot: Spot) -> Int {
+fn JunkHeap.landing_level(self, held: Junk, spot: Spot) -> Int {
   // A lowered piece passes through nothing, and goes as far down as it can.
   claim result >= 0 and @is_clear_above(held, spot, result)
   claim result == 0 or not @is_clear_above(held, spot, result - 1)
@@ -175,7 +175,7 @@ spec fn are_apart(pieces: [Piece]) -> Bool {
 }
 
 // Whether there's a way for all but the remover's pieces to stand without the one at this index.
-pub spec fn Yard.can_spare(self, at: Int, remover: Name) -> Bool {
+pub spec fn JunkHeap.can_spare(self, at: Int, remover: Name) -> Bool {
   0 <= at < @pieces.size and any survivors: [Piece] {
     stands(survivors)
       and every piece in survivors { @pieces.without(at).has(piece) }
@@ -184,7 +184,7 @@ pub spec fn Yard.can_spare(self, at: Int, remover: Name) -> Bool {
 }
 
 // Takes out the piece at this index. Returns the remover's own pieces that fell without it.
-pub fn Yard.remove(edit self, at: Size, remover: Name) -> List<Piece> {
+pub fn JunkHeap.remove(edit self, at: Size, remover: Name) -> List<Piece> {
   proved require at < @pieces.size
   spec rest = (old @pieces)[..at] + (old @pieces)[at + 1..]
 
