@@ -44,8 +44,8 @@ data Peak {
   names: List<Text>,
 }
 
-// What the model remembers of one yard. `nth` is its dance's place in the program.
-data Lot { sculpture: Int, nth: Int, building_until: Map<Text, Moment> = Map() }
+// What the model remembers of one yard's stage. `nth` is its dance's place in the program.
+data ModelStage { sculpture: Int, nth: Int, building_until: Map<Text, Moment> = Map() }
 
 // The real game, and what the model remembers beside it. Every player is in the yard `venue`.
 type Trial {
@@ -53,7 +53,8 @@ type Trial {
   now: Moment = Moment.epoch(),
   step: Int = 0,
   venue: Venue = :common,
-  lots: Map<Venue, Lot> = Map.of_pairs([(Venue.common, Lot { sculpture: 1, nth: 0 })]),
+  stages: Map<Venue, ModelStage> =
+    Map.of_pairs([(Venue.common, ModelStage { sculpture: 1, nth: 0 })]),
   invitations: Set<(Text, Text)> = Set(),
   latest_first: List<Venue> = [],
   sculpture: Int = 1,  // The latest in any yard.
@@ -85,7 +86,7 @@ fn Trial.attempt(edit self, player: Player, move: Move) -> Bool {
   }
 
   changed = if move is :open(_) | :close { Venue.hosted(player.name) } else { @venue }
-  for other, _ in @lots {
+  for other, _ in @stages {
     if other != changed { expect draft.stage_in(other) == @game.stage_in(other) }
   }
 
@@ -178,8 +179,8 @@ const program: List<(Dance, Text, Int)> = [
   (:sand, "The Scrapyard Sand Dance", 122),
 ]
 
-fn Trial.lot(self) -> edit Lot {
-  @lots.get(@venue) else panic("they only go to yards that exist")
+fn Trial.model_stage(self) -> edit ModelStage {
+  @stages.get(@venue) else panic("they only go to yards that exist")
 }
 
 fn Trial.may_build(edit self, player: Player) -> Bool {
@@ -191,15 +192,15 @@ fn Trial.may_build(edit self, player: Player) -> Bool {
 }
 
 fn Trial.status(self, venue: Venue) -> Text {
-  lot = @lots.get(venue) else panic("there's no such yard")
-  (dance, title, perfect) = program[lot.nth]
+  model = @stages.get(venue) else panic("there's no such yard")
+  (dance, title, perfect) = program[model.nth]
   score = dance.score(@game.stage_in(venue).heap.pieces)
   whose = if venue is :hosted(host) { "{host}'s yard, " } else { "" }
-  "{whose}sculpture {lot.sculpture}, {title}: {score} of {perfect} points"
+  "{whose}sculpture {model.sculpture}, {title}: {score} of {perfect} points"
 }
 
 fn Trial.is_building(self, name: Str, venue: Venue) -> Bool {
-  @lots.get(venue)?.building_until.get(name) is some(end) and @now < end
+  @stages.get(venue)?.building_until.get(name) is some(end) and @now < end
 }
 
 // Reads the walls from the reply to `look`, and returns the score that they show.
@@ -244,13 +245,13 @@ fn Trial.check_halls(self) {
 fn Trial.check_yards(self) {
   hosted = @latest_first.map(venue => "  {@status(venue)}\n").join("")
   expect views.show(@game, none, @venue, :yards)
-    .starts_with("  the common yard, {@status(:common)}\n{hosted}ok {@lots.size} yard")
+    .starts_with("  the common yard, {@status(:common)}\n{hosted}ok {@stages.size} yard")
 }
 
 fn Trial.check_no_piece_is_doubled(self) {
   ids = @game.cart.load.map(piece => piece.id)
     + Player.all.filter_map(player => hand_of(@game, player)?.id)
-    + @lots.keys().flat_map(venue => @game.stage_in(venue).heap.pieces).map(piece => piece.id)
+    + @stages.keys().flat_map(venue => @game.stage_in(venue).heap.pieces).map(piece => piece.id)
   expect Set.of(ids).size == ids.size
 }
 
@@ -270,7 +271,7 @@ fn Trial.check_put(edit self, player: Player, target: Target, points: List<Point
   placed = @pieces().last()
   expect placed?.builder == player.name and placed?.as_junk() == held
   expect hand_of(@game, player) is none
-  @lot().building_until[player.name] = @now + 30m
+  @model_stage().building_until[player.name] = @now + 30m
 }
 
 fn Trial.check_lift(edit self, player: Player, piece: Piece) {
@@ -286,18 +287,18 @@ fn Trial.check_lift(edit self, player: Player, piece: Piece) {
   expect @pieces().map(other => other.id).sorted() == standing
   handle = piece.cells[0]
   expect moved(@game.held_by(player.name), handle.x, handle.y, handle.z) == points_of([piece])
-  @lot().building_until[player.name] = @now + 30m
+  @model_stage().building_until[player.name] = @now + 30m
   if piece.builder != player.name { @lifts_for_others += 1 }
 }
 
 fn Trial.begin(edit self, nth: Int) {
   @sculpture += 1
-  @lots[@venue] = Lot { sculpture: @sculpture, nth }
+  @stages[@venue] = ModelStage { sculpture: @sculpture, nth }
 }
 
 fn Trial.check_open(edit self, host: Player, dance: Dance) {
   own = Venue.hosted(host.name)
-  is_allowed = not @lots.has(own) or @game.stage_in(own).heap.pieces.is_empty()
+  is_allowed = not @stages.has(own) or @game.stage_in(own).heap.pieces.is_empty()
   expect @attempt(host, :open(dance)) == is_allowed
   if not is_allowed { return }
 
@@ -307,7 +308,7 @@ fn Trial.check_open(edit self, host: Player, dance: Dance) {
 
 fn Trial.check_close(edit self, host: Player) {
   own = Venue.hosted(host.name)
-  if not @lots.has(own) {
+  if not @stages.has(own) {
     expect not @attempt(host, :close)
     return
   }
@@ -322,9 +323,9 @@ fn Trial.check_close(edit self, host: Player) {
     return
   }
 
-  expect @game.stage_in(own) fails :no_yard(_)
+  expect @game.stage_in(own) fails :no_such_yard(_)
   expect hand_of(@game, host) == held
-  @lots.swap_remove(own)
+  @stages.swap_remove(own)
   @invitations.retain(((inviter, _)) => inviter != host.name)
   @latest_first.retain(venue => venue != own)
   if @venue == own { @venue = :common }
@@ -332,7 +333,7 @@ fn Trial.check_close(edit self, host: Player) {
 }
 
 fn Trial.check_invite(edit self, host: Player, guest: Player, is_invited: Bool) {
-  has_yard = @lots.has(:hosted(host.name))
+  has_yard = @stages.has(:hosted(host.name))
   move: Move = if is_invited { :invite(guest.name) } else { :uninvite(guest.name) }
   expect @attempt(host, move) == has_yard
   @invitations.swap_remove((host.name, guest.name))
@@ -346,9 +347,9 @@ fn Trial.check_bow(edit self, player: Player) {
   expect @attempt(player, :bow) == is_allowed
   if not is_allowed { return }
 
-  @lot().building_until.swap_remove(player.name)
+  @model_stage().building_until.swap_remove(player.name)
   is_swept = not pieces.any(piece => @is_building(piece.builder, @venue))
-  if is_swept { @begin((@lot().nth + 1) % 3) }
+  if is_swept { @begin((@model_stage().nth + 1) % 3) }
   expect @pieces() == if is_swept { [] } else { pieces }
   expect hand_of(@game, player) == held
 }
@@ -370,7 +371,7 @@ fn Trial.check_step(edit self, step: Step) {
     :bow(player) => @check_bow(player)
     :pause(pause) => @now = @now + pause.length
     :visit(none) => @venue = :common
-    :visit(some(host)) => if @lots.has(:hosted(host.name)) { @venue = :hosted(host.name) }
+    :visit(some(host)) => if @stages.has(:hosted(host.name)) { @venue = :hosted(host.name) }
     :open(host, dance) => @check_open(host, dance)
     :close(host) => @check_close(host)
     :invite(host, guest) => @check_invite(host, guest, true)
@@ -379,9 +380,9 @@ fn Trial.check_step(edit self, step: Step) {
 
   @step += 1
   score = @check_look()
-  sculpture = @lot().sculpture
+  sculpture = @model_stage().sculpture
   if score > (@peaks.get(sculpture)?.score else 0) {
-    dance = program[@lot().nth].0
+    dance = program[@model_stage().nth].0
     var names: List<Text> =
       @listed(dance).first_where(peak => peak.sculpture == sculpture)?.names else []
     pieces = @pieces()
@@ -415,7 +416,7 @@ fn any_of<T: Copy>(edit rng: random.Rng, choices: [T]) -> T { choices[rng.below(
 fn next_step(edit rng: random.Rng, trial: Trial) -> Step {
   player = any_of(edit rng, Player.all)
   if trial.pieces().is_empty() {
-    (x, y) = [(2, 0), (0, 0), (1, 2)][trial.lot().nth]
+    (x, y) = [(2, 0), (0, 0), (1, 2)][trial.model_stage().nth]
     return :lower(player, any_of(edit rng, [Kind.tin, :drainpipe, :boot]), [], x, y)
   }
 
@@ -460,7 +461,7 @@ test "a long game in four yards agrees with the model, as they compete for the s
     )
   }
 
-  expect trial.lots.size == 4 and trial.moves_by_guests >= 20 and trial.moves_by_strangers >= 20
+  expect trial.stages.size == 4 and trial.moves_by_guests >= 20 and trial.moves_by_strangers >= 20
   for dance in Dance.all {
     expect trial.peaks.count((_, peak) => peak.dance == dance) > 12
   }

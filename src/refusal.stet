@@ -25,13 +25,13 @@ pub type Refusal =
   | hands_empty
   | not_preserved(sculpture: Int)
   | no_such_dance
-  | no_yard(host: Text)
+  | no_such_yard(host: Text)  // The yard that a connection is in, or asks to visit, isn't open.
+  | guests_without_own_yard   // An invite or an uninvite by a player who has no yard.
+  | close_without_own_yard    // A close by such a player.
   | yard_not_empty
   | not_a_guest(host: Text)
-  | not_a_host
   | no_such_player
   | too_many_guests
-  | no_yard_to_close
   | still_building(builders: Text)
 
 // Returns the words that the player sees.
@@ -60,13 +60,13 @@ pub fn Refusal.message(self) -> Text {
     :hands_empty => "your hands are empty, so pick something from the cart"
     :not_preserved(sculpture) => "sculpture {sculpture} isn't among the best"
     :no_such_dance => "the dances are disco, ballet and sand"
-    :no_yard(host) => "{host} has no yard"
+    :no_such_yard(host) => "{host} has no yard"
+    :guests_without_own_yard => "open a yard first"
+    :close_without_own_yard => "you have no yard"
     :yard_not_empty => "your yard isn't empty"
     :not_a_guest(host) => "only {host} and {host}'s guests may build here"
-    :not_a_host => "open a yard first"
     :no_such_player => "there's no such player"
     :too_many_guests => "a yard has room for 50 guests"
-    :no_yard_to_close => "you have no yard"
     :still_building(builders) => "your yard can't close yet. Still building: {builders}"
   }
 }

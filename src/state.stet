@@ -115,7 +115,7 @@ pub fn State.stage_in(self, venue: Venue) -> Stage {
 
   match venue {
     :common => @stage
-    :hosted(host) => @hosted.get(host)?.stage else fail Refusal.no_yard(host)
+    :hosted(host) => @hosted.get(host)?.stage else fail Refusal.no_such_yard(host)
   }
 }
 
@@ -125,7 +125,7 @@ pub fn State.stage_for_builder(self, venue: Venue, player: Name) -> Stage {
   claim if succeeds { identical(result, @stage_of(venue)) }
 
   :hosted(host) = venue else return @stage
-  found = @hosted.get(host) else fail Refusal.no_yard(host)
+  found = @hosted.get(host) else fail Refusal.no_such_yard(host)
   if player != host and not found.guests.has(player) { fail Refusal.not_a_guest(host) }
   found.stage
 }
@@ -189,7 +189,7 @@ pub fn State.close_yard(edit self, host: Name, now: Moment) {
     other == host or identical(@hosted.row(other), (old @hosted).row(other))
   }
 
-  own = @hosted.get(host) else fail Refusal.no_yard_to_close
+  own = @hosted.get(host) else fail Refusal.close_without_own_yard
 
   // Not even a host may take the piece of someone who is still building.
   others = own.stage.active_builders(now).filter(builder => builder != host)
@@ -203,7 +203,7 @@ pub fn State.close_yard(edit self, host: Name, now: Moment) {
 pub fn State.guests_of(self, host: Name) -> Set<Name> { @hosted.get(host)?.guests else Set() }
 
 pub fn State.set_guest(edit self, host: Name, guest: Name, is_invited: Bool) {
-  var own = @hosted.get(host) else fail Refusal.not_a_host
+  var own = @hosted.get(host) else fail Refusal.guests_without_own_yard
   if not @accounts.has(guest) { fail Refusal.no_such_player }
   if guest == host or own.guests.has(guest) == is_invited { return }
 

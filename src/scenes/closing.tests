@@ -2,7 +2,7 @@
 import tasks
 import server/scenarios { checkpoint, power_loss, set_disk_fault, wait }
 import ./steps {
-  anns_ballet, ask, closed, connect, expect_ok, join, listen, log_in, no_yard, not_a_guest,
+  ann_has_no_yard, anns_ballet, ask, closed, connect, expect_ok, join, listen, log_in, not_a_guest,
   nothing_to_close, open_anns_yard, restart_after, seen_by, send, wait_until, with_server,
 }
 
@@ -23,7 +23,7 @@ test "a closed yard is gone, its host is back in the common one, and its best mo
       ok 1 yard in all
 
       """
-    expect ask("ann", "visit ann") == no_yard
+    expect ask("ann", "visit ann") == ann_has_no_yard
     expect ask("ann", "close") == nothing_to_close
 
     expect send("ann", "best") == best and best.contains(" 12  sculpture 2,")
@@ -41,7 +41,7 @@ test "a guest hears of the close, keeps what they hold, and finds no yard until 
     expect listen("bo") == "* ann closed the yard\n"
 
     lines = ["look", "dance", "why e 1", "plan", "plan 1", "preview e5", "put e5", "lift 4", "bow"]
-    for line in lines { expect send("bo", line) == "{no_yard}\n" }
+    for line in lines { expect send("bo", line) == "{ann_has_no_yard}\n" }
     expect ask("bo", "hand") == "ok you hold tin 1"
 
     expect_ok("bo", ["visit"])
@@ -122,7 +122,7 @@ test "the host's other connection stays in the closed yard, and is told only whe
 
     // Her hands are empty, but that isn't what she's told.
     expect ask("ann", "close") == nothing_to_close
-    for line in ["look", "preview e5", "put e5"] { expect ask("ann", line) == no_yard }
+    for line in ["look", "preview e5", "put e5"] { expect ask("ann", line) == ann_has_no_yard }
     for line in ["preview e5", "put e5"] {
       expect ask("visitor", line) == "no signup or login first"
     }
@@ -142,7 +142,7 @@ test "a piece that's put down just as the host closes is either in the yard or s
     (reply, put) =
       simulate(only: [], () => tasks.all(() => ask("ann", "close"), () => ask("bo", "put g5")))
     if reply == closed {
-      expect put == no_yard and ask("bo", "hand") == "ok you hold drainpipe 3"
+      expect put == ann_has_no_yard and ask("bo", "hand") == "ok you hold drainpipe 3"
     } else {
       expect reply == "no your yard can't close yet. Still building: bo"
       expect put.starts_with("ok you put") and ask("bo", "why g 1").ends_with("is dark")
@@ -162,7 +162,8 @@ test "of two closes at once, one succeeds, and only its connection leaves" {
     replies = simulate(only: [], () => tasks.map(clients, client => ask(client, "close")))
     expect replies.sorted() == [nothing_to_close, closed]
     for i, client in clients {
-      expect ask(client, "look") == if replies[i] == closed { empty_common_yard } else { no_yard }
+      expect ask(client, "look")
+        == if replies[i] == closed { empty_common_yard } else { ann_has_no_yard }
     }
 
     expect listen("visitor") == "* ann closed the yard\n"
@@ -201,7 +202,7 @@ test "whatever fails, a confirmed close is kept, and its sculpture's number isn'
 
     log_in("ann-again", "ann")
     arrival = ask("ann-again", "visit ann")
-    is_gone = arrival == no_yard
+    is_gone = arrival == ann_has_no_yard
     expect is_gone or arrival == "{anns_ballet}: 6 of 120 points"
     if reply == closed { expect is_gone }
     if reply.starts_with("no that couldn't be saved") { expect not is_gone }

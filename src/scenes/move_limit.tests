@@ -1,7 +1,7 @@
 // A player's 120 moves a minute. The limit on picks is in cart.tests.
 import server/scenarios { checkpoint, wait }
 import ./steps {
-  ask, connect, expect_ok, join, log_in, no_yard, nothing_to_close, too_fast, wait_until,
+  ann_has_no_yard, ask, connect, expect_ok, join, log_in, nothing_to_close, too_fast, wait_until,
   with_server,
 }
 
@@ -67,10 +67,10 @@ test "a badly written move is told so ahead of the limit, and the limit ahead of
     expect_ok("ann", ["open disco"])
     expect_ok("bo", ["visit ann"])
     expect_ok("ann", ["close"])
-    for _ in 0..120 { expect ask("bo", "bow") == no_yard }
+    for _ in 0..120 { expect ask("bo", "bow") == ann_has_no_yard }
 
     expect ask("bo", "bow") == too_fast
     expect ask("bo", "bow now") == "no write it as: bow"
-    expect ask("bo", "look") == no_yard
+    expect ask("bo", "look") == ann_has_no_yard
   })
 }

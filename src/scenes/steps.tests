@@ -118,7 +118,7 @@ pub fn seen_by(client: Str) -> List<Text> {
 
 pub const too_fast = "no that's too many in a short time, so wait a little"
 pub const hands_full = "no your hands are full, so put or toss what you have"
-pub const no_yard = "no ann has no yard"
+pub const ann_has_no_yard = "no ann has no yard"
 pub const not_a_guest = "no only ann and ann's guests may build here"
 pub const closed = "ok you closed your yard"
 pub const nothing_to_close = "no you have no yard"
