@@ -317,7 +317,7 @@ fn finish_put_or_lift(
   outcome = "{deed}: {views.signed(current.score() - score_before)}, {views.points(current)}"
   game.news.post(venue, player, outcome)
   walls = pictures.walls(current.dance, current.heap.pieces)
-  game.set_stage(venue, current, now)
+  game.record_yard_move(venue, current, now)
   views.reply(walls, "you {outcome}")
 }
 
@@ -367,7 +367,7 @@ fn bow(edit game: State, player: Name, venue: Venue, now: Moment) -> Text {
   }
 
   game.news.post(venue, player, deed)
-  game.set_stage(venue, current, now)
+  game.record_yard_move(venue, current, now)
   views.reply([], "you {deed}")
 }
 
@@ -403,7 +403,7 @@ fn open(edit game: State, host: Name, dance: Dance, now: Moment) -> Text {
   if game.has_pieces_in_yard(host) { fail Refusal.yard_not_empty }
 
   fresh = stage.begin(game.next_sculpture(), dance)
-  game.set_stage(venue, fresh, now)
+  game.record_yard_move(venue, fresh, now)
   game.news.post(venue, host, "began sculpture {fresh.id}, {dance.title}")
   views.look(venue, fresh)
 }

@@ -148,9 +148,10 @@ fn State.latest_sculpture(self) -> SculptureId { max(@highest_id, @stage.id) }
 
 pub fn State.next_sculpture(self) -> SculptureId { @latest_sculpture() + 1 }
 
-// Saves what an open, a put, a lift or a bow has made of a yard. This creates a host's yard, if
-// they had none.
-pub fn State.set_stage(edit self, venue: Venue, take current: Stage, now: Moment) {
+// Records an open, a put, a lift or a bow that has left a yard's stage as `current`. Besides saving
+// that, it offers the sculpture to the best and counts its number as used. A hosted yard goes to
+// the top of `yards`, and is created if its host had none.
+pub fn State.record_yard_move(edit self, venue: Venue, take current: Stage, now: Moment) {
   claim @has_yard(venue) and identical(@stage_of(venue), old current)
   claim changes_no_other_yard(old self, self, venue) and has_same_guests(old self, self)
   claim every other: Venue {
@@ -173,11 +174,13 @@ pub fn State.set_stage(edit self, venue: Venue, take current: Stage, now: Moment
   @highest_id = max(@latest_sculpture(), current.id)
   match venue {
     :common => @stage = current
-    :hosted(host) => {
-      recency = (@latest_yards(1).first()?.1.recency else 0) + 1
-      @hosted.put(host, HostedYard { stage: current, guests: @guests_of(host), recency })
-    }
+    :hosted(host) => @save_as_latest_yard(host, current)
   }
+}
+
+fn State.save_as_latest_yard(edit self, host: Name, take current: Stage) {
+  recency = (@latest_yards(1).first()?.1.recency else 0) + 1
+  @hosted.put(host, HostedYard { stage: current, guests: @guests_of(host), recency })
 }
 
 // Its pieces and its guests go with it. Its news stays until `tidying` removes it.

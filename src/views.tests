@@ -4,7 +4,7 @@ import ./refusal
 
 fn game_with(built: Stage) -> State {
   var game = State.new()
-  game.set_stage(:common, built, Moment.epoch())
+  game.record_yard_move(:common, built, Moment.epoch())
   game
 }
 
@@ -108,10 +108,10 @@ test "a sculpture's names start afresh only if it lost its place, and never come
   (rivals, names) = each((9, "ann, bo"), (10, "bo"))
   var game = game_with(one_piece(1, "ann", "g5 1"))
   for i in 1..=rivals {
-    game.set_stage(:hosted("p{i}"), one_piece(i + 1, "cy", "g5 1, g5 2"), Moment.epoch())
+    game.record_yard_move(:hosted("p{i}"), one_piece(i + 1, "cy", "g5 1, g5 2"), Moment.epoch())
   }
 
-  game.set_stage(:common, one_piece(1, "bo", "g5 1, g5 2, g5 3"), Moment.epoch())
+  game.record_yard_move(:common, one_piece(1, "bo", "g5 1, g5 2, g5 3"), Moment.epoch())
   lines = show(game, none, :common, :best).lines()
   expect lines[1] == "    9  sculpture 1, 1970-01-01, by {names}"
   expect lines[2..=10].all(line => line.ends_with(", by cy"))
@@ -120,7 +120,7 @@ test "a sculpture's names start afresh only if it lost its place, and never come
 test "yards lists the common one and the latest twenty, and counts them all" {
   var game = State.new()
   for i in 1..=1_000 {
-    game.set_stage(:hosted("p{i}"), stage.begin(i + 1, :ballet), Moment.epoch())
+    game.record_yard_move(:hosted("p{i}"), stage.begin(i + 1, :ballet), Moment.epoch())
   }
 
   reply = show(game, none, :common, :yards)
