@@ -135,7 +135,9 @@ fn Session.run(edit self, edit connection: listener.Connection, request: Request
   match request {
     :view(view) => views.show(database.state(), @player, @venue, view)
     :move(move) => {
-      played = play(@player else fail Refusal.not_signed_in, @venue, move, @last_notice)
+      player = @player else fail Refusal.not_signed_in
+      count_toward_limits(player, move)
+      played = play(player, @venue, move, @last_notice)
       connection.send(played.earlier_news)
       @venue = played.venue
       @last_notice = played.last_notice
@@ -177,6 +179,20 @@ fn Session.visit(edit self, edit connection: listener.Connection, venue: Venue) 
   reply
 }
 
+fn count_toward_limits(player: Name, move: Move) {
+  if not rate.spend(all_moves, player, 1) { fail Refusal.too_fast }
+  if move is :pick(_) and not rate.spend(picks, player, 1) { fail Refusal.too_fast }
+}
+
+// Returns where an accepted move leaves a connection that was in `venue`.
+fn destination_of(move: Move, player: Name, venue: Venue) -> Venue {
+  match move {
+    :open(_) => :hosted(player)
+    :close if venue == :hosted(player) => :common
+    else => venue
+  }
+}
+
 // Other players' moves may be saved just ahead of this one. Their news goes before its reply, so
 // that everyone hears of the moves in the same order. `venue` is where the move leaves the player.
 data Played { earlier_news: Text, reply: Text, venue: Venue, last_notice: Int }
@@ -188,9 +204,6 @@ fn play(player: Name, venue: Venue, move: Move, seen: Int) -> Played {
   // So there's no change here that the claim below doesn't cover.
   claim saved_state.Database.change.calls.size <= 1
 
-  if not rate.spend(all_moves, player, 1) { fail Refusal.too_fast }
-  if move is :pick(_) and not rate.spend(picks, player, 1) { fail Refusal.too_fast }
-
   spare_kind = deliveries.random_kind()
   database.change(rules.no_caller(), (game, tx) => {
     claim if succeeds { state.wrongs_nobody(old game, game, player, (old tx).now) }
@@ -200,12 +213,7 @@ fn play(player: Name, venue: Venue, move: Move, seen: Int) -> Played {
 
     earlier_news = game.news.lines_after(venue, seen, player)
     reply = moves.play(edit game, player, venue, move, tx.now, spare_kind)
-    destination: Venue = match move {
-      :open(_) => :hosted(player)
-      :close if venue == :hosted(player) => :common
-      else => venue
-    }
-
+    destination = destination_of(move, player, venue)
     Played { earlier_news, reply, venue: destination, last_notice: game.news.latest(destination) }
   })
 }
