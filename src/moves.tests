@@ -92,7 +92,7 @@ fn Trial.attempt(edit self, player: Player, move: Move) -> Bool {
 
   is_news = move is :open(_) | :close | :put(_) | :lift(_) | :bow
   for place in [Venue.common] + Player.all.map(host => Venue.hosted(host.name)) {
-    heard = draft.news.lines_after(place, @game.news.latest(place), none)
+    heard = draft.news.catch_up(@game.news.bookmark(place), none, place).owed
     expect heard.lines().map(line => line.starts_with("* {player.name} "))
       == if is_news and place == changed { [true] } else { [] }
   }

@@ -38,7 +38,7 @@ fn in_common_yard(number: Int) -> (Text, Int)? { (Venue.common.key(), number) }
 pub fn News.new() -> News { News {} }
 
 // Returns 0 before the yard's first notice.
-pub fn News.latest(self, venue: Venue) -> Int {
+fn News.latest(self, venue: Venue) -> Int {
   (_, number) = @notices.all().under(venue.key()).reversed().limit(1).keys().first() else return 0
   number
 }
@@ -49,9 +49,37 @@ pub fn News.post(edit self, venue: Venue, actor: Name, deed: Str) {
   @notices.remove((venue.key(), number - kept_count))
 }
 
-// Returns the lines for a reader who has seen the yard's notices up to `seen`. A player's own deeds
-// are left out, since they got a reply.
-pub fn News.lines_after(self, venue: Venue, seen: Int, reader: Name?) -> Text {
+// ## Reading
+
+// A reader's place in the news: the yard that they're in, and the last of its notices that they've
+// been given.
+pub type Bookmark { pub readonly venue: Venue, seen: Int }
+
+// Returns the bookmark of a reader who is up to date with that yard.
+pub fn News.bookmark(self, venue: Venue) -> Bookmark { Bookmark { venue, seen: @latest(venue) } }
+
+pub fn News.has_any_after(self, bookmark: Bookmark) -> Bool {
+  @latest(bookmark.venue) > bookmark.seen
+}
+
+// The lines that a reader is owed, and where they read on from once they have them.
+pub data CatchUp { owed: Text, bookmark: Bookmark }
+
+// Brings a reader up to date with their yard, and has them read on in `destination`, which may be
+// the same one.
+pub fn News.catch_up(self, bookmark: Bookmark, reader: Name?, destination: Venue) -> CatchUp {
+  CatchUp { owed: @lines_after(bookmark, reader), bookmark: @bookmark(destination) }
+}
+
+// For a reader who has made a move since catching up. Its notice doesn't count toward falling
+// behind.
+pub fn CatchUp.past_own_move(take self, news: News) -> CatchUp {
+  CatchUp { owed: @owed, bookmark: news.bookmark(@bookmark.venue) }
+}
+
+// A player's own deeds are left out, since they got a reply.
+fn News.lines_after(self, bookmark: Bookmark, reader: Name?) -> Text {
+  Bookmark { venue, seen } = bookmark
   var lines = ""
   unseen = @notices.all().under(venue.key()).after((venue.key(), seen)).values()
   if unseen.size < @latest(venue) - seen { lines.add("* you missed some moves, so look again\n") }
@@ -61,6 +89,8 @@ pub fn News.lines_after(self, venue: Venue, seen: Int, reader: Name?) -> Text {
 
   lines
 }
+
+// ## Tidying
 
 // Returns each yard's latest close, unless the notices before it have been forgotten already.
 pub fn News.untidied_closes(self) -> List<NoticeKey> {

@@ -1,11 +1,13 @@
+// Returns the lines for a visitor who has seen that many of the yard's notices.
+fn News.owed(self, venue: Venue, seen: Int) -> Text { @lines_after(Bookmark { venue, seen }, none) }
+
 test "a reader who falls far behind is told so, and gets the latest hundred" {
   var news = News()
   for i in 1..=101 { news.post(:common, "ann", "did {i}") }
 
-  expect news.lines_after(:common, 101, none) == ""
-  expect news.lines_after(:common, 1, none).starts_with("* ann did 2\n")
-  expect news.lines_after(:common, 0, none)
-    .starts_with("* you missed some moves, so look again\n* ann did 2\n")
+  expect news.owed(:common, 101) == ""
+  expect news.owed(:common, 1).starts_with("* ann did 2\n")
+  expect news.owed(:common, 0).starts_with("* you missed some moves, so look again\n* ann did 2\n")
 }
 
 test "each yard has its own news, and another's moves don't count toward falling behind" {
@@ -14,9 +16,9 @@ test "each yard has its own news, and another's moves don't count toward falling
   news.post(:hosted("ann"), "ann", "did 1")
   for i in 1..=101 { news.post(busy, "bo", "did {i}") }
 
-  expect news.lines_after(:hosted("ann"), 0, none) == "* ann did 1\n"
-  expect news.lines_after(busy, 100, none) == "* bo did 101\n"
-  expect news.lines_after(:hosted("cy"), 0, none) == ""
+  expect news.owed(:hosted("ann"), 0) == "* ann did 1\n"
+  expect news.owed(busy, 100) == "* bo did 101\n"
+  expect news.owed(:hosted("cy"), 0) == ""
 }
 
 type Count = Int where 1 <= it <= 60
@@ -60,7 +62,7 @@ test "a reader gets all of a yard's news in order or is told so, however it's ti
     lost = max(gone[at], lines.size - 100)
     for seen in 0..=lines.size {
       warning = if seen < lost { "* you missed some moves, so look again\n" } else { "" }
-      expect news.lines_after(venues[at], seen, none) == warning + lines[max(seen, lost)..].join("")
+      expect news.owed(venues[at], seen) == warning + lines[max(seen, lost)..].join("")
     }
   }
 }

@@ -9,6 +9,7 @@ import server/rules
 import server/saved_state
 import ./deliveries
 import ./moves
+import ./news { Bookmark, CatchUp }
 import ./players { Name }
 import ./protocol { Move, Request }
 import ./refusal { Refusal }
@@ -43,18 +44,17 @@ type Session {
   player: Name? = none,
   has_sent_command: Bool = false,
   is_over: Bool = false,
-  venue: Venue = :common,
-  last_notice: Int,  // Of that yard's news.
+  bookmark: Bookmark,  // Its venue is the yard that the connection is in.
 }
 
 pub fn handle_connection(edit connection: listener.Connection) {
   // Nobody moves in a name unless this connection created its account or gave its password.
-  claim before play(mover, _, _, _) {
+  claim before play(mover, _, _) {
     sign_in.sign_up(_, mover, _) returned _ or sign_in.is_right_password(_, mover, _) returned true
   }
 
   connection.send("{greeting}\n")
-  var session = Session { last_notice: database.state().news.latest(:common) }
+  var session = Session { bookmark: database.state().news.bookmark(:common) }
   while not session.is_over {
     line = session.next_line(edit connection)
     if line.trim().is_empty() { continue }
@@ -76,9 +76,12 @@ pub fn handle_connection(edit connection: listener.Connection) {
 // of a reply.
 fn Session.next_line(edit self, edit connection: listener.Connection) -> List<u8> {
   loop {
-    connection.send(@take_news())
-    (venue, seen) = (@venue, @last_notice)
-    watch = database.watch(game => game.news.latest(venue) > seen) catch _ {
+    @pass_on_news(
+      edit connection,
+      database.state().news.catch_up(@bookmark, @player, @bookmark.venue),
+    )
+    bookmark = @bookmark
+    watch = database.watch(game => game.news.has_any_after(bookmark)) catch _ {
       fail listener.EndReason.aborted
     }
 
@@ -87,11 +90,10 @@ fn Session.next_line(edit self, edit connection: listener.Connection) -> List<u8
   }
 }
 
-fn Session.take_news(edit self) -> Text {
-  game = database.state()
-  lines = game.news.lines_after(@venue, @last_notice, @player)
-  @last_notice = game.news.latest(@venue)
-  lines
+// Nothing else moves the bookmark, so no news is skipped or sent twice.
+fn Session.pass_on_news(edit self, edit connection: listener.Connection, take catch_up: CatchUp) {
+  connection.send(catch_up.owed)
+  @bookmark = catch_up.bookmark
 }
 
 fn report_unsaved(failure: error.Error) -> Text {
@@ -120,8 +122,8 @@ fn Session.respond(edit self, edit connection: listener.Connection, line: [u8]) 
 fn Session.run(edit self, edit connection: listener.Connection, request: Request) -> Text {
   // A move is the one that was asked for, in the name that this connection has signed in with, and
   // from the yard that it's in.
-  claim before play(mover, venue, move, _) {
-    mover == old @player and venue == old @venue and request == :move(move)
+  claim before play(mover, bookmark, move) {
+    mover == old @player and bookmark == old @bookmark and request == :move(move)
   }
 
   // A connection only takes a name by creating its account, or by giving its password.
@@ -133,18 +135,16 @@ fn Session.run(edit self, edit connection: listener.Connection, request: Request
   }
 
   match request {
-    :view(view) => views.show(database.state(), @player, @venue, view)
+    :view(view) => views.show(database.state(), @player, @bookmark.venue, view)
     :move(move) => {
       player = @player else fail Refusal.not_signed_in
       count_toward_limits(player, move)
-      played = play(player, @venue, move, @last_notice)
-      connection.send(played.earlier_news)
-      @venue = played.venue
-      @last_notice = played.last_notice
-      played.reply
+      Played { earlier_news, reply } = play(player, @bookmark, move)
+      @pass_on_news(edit connection, earlier_news)
+      reply
     }
     :visit(venue) => @visit(edit connection, venue)
-    :dance => shows.of_stage(database.state(), @venue).play(edit connection)
+    :dance => shows.of_stage(database.state(), @bookmark.venue).play(edit connection)
     :replay(sculpture) => shows.of_preserved(database.state(), sculpture).play(edit connection)
     :sign_up(name, password) => {
       sign_in.sign_up(connection.source(), name, password)
@@ -172,10 +172,7 @@ fn Session.visit(edit self, edit connection: listener.Connection, venue: Venue) 
   // This reads the game just once, so the news goes on from exactly what the reply shows.
   game = database.state()
   reply = views.look(venue, game.stage_in(venue))
-  earlier_news = game.news.lines_after(@venue, @last_notice, @player)
-  @venue = venue
-  @last_notice = game.news.latest(venue)
-  connection.send(earlier_news)
+  @pass_on_news(edit connection, game.news.catch_up(@bookmark, @player, venue))
   reply
 }
 
@@ -194,16 +191,18 @@ fn destination_of(move: Move, player: Name, venue: Venue) -> Venue {
 }
 
 // Other players' moves may be saved just ahead of this one. Their news goes before its reply, so
-// that everyone hears of the moves in the same order. `venue` is where the move leaves the player.
-data Played { earlier_news: Text, reply: Text, venue: Venue, last_notice: Int }
+// that everyone hears of the moves in the same order.
+data Played { earlier_news: CatchUp, reply: Text }
 
-fn play(player: Name, venue: Venue, move: Move, seen: Int) -> Played {
+fn play(player: Name, bookmark: Bookmark, move: Move) -> Played {
   // A move is only confirmed once the store has said that it's on disk.
   claim if succeeds { saved_state.Database.change returned _ }
 
   // So there's no change here that the claim below doesn't cover.
   claim saved_state.Database.change.calls.size <= 1
 
+  venue = bookmark.venue
+  destination = destination_of(move, player, venue)
   spare_kind = deliveries.random_kind()
   database.change(rules.no_caller(), (game, tx) => {
     claim if succeeds { state.wrongs_nobody(old game, game, player, (old tx).now) }
@@ -211,10 +210,9 @@ fn play(player: Name, venue: Venue, move: Move, seen: Int) -> Played {
       state.changes_no_other_yard(old game, game, moves.yard_concerned(move, player, venue))
     }
 
-    earlier_news = game.news.lines_after(venue, seen, player)
+    earlier_news = game.news.catch_up(bookmark, player, destination)
     reply = moves.play(edit game, player, venue, move, tx.now, spare_kind)
-    destination = destination_of(move, player, venue)
-    Played { earlier_news, reply, venue: destination, last_notice: game.news.latest(destination) }
+    Played { earlier_news: earlier_news.past_own_move(game.news), reply }
   })
 }
 
