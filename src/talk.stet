@@ -76,10 +76,7 @@ pub fn handle_connection(edit connection: listener.Connection) {
 // of a reply.
 fn Session.next_line(edit self, edit connection: listener.Connection) -> List<u8> {
   loop {
-    @pass_on_news(
-      edit connection,
-      database.state().news.catch_up(@bookmark, @player, @bookmark.venue),
-    )
+    @pass_on_news(edit connection, @unread_news())
     bookmark = @bookmark
     watch = database.watch(game => game.news.has_any_after(bookmark)) catch _ {
       fail listener.EndReason.aborted
@@ -88,6 +85,11 @@ fn Session.next_line(edit self, edit connection: listener.Connection) -> List<u8
     connection.mark_idle()  // A shutdown doesn't wait for a connection that is between requests.
     return connection.read_line_or(max_line_size, watch.key, () => watch.is_due()) else continue
   }
+}
+
+// This lets go of the game before its news is sent, which may have to wait for a slow client.
+fn Session.unread_news(self) -> CatchUp {
+  database.state().news.catch_up(@bookmark, @player, @bookmark.venue)
 }
 
 // Nothing else moves the bookmark, so no news is skipped or sent twice.
