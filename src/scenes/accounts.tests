@@ -2,13 +2,13 @@
 import tasks
 import server/account
 import server/scenarios {
-  checkpoint, count_writes_containing, power_loss, send_sigterm, wait, write_bytes,
+  checkpoint, count_writes_containing, power_loss, send_sigterm, set_disk_fault, wait, write_bytes,
 }
 import ../players { Account }
 import ../refusal { Refusal }
 import ./steps {
-  ask, connect, expect_ok, join, log_in, restart_after, save_game, wait_until, with_saved_game,
-  with_server,
+  ask, connect, expect_ok, join, listen, log_in, restart_after, save_game, wait_until,
+  with_saved_game, with_server,
 }
 
 with scenarios
@@ -103,6 +103,26 @@ test "of two who sign up with one name at once, only one gets it" {
     replies =
       simulate(only: [], () => tasks.map_index(2, i => ask("new-{i}", "signup ann secret-no-{i}")))
     expect replies.sorted() == ["no that name is taken", "ok welcome, ann"]
+  })
+}
+
+fn save_all_but_one_player() {
+  save_game(game => {
+    for i in 2..=100_000 { game.add_account("p{i}", Account { password_hash: "" }) }
+  })
+}
+
+test "a name that was just taken, or a full server, is told before a password that's the name" {
+  with_saved_game(save_all_but_one_player, () => {
+    for client in ["first", "second"] { connect(client) }
+
+    // The first account is still being saved, so the second sign-up begins with its name free.
+    set_disk_fault(:slow(500ms))
+    _ = write_bytes("first", "signup margarethe rusty-kettle\n", 0s)
+    expect ask("second", "signup margarethe margarethe") == "no that name is taken"
+    expect listen("first") == "ok welcome, margarethe\n"
+
+    expect ask("second", "signup latecomer1 latecomer1") == "no there's no room for more players"
   })
 }
 
