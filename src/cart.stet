@@ -4,7 +4,7 @@ import ./junk { Junk, Kind, PieceId }
 import ./refusal { Refusal }
 
 const capacity = 10
-const min_load = 3
+pub const min_load = 3
 
 pub type Cart { pub readonly load: List<Junk> = [], next_id: PieceId = 1 }
   // No number is in the cart twice, or is still to be given out.

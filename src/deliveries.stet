@@ -1,6 +1,8 @@
 // Keeps the cart coming. A full cart waits, so that a piece doesn't vanish as someone asks for it.
+import arrays
 import tasks
 import server/saved_state
+import ./cart
 import ./junk { Kind }
 import ./state { State, database }
 
@@ -17,7 +19,9 @@ pub fn top_up() {
   }
 
   if not database.state().cart.is_low() { return }
-  kinds = [random_kind(), random_kind(), random_kind()]
+
+  // A change can't draw random numbers, so this draws enough for an empty cart.
+  kinds: [Kind; cart.min_load] = arrays.filled_by(_ => random_kind())
   state.change((game, _) => {
     claim game.cart.load.size == max(old game.cart.load.size, 3)
 

@@ -9,10 +9,10 @@ import server/account
 import server/listener
 import server/saved_state
 import ./deliveries
+import ./news_tidying
 import ./sign_in
 import ./state { database }
 import ./talk
-import ./tidying
 
 // `State.rules` can't tell whose move a change is. So each of these claims that it makes just one
 // change, which wrongs nobody. New code should call one of them, and not join this list.
@@ -44,7 +44,7 @@ fn serve(address: net.Address) {
     port => Console.line("listening on {address.line_with_port(port)}"),
     connection => talk.handle_connection(edit connection),
     talk.send_goodbye,
-    background: () => { _ = tasks.all(deliveries.run, tidying.run) },
+    background: () => { _ = tasks.all(deliveries.run, news_tidying.run) },
   )
   if not has_listened { tasks.quit(1) }
 }

@@ -1,4 +1,8 @@
-// What's true of the whole saved game. `State.rules` has it proved of every change.
+// What's promised of the whole saved game, and the terms that claims use to say it. Nothing here is
+// proved just by being defined:
+// - `State.rules` has the promises that don't depend on whose change it is proved of every change.
+// - `wrongs_nobody` is claimed of each move by `talk.play`, and of each other change by `change`.
+// - `changes_no_other_yard` and `brings_nobody_back` are claimed only of moves, by `moves.play`.
 part of state
 
 pub spec fn State.has_yard(self, venue: Venue) -> Bool {

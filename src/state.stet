@@ -183,7 +183,7 @@ fn State.save_as_latest_yard(edit self, host: Name, take current: Stage) {
   @hosted.put(host, HostedYard { stage: current, guests: @guests_of(host), recency })
 }
 
-// Its pieces and its guests go with it. Its news stays until `tidying` removes it.
+// Its pieces and its guests go with it. Its news stays until `news_tidying` removes it.
 pub fn State.close_yard(edit self, host: Name, now: Moment) {
   claim succeeds == (old self).lets_close(host, now)
   claim if fails { identical(self, old self) } else { not @has_yard(:hosted(host)) }
