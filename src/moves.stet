@@ -11,10 +11,10 @@ import ./pictures
 import ./players { Name }
 import ./protocol { Move, QuarterTurns, Target }
 import ./refusal { Refusal }
+import ./replies
 import ./stage { Stage }
 import ./state { State, changes_no_other_yard, has_same_guests, keeps_the_records, wrongs_nobody }
 import ./venues { Venue }
-import ./views
 
 // The only yard that a move may change: the player's own, or the one that they're in.
 pub spec fn yard_concerned(move: Move, player: Name, venue: Venue) -> Venue {
@@ -139,7 +139,7 @@ fn pick(edit game: State, player: Name, wanted: PieceId?, spare_kind: Kind) -> T
   piece = game.cart.hand_out(wanted else game.cart.lowest_id())
   game.pick_up(player, piece)
   game.cart.deliver_if_low(spare_kind)
-  views.holding(piece)
+  replies.holding(piece)
 }
 
 // ## Turn, tip and roll
@@ -173,7 +173,7 @@ fn rotate(edit game: State, player: Name, rotation: Rotation, times: QuarterTurn
   var piece = game.let_go(player)
   for _ in 0..times { piece = piece.rotated(rotation) }
   game.pick_up(player, piece)
-  views.holding(piece)
+  replies.holding(piece)
 }
 
 // ## Toss
@@ -185,7 +185,7 @@ spec fn toss_promises(before: State, after: State, is_accepted: Bool, player: Na
 fn toss(edit game: State, player: Name) -> Text {
   claim toss_promises(old game, game, succeeds, player)
 
-  views.reply([], "you toss {game.let_go(player).label()} over the fence")
+  replies.ok([], "you toss {game.let_go(player).label()} over the fence")
 }
 
 // ## Put
@@ -280,7 +280,7 @@ fn lift(edit game: State, player: Name, venue: Venue, id: PieceId, now: Moment) 
 
   var deed = "lifted {held.label()}"
   if not lifted.fallen.is_empty() {
-    deed.add(", and lost {views.count_of_pieces(lifted.fallen.size)} that it held up")
+    deed.add(", and lost {replies.count_of_pieces(lifted.fallen.size)} that it held up")
   }
 
   reply = finish_put_or_lift(edit game, player, venue, current, deed, score_before, now)
@@ -314,11 +314,11 @@ fn finish_put_or_lift(
     state.whole_move_keeps_the_records(old game, game)
   }
 
-  outcome = "{deed}: {views.signed(current.score() - score_before)}, {views.points(current)}"
+  outcome = "{deed}: {replies.signed(current.score() - score_before)}, {replies.points(current)}"
   game.news.post(venue, player, outcome)
   walls = pictures.walls(current.dance, current.heap.pieces)
   game.record_yard_move(venue, current, now)
-  views.reply(walls, "you {outcome}")
+  replies.ok(walls, "you {outcome}")
 }
 
 // ## Bow
@@ -368,7 +368,7 @@ fn bow(edit game: State, player: Name, venue: Venue, now: Moment) -> Text {
 
   game.news.post(venue, player, deed)
   game.record_yard_move(venue, current, now)
-  views.reply([], "you {deed}")
+  replies.ok([], "you {deed}")
 }
 
 // ## Open
@@ -405,7 +405,7 @@ fn open(edit game: State, host: Name, dance: Dance, now: Moment) -> Text {
   fresh = stage.begin(game.next_sculpture(), dance)
   game.record_yard_move(venue, fresh, now)
   game.news.post(venue, host, "began sculpture {fresh.id}, {dance.title}")
-  views.look(venue, fresh)
+  replies.look(venue, fresh)
 }
 
 // ## Close
@@ -442,7 +442,7 @@ fn close(edit game: State, host: Name, now: Moment) -> Text {
 
   game.close_yard(host, now)
   game.news.post(:hosted(host), host, news.closing)
-  views.reply([], "you closed your yard")
+  replies.ok([], "you closed your yard")
 }
 
 // ## Invite and uninvite
@@ -478,5 +478,5 @@ fn set_guest(edit game: State, host: Name, guest: Name, is_invited: Bool) -> Tex
   claim if succeeds and (old game).has_each_piece_once() { game.has_each_piece_once() }
 
   game.set_guest(host, guest, is_invited)
-  views.guest_list(game.guests_of(host))
+  replies.guest_list(game.guests_of(host))
 }

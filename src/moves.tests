@@ -5,7 +5,9 @@ import ./grid { Spot }
 import ./heaps { Piece }
 import ./junk { Junk, Kind, Rotation }
 import ./players { Account }
+import ./replies
 import ./shadows { Wall }
+import ./views
 
 type Player = ann | bo | cy
 type Near = Int where -2 <= it <= 2  // Pieces near the middle often meet.
@@ -237,7 +239,7 @@ fn Trial.check_halls(self) {
         .map(kept => (Int(kept.sculpture), kept.score, kept.at, kept.heap.pieces))
       == best.map(peak => (peak.sculpture, peak.score, peak.at, peak.pieces))
     for i, kept in @game.hall_of(dance).best {
-      expect views.credits(kept).ends_with(", by {best[i].names.join(", ")}")
+      expect replies.credits(kept).ends_with(", by {best[i].names.join(", ")}")
     }
   }
 }

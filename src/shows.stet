@@ -4,11 +4,11 @@ import tasks
 import server/listener
 import ./heaps { JunkHeap }
 import ./pictures
+import ./replies
 import ./shadows { Wall }
 import ./stage { SculptureId }
 import ./state { State }
 import ./venues { Venue }
-import ./views
 
 const beat = 500ms
 const bars = 4  // In each bar, every lamp lights up once.
@@ -21,13 +21,14 @@ fn frames_of(heap: JunkHeap) -> List<Text> {
 
 pub fn of_stage(game: State, venue: Venue) -> Show {
   current = game.stage_in(venue)
-  Show { frames: frames_of(current.heap), last_line: views.reply([], views.status(venue, current)) }
+  summary = replies.status(venue, current)
+  Show { frames: frames_of(current.heap), last_line: replies.ok([], summary) }
 }
 
 pub fn of_preserved(game: State, sculpture: SculptureId) -> Show {
   (dance, performance) = game.performance_of(sculpture)
-  summary = "{dance.title}, {performance.score} points: {views.credits(performance)}"
-  Show { frames: frames_of(performance.heap), last_line: views.reply([], summary) }
+  summary = "{dance.title}, {performance.score} points: {replies.credits(performance)}"
+  Show { frames: frames_of(performance.heap), last_line: replies.ok([], summary) }
 }
 
 // Sends the frames, and returns the line that ends the reply.

@@ -13,6 +13,7 @@ import ./news { Bookmark, CatchUp }
 import ./players { Name }
 import ./protocol { Move, Request }
 import ./refusal { Refusal }
+import ./replies
 import ./shows
 import ./sign_in
 import ./state { database }
@@ -173,7 +174,7 @@ fn Session.run(edit self, edit connection: listener.Connection, request: Request
 fn Session.visit(edit self, edit connection: listener.Connection, venue: Venue) -> Text {
   // This reads the game just once, so the news goes on from exactly what the reply shows.
   game = database.state()
-  reply = views.look(venue, game.stage_in(venue))
+  reply = replies.look(venue, game.stage_in(venue))
   @pass_on_news(edit connection, game.news.catch_up(@bookmark, @player, venue))
   reply
 }

@@ -1,14 +1,11 @@
 // The replies to commands that only look.
-import time
 import ./dances { Dance }
 import ./grid { Level }
-import ./hall { Performance }
-import ./heaps
-import ./junk { Junk }
 import ./pictures
 import ./players { Name }
 import ./protocol { Target, View }
 import ./refusal { Refusal }
+import ./replies
 import ./shadows { Square }
 import ./stage { Stage }
 import ./state { State }
@@ -18,44 +15,26 @@ const listed_yards = 20
 
 pub fn show(game: State, player: Name?, venue: Venue, view: View) -> Text {
   match view {
-    :look => look(venue, game.stage_in(venue))
+    :look => replies.look(venue, game.stage_in(venue))
     :why(square) => why(game.stage_in(venue), square)
     :plan(none) => whole_plan(game.stage_in(venue))
     :plan(some(level)) => level_plan(game.stage_in(venue), level)
-    :cart => reply(
+    :cart => replies.ok(
       pictures.cart_load(game.cart.load),
-      "the cart has {count_of_pieces(game.cart.load.size)}",
+      "the cart has {replies.count_of_pieces(game.cart.load.size)}",
     )
-    :hand => holding(game.held_by(player else fail Refusal.not_signed_in))
+    :hand => replies.holding(game.held_by(player else fail Refusal.not_signed_in))
     :preview(target) => preview(game, player else fail Refusal.not_signed_in, venue, target)
     :best => best(game)
     :yards => yards(game)
   }
 }
 
-// Joins a reply's lines. `summary` goes on its last one.
-pub fn reply(lines: [Text], summary: Str) -> Text { (lines + ["ok {summary}"]).join("\n") }
-
-pub fn points(current: Stage) -> Text {
-  "{current.score()} of {current.dance.perfect_score()} points"
-}
-
-pub fn holding(piece: Junk) -> Text { reply(pictures.in_hand(piece), "you hold {piece.label()}") }
-
-pub fn status(venue: Venue, current: Stage) -> Text {
-  whose = if venue is :hosted(host) { "{host}'s yard, " } else { "" }
-  "{whose}sculpture {current.id}, {current.dance.title}: {points(current)}"
-}
-
-pub fn look(venue: Venue, current: Stage) -> Text {
-  reply(pictures.walls(current.dance, current.heap.pieces), status(venue, current))
-}
-
 fn whole_plan(current: Stage) -> Text {
   levels: List<Level> = List.filled_by(grid.height, level => level)
-  reply(
+  replies.ok(
     pictures.plans(current.dance, current.heap.pieces, levels),
-    "the yard has {count_of_pieces(current.heap.pieces.size)}",
+    "the yard has {replies.count_of_pieces(current.heap.pieces.size)}",
   )
 }
 
@@ -67,10 +46,8 @@ fn level_plan(current: Stage, level: Level) -> Text {
   })
 
   picture = pictures.plans(current.dance, current.heap.pieces, [level])
-  reply(picture + listing, "level {level + 1} has {count_of_pieces(listing.size)}")
+  replies.ok(picture + listing, "level {level + 1} has {replies.count_of_pieces(listing.size)}")
 }
-
-pub fn count_of_pieces(count: Int) -> Text { count.with_noun("piece", "pieces") }
 
 fn preview(game: State, player: Name, venue: Venue, target: Target) -> Text {
   current = game.stage_in(venue)
@@ -80,11 +57,10 @@ fn preview(game: State, player: Name, venue: Venue, target: Target) -> Text {
 
   dance = current.dance
   gain = dance.score(heap.pieces) - current.score()
-  reply(pictures.walls(dance, heap.pieces), "at {piece.place_name()} it would score {signed(gain)}")
-}
-
-pub fn signed(gain: Int) -> Text {
-  if gain > 0 { "+{gain}" } else { "{gain}" }
+  replies.ok(
+    pictures.walls(dance, heap.pieces),
+    "at {piece.place_name()} it would score {replies.signed(gain)}",
+  )
 }
 
 fn why(current: Stage, square: Square) -> Text {
@@ -92,23 +68,18 @@ fn why(current: Stage, square: Square) -> Text {
   lines = casters.map(caster => "  {caster.piece.label()}, at {caster.cell.name()}")
   place = if current.dance.outline().has(square) { "inside" } else { "outside" }
   subject = "{square.name()} on the {square.wall.name} wall, {place} the outline,"
-  if casters.is_empty() { return reply([], "{subject} is lit") }
-  reply(["From the {square.wall.lamp} lamp, the beam meets:"] + lines, "{subject} is dark")
+  if casters.is_empty() { return replies.ok([], "{subject} is lit") }
+  replies.ok(["From the {square.wall.lamp} lamp, the beam meets:"] + lines, "{subject} is dark")
 }
 
 fn yards(game: State) -> Text {
-  var lines: List<Text> = ["  the common yard, {status(:common, game.stage_in(:common))}"]
+  var lines: List<Text> = ["  the common yard, {replies.status(:common, game.stage_in(:common))}"]
   for (host, hosted) in game.latest_yards(listed_yards) {
-    lines.push("  {status(:hosted(host), hosted.stage)}")
+    lines.push("  {replies.status(:hosted(host), hosted.stage)}")
   }
 
   count = game.yard_count()  // Clients read this, so it has no commas.
-  reply(lines, "{count} {if count == 1 { "yard" } else { "yards" }} in all")
-}
-
-pub fn guest_list(guests: Set<Name>) -> Text {
-  names = if guests.is_empty() { "nobody" } else { guests.keys().sorted().join(", ") }
-  reply([], "your guests: {names}")
+  replies.ok(lines, "{count} {if count == 1 { "yard" } else { "yards" }} in all")
 }
 
 fn best(game: State) -> Text {
@@ -118,14 +89,9 @@ fn best(game: State) -> Text {
     performances = game.hall_of(dance).best
     if performances.is_empty() { lines.push("  nobody has danced it yet") }
     for performance in performances {
-      lines.push("{"{performance.score}".pad_start(5)}  {credits(performance)}")
+      lines.push("{"{performance.score}".pad_start(5)}  {replies.credits(performance)}")
     }
   }
 
-  reply(lines, "replay a sculpture's number to see it dance")
-}
-
-pub fn credits(performance: Performance) -> Text {
-  builders = performance.builders.join(", ")
-  "sculpture {performance.sculpture}, {time.date(performance.at)}, by {builders}"
+  replies.ok(lines, "replay a sculpture's number to see it dance")
 }
