@@ -5,6 +5,26 @@ a player hosts. Three lamps light it in turn, and its three shadows are the fram
 wall bears the outline of a pose, and every cube casts on all three walls, so a piece that completes
 one shadow may ruin another.
 
+## Running it
+
+Build the server and start it. It saves the game in the folder that `--data` names.
+
+    stet build
+    tmp/main --listen 127.0.0.1:7000 --data data
+
+Connect from another terminal with any line-by-line client, such as `nc 127.0.0.1 7000`. Nothing is
+encrypted, so don't use a password that you use anywhere else. On a new server, these lines sign you
+up and stack a broom on a drainpipe:
+
+    signup ann rusty-kettle
+    cart
+    pick 3
+    put g5
+    pick 4
+    put c5
+
+The last of them shows the three walls:
+
 ```text
      north wall            east wall             corner wall
 12  |      ::::::  ::  |  |  ::  ::::::      |  |  ::  ::::::  ::  |
@@ -25,46 +45,15 @@ one shadow may ruin another.
 ok you put broom 4 at c5 5: +11, 23 of 123 points
 ```
 
-## Running it
+Now send `why e 5` to ask what darkens the square in column e at level 5:
 
-    stet build
-    tmp/main --listen 127.0.0.1:7000 --data data
+```text
+From the south lamp, the beam meets:
+  ann's broom 4, at e5 5
+ok e 5 on the north wall, inside the outline, is dark
+```
 
-Connect with any line-by-line client, such as `nc 127.0.0.1 7000`. On a new server, these lines build
-the sculpture above, ask about it and watch it dance. Nothing is encrypted, so don't use a password
-that you use anywhere else.
-
-    signup ann rusty-kettle
-    cart
-    pick 3
-    put g5
-    pick 4
-    put c5
-    why e 5
-    dance
-
-A game that an older server saved still opens, and one from before there were hosted yards has its
-yard as the common one. The older server may not read it after that, so take a copy first if you may
-go back.
-
-## Taking a copy, and putting it back
-
-**Confirmed moves are only safe while nothing else writes in the data folder.** If you copy files into
-it while the server is running, the server won't notice. It goes on confirming moves, but they may be
-lost, and it may not start again.
-
-To take a copy, stop the server with SIGTERM, as `kill` does, and wait until it has exited. Copy the
-whole folder to a name that isn't in use, and then start the server again. The copy holds password
-hashes, and `-a` keeps it private.
-
-    cp -a data data-copy
-
-To put it back, stop the server and wait in the same way. Replace the whole folder, so that no newer
-file is left among the old ones, and only then start the server. Every move and sign-up since the copy
-is undone.
-
-    mv data data-replaced
-    cp -a data-copy data
+Then send `dance`, which plays the shadows as twelve frames.
 
 ## Playing
 
@@ -73,14 +62,15 @@ is undone.
 - **Get junk.** The `cart` holds ten pieces, and brings another every three seconds if it has room.
   It never has fewer than three, since a pick that would leave two brings another at once.
   `pick 4` takes piece 4, and plain `pick` takes the lowest-numbered piece that's there at that
-  moment, so nobody can snatch it first. Then `turn`, `tip` or `roll` it, or `toss` it away.
+  moment, so nobody can snatch it first. You hold one piece at a time, and can `turn`, `tip` or `roll`
+  it, or `toss` it away.
 - **Stack it.** Spots run from a to i going east, and 1 to 9 going north, on levels 1 to 12. `plan`
   shows the yard from above, and marks where a cube would help. `put e5` lowers your piece until it
   lands, `put e5 3` fits it in at level 3, and `preview` tries either. One cube on the ground, or on
   top of a supported piece, is enough to hold a piece up.
 - **Read the shadows.** The lamps are in the south, the west and the north-east. `look` shows the
-  walls, and `dance` animates them. `why e 5` names what casts the square in column e at level 5. A
-  dark square gains a point inside its outline, and loses one outside it.
+  walls, and `dance` animates them. `why` names what casts a square. A dark square gains a point
+  inside its outline, and loses one outside it.
 - **Undo.** `lift` takes a piece back into your hands. It's refused if someone else's piece would be
   left unsupported. Your own unsupported pieces fall, and are scrapped.
 - **Finish.** You count as building for 30 minutes after you put or lift a piece, or until you `bow`.
@@ -107,84 +97,103 @@ is undone.
 A reply's last line begins with `ok` or `no`. Lines that begin with `*` come between replies, and
 mostly tell you what other players did in the yard that you're in.
 
+### When a move is refused
+
+A move is refused if you aren't signed in, or if it comes too fast or can't be saved. Otherwise these
+are the only reasons:
+
+| This move | is refused when |
+|-|-|
+| `pick` | your hands are full, or you name a piece that isn't in the cart. |
+| `turn`, `tip`, `roll`, `toss` | your hands are empty. |
+| `put` | you may not build there, you hold nothing, or the piece would stick out, overlap or float. |
+| `lift` | you may not build there, your hands are full, there's no such piece, it belongs to someone else who is still building, or someone else's piece would fall. |
+| `bow` | you may not build there, or the yard is empty. |
+| `open` | your yard has pieces. |
+| `invite`, `uninvite` | you have no yard, there's no such player, or they'd be a 51st guest. |
+| `close` | you have no yard, or someone else with a piece there is still building. |
+
+NOTES.md has the finer rules, such as how fast you may move.
+
+## Known limits
+
+- Someone at the same address can keep a player from logging in by sending wrong passwords.
+- An older account whose password is its name is open to anyone. No command changes a password, or
+  resets a lost one.
+- Once a dance's list in `best` has ten perfect sculptures, it takes no more, even if they're copies.
+- After the server's clock is set back, `uninvite` and waiting may not be enough for `close`. It takes
+  a put, lift or bow in that yard, and then 30 minutes.
+- A builder who keeps moving holds a sculpture open, even in the common yard. There's no vote or
+  deadline.
+
+## Taking a copy, and putting it back
+
+**Confirmed moves are only safe while nothing else writes in the data folder.** If you copy files into
+it while the server is running, the server won't notice. It goes on confirming moves, but they may be
+lost, and it may not start again.
+
+To take a copy, stop the server with SIGTERM, as `kill` does, and wait until it has exited. Copy the
+whole folder to a name that isn't in use, and then start the server again. The copy holds password
+hashes, and `-a` keeps it private.
+
+    cp -a data data-copy
+
+To put it back, stop the server and wait in the same way. Replace the whole folder, so that no newer
+file is left among the old ones, and only then start the server. Every move and sign-up since the copy
+is undone.
+
+    mv data data-replaced
+    cp -a data-copy data
+
+A game that an older server saved still opens, and one from before there were hosted yards has its
+yard as the common one. The older server may not read it after that, so take a copy first if you may
+go back.
+
 ## What's proved
 
-- **Every yard.** No two pieces overlap, and each has support leading down to the ground. This also
-  holds for the sculptures that are preserved.
-- **Shadows.** The squares that count as dark are exactly those where a piece blocks the lamp's beam.
-  The pieces found for `why` are exactly those that block it, each once, nearest the lamp first.
-  Drawing the walls and wording the answer are only tested.
-- **The score.** It's a point for each dark square inside the outline, less one for each outside it,
-  and only an exact match gets the perfect score. Reading the outlines from their drawings is only
-  tested.
-- **One place for each piece.** A piece is never in two places among the cart, all yards and all the
-  players' hands, and one that has left the cart never returns to it.
-- **The cart.** It has three pieces or more before the server listens, and no change takes it below
-  three. A pick brings the next piece exactly when it would leave fewer. That the kinds are random is
-  only tested.
-- **Shape.** A piece goes into the yard cube for cube as it was held, and is lifted out just as it
-  went in. A lowered piece passes through nothing, and goes as far down as it can. Turning a piece
-  never bends or mirrors it, and makes as many turns as you ask. That each is a quarter turn, in the
-  right direction, is only tested.
-- **Other people's work.** Nothing but your own move takes or changes what you hold, or takes your
-  piece from a yard while you're still building there. A lift brings down nobody else's piece, even
-  if they're away, and only pieces with no support fall.
-- **Hosts and guests.** Nobody changes your yard unless they're you or, at that moment, your guest.
-  Only your own `invite`, `uninvite` or `close` changes your guests. The first two add or remove just
-  the player that they name, and leave the sculpture and its builders' 30 minutes alone.
-- **Closing.** Nothing but your own `close` removes your yard. It leaves you with no yard and no
-  guests, uses no sculpture's number, and changes nobody's hands and no preserved performance. What a
-  connection that stays there is told, and that the yard's memory is given back, are only tested.
-- **Yards are separate.** An `open`, `close`, `invite` or `uninvite` changes no yard but your own, and
-  any other move changes none but the one that your connection is in. That `visit`, `open` and `close`
-  leave you in the right yard, and that you see and hear just that one, are only tested.
-- **News.** Each accepted `open`, `close`, `put`, `lift` and `bow` is posted once to its yard's news,
-  under its player's name, and no other move is. That connections then hear it in order, or are told
-  that they missed some, is only tested.
-- **Numbers.** No two yards' sculptures share a number, and a new sculpture gets one that's higher
-  than any before it. An `open` brings the dance that you named, and a sweep the one after that yard's
-  last.
-- **Builders who leave.** Half an hour after a put, lift or bow is accepted in a yard, everyone who
-  hasn't built there since counts as away. That holds even if the clock was set back before that move,
-  but a refused move doesn't start the half hour. Nobody else's move makes you a builder again.
-- **Fair moves are accepted.** The game refuses a move only for the reasons below. The server also
-  refuses one if you aren't signed in, or it comes too fast or can't be saved. Which refusal you're
-  told is only tested.
-  - `pick`: your hands are full, or you name a piece that isn't in the cart. A plain `pick` gets the
-    lowest number there.
-  - `turn`, `tip`, `roll` and `toss`: your hands are empty.
-  - `put`: you may not build there, you hold nothing, or the piece would stick out, overlap or float.
-  - `lift`: you may not build there, your hands are full, there's no such piece, it belongs to someone
-    else who is still building, or someone else's piece would fall.
-  - `bow`: you may not build there, or the yard is empty. A bow sweeps the yard exactly when nobody
-    else with a piece there is still building.
-  - `open`: your yard has pieces.
-  - `invite` and `uninvite`: you have no yard, there's no such player, or they'd be a 51st guest.
-  - `close`: you have no yard, or someone else with a piece there is still building.
-- **The best.** Each preserved performance is under its own dance, with the score that its shadows
-  earn. Whenever a sculpture in any yard earns a place, it gets it, and a preserved performance only
-  gives way to a higher score. While a sculpture keeps its place, no name leaves its entry, and they
-  stay in order. Who is added, its date, and the order of a tie are only tested.
-- **Names.** A move is made in the name that your connection signed in with. To sign in, it has to
-  have created that account or passed its password check. Only that check looks up a password's hash,
-  and it answers just yes, no or busy. That it accepts only the right password is only tested.
-- **Passwords.** Only a sign-up adds an account, and none succeeds if its password is its name,
-  ignoring case.
-- **Sign-ups.** Each new account uses up exactly one of its address's sign-ups, and a password that's
-  found to be short or common uses up none. Finding that, and holding an address to 60 an hour, are
-  only tested.
-- **Saving.** A move only succeeds if the store has reported it saved. That it then survives a crash
-  or a power failure is only tested.
+`stet prove` proves these for every game that can be played:
 
-The proofs of what a move does, and when it's refused, start once the game has been handed the move.
-That the server hands over each move just as you typed it is only tested.
+- **Sculptures stand.** No two pieces overlap, and each has support leading down to the ground, in
+  every yard and every preserved performance.
+- **Shadows are true.** A square counts as dark exactly when a piece blocks its lamp, and `why` finds
+  just those pieces, nearest the lamp first. The score follows from those squares, and only an exact
+  match is perfect.
+- **Pieces stay whole.** A piece is never in two places, never returns to the cart, and is never bent
+  or mirrored. A lowered one passes through nothing, and goes as far down as it can. The cart always
+  has at least three.
+- **Fair moves are accepted.** Once the game is handed a move, it refuses it exactly when the table
+  above says. A bow sweeps the yard exactly when nobody else with a piece there is still building.
+- **Your work is safe.** Nothing but your own move changes what you hold, or takes your piece while
+  you're still building there. A lift brings down only the lifter's own unsupported pieces.
+- **Builders who leave count as away.** Half an hour after a put, lift or bow is accepted in a yard,
+  everyone who hasn't built there since is away, even if the clock was set back before that move.
+- **Your yard is yours.** Only you and your guests can change it, and only you can close it or change
+  its guests. A move changes no yard but the one that it's for.
+- **The best are kept.** A sculpture that earns a place gets it, with its true score, and only gives
+  way to a higher one. No name leaves its entry meanwhile. No two sculptures share a number.
+- **Your name is yours.** A connection can only move in a name if it created that account or passed
+  its password check. No new account has its name as its password. Each uses up one of its address's
+  sign-ups, and a password that's found to be short or common uses up none.
+- **Moves are saved and posted.** A move only succeeds once the store has reported it saved. Each
+  accepted open, close, put, lift and bow is posted once to its yard's news.
 
-The rules about the whole saved game are in src/promises.stet. They're proved of a new game and of
-every change to it, and aren't checked again when a game is loaded. The proofs trust the store to
-keep its rows, and to discard the edits of a move that's refused. They don't rule out a panic.
+The proofs trust the store to keep its rows and to discard a refused move's edits, and they don't rule
+out a panic. Those about the whole saved game cover a new game and every change to it, and aren't
+checked again when a game is loaded. That an account is never replaced or removed is checked on every
+change.
 
-That an account is never replaced or removed is checked on every change. The rest is only tested:
-reading commands, the text of replies and news, what `yards`, `best` and `replay` show, the animation,
-the cart's pace, the limits in NOTES.md, players who act at the same time, opening a game from an
-older server, the speed with 10,000 yards, and that each dance has a perfect sculpture. Random games
-are also compared with a plain model, through pauses, sweeps, invitations, closes and full halls.
+## What's only tested
+
+`stet test --scripts` tests the rest, and also compares random games with a plain model of the rules.
+
+- **Commands and replies.** Tests cover reading a line and handing the game that move, which refusal
+  you're told, the words and pictures of every reply, and the animation.
+- **The game's details.** They cover the outlines, that each dance has a perfect sculpture, the size
+  and direction of a turn, the cart's pace and its random kinds, and in `best`, an entry's date, who is
+  added to it and the order of a tie.
+- **Connections.** They cover which yard a connection is in, that it sees and hears just that one, that
+  its news comes in order or it's told that it missed some, and players who act at the same time.
+- **Passwords and limits.** They cover accepting only the right password, finding a short or common
+  one, the 60 sign-ups an hour and the other limits in NOTES.md.
+- **Running a server.** They cover surviving a crash or a power failure, putting a copy back, opening
+  an older game, giving back a closed yard's memory, and the speed with 10,000 yards.
