@@ -1,5 +1,4 @@
 // Keeps the cart coming. A full cart waits, so that a piece doesn't vanish as someone asks for it.
-import arrays
 import tasks
 import server/saved_state
 import ./cart
@@ -21,7 +20,9 @@ pub fn top_up() {
   if not database.state().cart.is_low() { return }
 
   // A change can't draw random numbers, so this draws enough for an empty cart.
-  kinds: [Kind; cart.min_load] = arrays.filled_by(_ => random_kind())
+  var kinds = [Kind.tin; cart.min_load]
+  for edit kind in kinds { kind = random_kind() }
+
   state.change((game, _) => {
     claim game.cart.load.size == max(old game.cart.load.size, 3)
 
