@@ -24,7 +24,7 @@ These hold in the common yard and in every hosted one.
 13. No two sculptures ever share a number.
 14. A preserved performance only ever gives way to a better one.
 15. While a sculpture keeps its place among the best, nobody's name leaves its entry.
-16. No new account has its own name as its password.
+16. No new account has its own name as its password, ignoring case.
 17. A short or common password never uses up a sign-up, and while the server runs, no address gets more
     than 60 new accounts in an hour. No addresses are saved, so a restart gives each another 60.
 
@@ -42,6 +42,7 @@ These hold in the common yard and in every hosted one.
   puts a piece down becomes its builder.
 - A new server's cart has one of each kind of junk. After that, each piece has the next number and
   is of a random kind, whatever brought it. A refused pick brings nothing.
+- Each new sculpture takes the server's next number. A sweep brings the dance after that yard's last.
 
 ### Builders, hosts and guests
 - Building, being away and bowing count in each yard separately. Someone who's uninvited keeps their
@@ -65,7 +66,8 @@ These hold in the common yard and in every hosted one.
 ### News
 - A connection's news runs from when it arrived in its yard, and includes bows by players who weren't
   building. Any that it's owed as it leaves comes before the reply to its `visit`, `open` or `close`.
-  A player gets no news of their own, even on a second connection.
+  A player gets no news of their own, even on a second connection. Nobody is told of an `invite` or
+  an `uninvite`.
 - A client that falls over 100 of its yard's moves behind is told that it missed some. So may one that
   still hasn't taken its news a minute after the yard's close.
 

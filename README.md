@@ -159,8 +159,8 @@ go back.
   just those pieces, nearest the lamp first. The score follows from those squares, and only an exact
   match is perfect.
 - **Pieces stay whole.** A piece is never in two places, never returns to the cart, and is never bent
-  or mirrored. A lowered one passes through nothing, and goes as far down as it can. The cart always
-  has at least three.
+  or mirrored. A lowered one passes through nothing, and goes as far down as it can. A lifted one
+  comes out just as it went in. The cart always has at least three.
 - **Fair moves are accepted.** Once the game is handed a move, it refuses it exactly when the table
   above says. A bow sweeps the yard exactly when nobody else with a piece there is still building.
 - **Your work is safe.** Nothing but your own move changes what you hold, or takes your piece while
